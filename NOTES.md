@@ -1,0 +1,27 @@
+# Notes
+
+## Open questions about the spec
+1. **Which phrase decides when two match without overlapping?** The summary says that the longest
+   phrase wins, but the rule itself speaks only of phrases that overlap. Here length settles only
+   overlaps, and the strongest class among the remaining phrases decides. Otherwise "RWY CLSD due to
+   bird activity" would be a mere hazard.
+2. **When was a notice issued?** A notice has no time of issue, so the order of the file is taken as
+   the order of issue. References and validity windows play no part in it.
+3. **Does the validity window decide what's active?** Only if the dispatcher gives a time with
+   `--at`. Without it, the whole day's notices are shown, and the clock is never read.
+4. **Does a cancellation wait for its own window?** No: the spec says that a cancelled notice never
+   appears as active. So a cancellation that's valid from 18:00 also removes its target at 12:00.
+5. **Does a phrase match inside a word?** No, or "ice" would make a hazard of every "service". The
+   price is that "crane" doesn't match "cranes", so the list has to give both.
+
+## Rules that must always hold
+1. A cancelled notice never appears as active.
+2. No other notice goes missing: each is shown once, unless `--at` is outside its window. One that
+   matches no phrase is shown as an advisory.
+3. A cancellation that names an unknown reference, or a notice issued after it, is reported and has
+   no effect.
+4. Phrases match regardless of case. Where they overlap, the longest decides, and a tie goes to the
+   one listed first.
+5. A closure is never played down because the notice also mentions something milder elsewhere.
+6. Each airfield's notices are shown together, with the strongest class first.
+7. If a line of the input can't be read, I'm told, and never given a list that only looks complete.
