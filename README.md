@@ -1,0 +1,3 @@
+# notices
+
+Reads a day's aviation notices, and prints them for each airfield.

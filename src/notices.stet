@@ -1,0 +1,100 @@
+// The notices and their file, which has one on each line, in the order of issue:
+//
+//     A101 XALD 2027-01-07T06:00Z 2027-01-07T18:00Z RWY 09/27 CLSD
+import time
+import unicode
+import ./lines { Refusal }
+
+// A minute in UTC.
+pub data Time { moment: Moment }
+
+pub Time is Shown, FromText {
+  misfit = "must be a time such as 2027-01-07T06:00Z"
+
+  fn text(self) -> Text {
+    clock = time.time_of_day(@moment)
+    "{time.date(@moment)}T{clock.hour.zero_pad(2)}:{clock.minute.zero_pad(2)}Z"
+  }
+
+  fn read(text: Str) -> Time? {
+    upper = text.upper_ascii()
+    (date, after_date) = (try upper.strip_suffix("Z")).cut('T')
+    clock = try after_date
+    if clock.size != "06:00".size { return none }
+    Time { moment: (try time.Date.parse(date)).at(try time.TimeOfDay.parse(clock)) }
+  }
+}
+
+// When a notice is valid. A permanent notice has no end.
+pub data Window { start: Time, end: Time? }
+
+// The reference and the airfield are in upper case, however they were written.
+pub data Notice { reference: Text, airfield: Text, window: Window, body: Text }
+
+// Returns the word in upper case, if it has the form of a reference. A reference begins with a
+// letter and has a digit, so that neither an ordinary word nor a quantity can be taken for one.
+pub fn parse_reference(word: Str) -> Text? {
+  is_reference = (try word.get(0)).is_letter()
+    and word.bytes.any(byte => byte.is_digit())
+    and word.bytes.all(byte => is_letter_or_digit(byte) or byte is '/' | '-')
+    and is_letter_or_digit(word[word.size - 1])
+  if is_reference { word.upper_ascii() } else { none }
+}
+
+fn is_letter_or_digit(byte: u8) -> Bool { byte.is_letter() or byte.is_digit() }
+
+// Removes the first word from `rest`, and returns it.
+fn next_word(edit rest: Str) -> Text {
+  (word, after) = unicode.split_prefix_where(rest, char => not char.is_space())
+  rest = unicode.trim(after)
+  word
+}
+
+fn parse_time(word: Str) -> Time {
+  Time.read(word) else fail Refusal { reason: "\"{word}\" isn't a time such as 2027-01-07T06:00Z" }
+}
+
+fn parse_window(first: Str, last: Str) -> Window {
+  start = parse_time(first)
+  if last.equals_no_case_ascii("PERM") { return Window { start, end: none } }
+
+  end = parse_time(last)
+  if end.moment < start.moment { fail Refusal { reason: "the window ends before it starts" } }
+  Window { start, end }
+}
+
+fn parse_notice(line: Str) -> Notice {
+  var rest = line
+  name = next_word(edit rest)
+  airfield = next_word(edit rest)
+  start = next_word(edit rest)
+  end = next_word(edit rest)
+  if rest.is_empty() {
+    fail Refusal { reason: "expected a reference, an airfield, a start, an end and a body" }
+  }
+
+  reference = parse_reference(name)
+    else fail Refusal { reason: "\"{name}\" isn't a reference such as A101" }
+  if not airfield.bytes.all(is_letter_or_digit) {
+    fail Refusal { reason: "\"{airfield}\" isn't an airfield such as XALD" }
+  }
+
+  window = parse_window(start, end)
+  Notice { reference, airfield: airfield.upper_ascii(), window, body: rest }
+}
+
+// Returns the file's notices in order. No two have the same reference.
+pub fn parse(file: [u8]) -> List<Notice> {
+  var notices = List<Notice>(), line_of = Map<Text, Int>()
+  lines.each_entry(file, (number, line) => {
+    notice = parse_notice(line)
+    if line_of.get(notice.reference) is some(first) {
+      fail Refusal { reason: "{notice.reference} is already used on line {first}" }
+    }
+
+    line_of[notice.reference] = number
+    notices.push(notice)
+  })
+
+  notices
+}

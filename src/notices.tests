@@ -1,0 +1,68 @@
+import ./lines { BadLines }
+
+const window = "2027-01-07T06:00Z 2027-01-07T18:00Z"
+
+// Returns what's wrong with the file, as "LINE: REASON" for each bad line.
+fn problems(file: [u8]) -> List<Text> {
+  _ = parse(file) catch BadLines(bad) {
+    return bad.lines.map(line => "{line.number}: {line.reason}")
+  }
+
+  []
+}
+
+test "a notice's fields are read, whatever their case and spacing" {
+  [notice] = parse("\u{feff}\r\n a101/27\txald  2027-01-07t06:00z perm  Crane  erected \r\n\n")
+    else panic("expected one notice")
+  expect notice.reference == "A101/27" and notice.airfield == "XALD"
+  expect "{notice.window.start}" == "2027-01-07T06:00Z" and notice.window.end is none
+  expect notice.body == "Crane  erected"
+}
+
+expect parse("").is_empty()
+expect problems("A1 XALD 2027-01-07T06:00Z 2027-01-07T06:00Z one minute").is_empty()
+
+test "a reference begins with a letter and has a digit" {
+  expect parse_reference(each("A1", "NW-0101/27", "A1B")) is not none
+  expect parse_reference(each("", "101", "09/27", "RWY", "A1/", "A1.2", "É1", "#A1")) is none
+}
+
+test "a time has to exist, and be a whole minute in UTC" {
+  expect Time.read(each("0000-01-01T00:00Z", "2028-02-29T12:30Z", "9999-12-31T23:59Z")) is not none
+  expect Time.read(each("2027-02-29T06:00Z", "2027-01-07T24:00Z", "2027-01-07T06:60Z")) is none
+  expect Time.read(each("", "Z", "2027-01-07Z", "2027-01-07T06:00", "2027-01-07T06:00:30Z")) is none
+}
+
+test "every bad line is reported" {
+  file = """
+    A1 XALD {window} fine
+    A2 XALD {window}
+
+    101 XALD {window} no letter
+    A3 X-LD {window} odd airfield
+    A4 XALD PERM PERM no start
+    A5 XALD 2027-01-07T06:00Z soon no end
+    A6 XALD 2027-01-07T06:00Z 2027-01-07T05:59Z backward
+    a1 XBRK {window} used twice
+    A7 XALD {window} one\rA8 XALD {window} two
+    """
+  expect problems(file) == [
+    "2: expected a reference, an airfield, a start, an end and a body",
+    "4: \"101\" isn't a reference such as A101",
+    "5: \"X-LD\" isn't an airfield such as XALD",
+    "6: \"PERM\" isn't a time such as 2027-01-07T06:00Z",
+    "7: \"soon\" isn't a time such as 2027-01-07T06:00Z",
+    "8: the window ends before it starts",
+    "9: A1 is already used on line 1",
+    "10: lines must end with LF or CR LF, not a bare CR",
+  ]
+  expect problems(['\n', 0xff]) == ["2: the line isn't UTF-8"]
+}
+
+test "a damaged line is read or reported, and never skipped" (position: u16, byte: u8) {
+  var file = copy "A1 XALD {window} one\nA2 XBRK 2027-01-07T06:00Z PERM two".bytes
+  file[Int(position) % file.size] = byte
+  if problems(file).is_empty() {
+    expect parse(file).size == file.split('\n').filter(line => not line.is_empty()).size
+  }
+}
