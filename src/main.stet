@@ -2,16 +2,19 @@
 import cli
 import io
 import system
+import ./briefing
 import ./lines { BadLines }
 import ./notices
+import ./phrases
 import ./report
 
-// Prints a day's notices for each airfield.
+// Classifies a day's notices, and prints the active ones for each airfield, strongest first.
 data Options {
+  phrases: cli.File,   // the list of phrases, with lines such as "closure: RWY CLSD"
   notices: cli.File?,  // the day's notices, in the order of issue (default: standard input)
 }
 
-Options is cli.Cli { notices as "NOTICES" }
+Options is cli.Cli { phrases as "-p --phrases FILE", notices as "NOTICES" }
 
 const exit_bad_input = 2
 const exit_output_lost = 3
@@ -35,11 +38,16 @@ fn load<T: Owned>(file: cli.File?, parse: fn([u8]) -> T fails BadLines) -> T {
   }
 }
 
+fn read_day(options: Options) -> List<briefing.Entry> {
+  phrase_list = load(options.phrases, phrases.parse)
+  briefing.classify(load(options.notices, notices.parse), phrase_list)
+}
+
 fn main() -> u8 {
   options = cli.read<Options>("notices") catch e { return cli.report(e) }
-  day = load(options.notices, notices.parse) catch _ { return exit_bad_input }
+  day = read_day(options) catch _ { return exit_bad_input }
 
-  io.with_stdout(print => print(report.render(day.sorted_by(notice => notice.airfield)))) catch e {
+  io.with_stdout(print => print(report.render(briefing.active(day)))) catch e {
     complain("the list is incomplete: {e}")
     return exit_output_lost
   }

@@ -1,7 +1,9 @@
 // The list that the dispatcher reads.
 import printf
-import ./notices { Notice, Window }
+import ./briefing { Entry }
+import ./notices { Window }
 
+const class_width = "ADVISORY".size
 const window_width = "2027-01-07T06:00Z to 2027-01-07T18:00Z".size
 
 fn window_text(window: Window) -> Text {
@@ -11,20 +13,22 @@ fn window_text(window: Window) -> Text {
 // A body mustn't be able to move the cursor and hide another notice.
 fn body_text(body: Str) -> Text { printf.replace_control_chars(body.replace("\t", " ")) }
 
-fn airfield_section(notices: [Notice]) -> Text {
-  reference_width = notices.map(notice => notice.reference.size).max() else 0
-  var section = "{notices[0].airfield}\n"
-  for notice in notices {
-    reference = notice.reference.pad_end(reference_width)
-    window = window_text(notice.window).pad_end(window_width)
-    section.add("  {reference}  {window}  {body_text(notice.body)}\n")
+fn airfield_section(entries: [Entry]) -> Text {
+  reference_width =
+    entries.map(entry => entry.notice.reference.size).max() else panic("a section has a notice")
+  var section = "{entries[0].notice.airfield}\n"
+  for entry in entries {
+    class = entry.class.name.upper_ascii().pad_end(class_width)
+    reference = entry.notice.reference.pad_end(reference_width)
+    window = window_text(entry.notice.window).pad_end(window_width)
+    section.add("  {class}  {reference}  {window}  {body_text(entry.notice.body)}\n")
   }
 
   section
 }
 
-// Prints the notices in the order given, with a heading wherever the airfield changes.
-pub fn render(notices: [Notice]) -> Text {
-  if notices.is_empty() { return "No active notices.\n" }
-  notices.chunks_by(notice => notice.airfield).map(airfield_section).join("\n")
+// Lists the entries in the order given, with a heading wherever the airfield changes.
+pub fn render(entries: [Entry]) -> Text {
+  if entries.is_empty() { return "No active notices.\n" }
+  entries.chunks_by(entry => entry.notice.airfield).map(airfield_section).join("\n")
 }

@@ -18,11 +18,12 @@ expect_text() {
   grep -qF -- "$2" "$1" || { echo "expected '$2' in $1, but got: $(cat "$1")"; exit 1; }
 }
 
+echo 'closure: clsd' > phrases
 echo 'A1 XALD 2027-01-07T06:00Z PERM RWY CLSD' > day
-expect_exit 0 "$PROGRAM" day
-expect_text out 'RWY CLSD'
+expect_exit 0 "$PROGRAM" -p phrases day
+expect_text out 'CLOSURE   A1'
 
-expect_exit 2 "$PROGRAM" missing
+expect_exit 2 "$PROGRAM" -p phrases missing
 expect_text err 'no such file or folder'
 
 expect_exit 0 "$PROGRAM" --help

@@ -1,0 +1,82 @@
+// The configured phrases, and what they make of a notice's body. Their file has one on each line:
+//
+//     closure: RWY CLSD
+import unicode
+import extra/multi_search
+import ./lines { BadLine, BadLines, Refusal }
+import ./overlaps { Hit }
+
+const max_char_bytes = 4
+
+// The class with the lowest rank is the strongest.
+pub table Class | rank: Int {
+  closure       | 1
+  hazard        | 2
+  advisory      | 3
+}
+
+type Phrase { class: Class, length: Size }
+
+// The searcher's needles are the phrases' folded texts, in the same order.
+pub type PhraseList { phrases: List<Phrase>, searcher: multi_search.Searcher }
+
+// The form in which phrases and bodies are compared: one case, and single spaces between words.
+// The searcher could ignore case by itself, but only that of ASCII letters.
+fn fold(text: Str) -> Text { unicode.words(unicode.name_key(text)).join(" ") }
+
+pub fn parse(file: [u8]) -> PhraseList {
+  var phrases = List<Phrase>(), needles = List<Text>(), last_line = 0
+  lines.each_entry(file, (number, line) => {
+    if line.starts_with("#") { return }
+
+    (label, some(written)) = line.cut(':')
+      else fail Refusal { reason: "expected a line such as \"closure: RWY CLSD\"" }
+    class = Class.from_name(fold(label))
+      else fail Refusal { reason: "\"{label}\" isn't closure, hazard or advisory" }
+    text = fold(written)
+    if text.is_empty() { fail Refusal { reason: "the phrase is empty" } }
+
+    phrases.push(Phrase { class, length: text.char_count() })
+    needles.push(text)
+    last_line = number
+  })
+
+  // The kind :longest would prefer a short phrase to a longer one that starts inside it.
+  searcher = multi_search.compile(needles.map(text => text.bytes), :overlapping, ignore_case: false)
+    else fail BadLines { lines: [BadLine { number: last_line, reason: "the list is too large" }] }
+  PhraseList { phrases, searcher }
+}
+
+// Whether `at` is between two letters or two digits. "RWY09" is two words.
+fn is_inside_word(text: Str, at: Size) -> Bool {
+  before = text[..at].last_bytes(max_char_bytes).char_list().last() else return false
+  (after, _) = text.bytes.decode_char(at) else return false
+  (unicode.is_letter(before) and unicode.is_letter(after))
+    or (unicode.is_digit(before) and unicode.is_digit(after))
+}
+
+// Returns every place where a phrase stands as whole words in a folded text.
+fn PhraseList.find_all(self, text: Str) -> List<Hit> {
+  var hits = List<Hit>()
+  @searcher.each_end(text.bytes, (end, phrase) => {
+    start = end - @searcher.needle_size(phrase)
+    if not is_inside_word(text, start) and not is_inside_word(text, end) {
+      hits.push(Hit { start, end, length: @phrases[phrase].length, phrase })
+    }
+  })
+
+  hits
+}
+
+fn strongest(classes: [Class]) -> Class {
+  claim (result is :closure) == classes.has(:closure)
+  claim (result is :hazard) == (classes.has(:hazard) and not classes.has(:closure))
+
+  classes.min_by(class => class.rank) else :advisory
+}
+
+pub fn PhraseList.classify(self, body: Str) -> Class {
+  text = fold(body)
+  winners = overlaps.resolve(@find_all(text), text.size)
+  strongest(winners.map(hit => @phrases[hit.phrase].class))
+}

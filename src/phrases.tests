@@ -1,0 +1,60 @@
+fn class_of(body: Str, list: [Str]) -> Class { parse(list.join("\n")).classify(body) }
+
+test "a body that matches nothing is an advisory" {
+  expect class_of("apron repainted", ["closure: clsd"]) == :advisory
+  expect class_of("RWY CLSD", []) == :advisory
+}
+
+test "case and spacing don't matter" {
+  expect class_of(each("rwy clsd", "RWY \t CLSD.", "Rwy\u{a0}Clsd"), ["Closure :RWY  clsd"])
+    == :closure
+  expect class_of(each("PISTE FERMÉE", "ferme\u{301}e"), ["closure: fermée"]) == :closure
+}
+
+test "the longest of overlapping phrases decides" {
+  list = ["closure: closed", "advisory: no longer closed", "hazard: closed circuit fault"]
+  expect class_of("RWY no longer closed", list) == :advisory
+  expect class_of("no longer closed circuit fault", list) == :hazard
+  expect class_of("RWY no longer closed, TWY closed", list) == :closure
+}
+
+test "length is counted in characters" {
+  expect class_of("ééé x abcd", ["hazard: ééé x", "closure: x abcd"]) == :closure
+}
+
+test "a tie goes to the phrase listed first" {
+  expect class_of("ice rwy wet", ["advisory: rwy wet", "hazard: ice rwy"]) == :advisory
+  expect class_of("ice rwy wet", ["hazard: ice rwy", "advisory: rwy wet"]) == :hazard
+  expect class_of("ice", ["hazard: ice", "closure: ICE"]) == :hazard
+  expect class_of("ice", ["closure: ICE", "hazard: ice"]) == :closure
+}
+
+test "the strongest of separate phrases decides" {
+  body = each("RWY CLSD due to bird activity", "bird activity, so RWY CLSD")
+  expect class_of(body, ["hazard: bird activity", "closure: clsd"]) == :closure
+}
+
+test "a phrase doesn't match inside a word or a number" {
+  list = ["hazard: ice", "hazard: stand 1"]
+  expect class_of(each("service", "iced", "éice", "stand 12"), list) == :advisory
+  expect class_of(each("snow/ice", "09ICE", "(ice)", "🧊ice", "stand 1a"), list) == :hazard
+}
+
+test "a longer phrase that ends inside a word doesn't hide a shorter one" {
+  expect class_of("closed tonight", ["advisory: closed to", "closure: closed"]) == :closure
+}
+
+test "any body can be classified" (body: Text, phrase: Text) {
+  list = parse("hazard: {phrase}") catch _ { parse("hazard: é") }
+  _ = list.classify("{body}{phrase} {phrase}{body}")
+}
+
+test "every bad line of the list is reported" {
+  expect parse("# a comment\nclsd\n\ndanger: ice\nhazard: \nhazard: 10:00") fails BadLines {
+    lines: [
+      BadLine { number: 2, reason: "expected a line such as \"closure: RWY CLSD\"" },
+      BadLine { number: 4, reason: "\"danger\" isn't closure, hazard or advisory" },
+      BadLine { number: 5, reason: "the phrase is empty" },
+    ],
+  }
+}
