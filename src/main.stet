@@ -3,6 +3,7 @@ import cli
 import io
 import system
 import ./briefing
+import ./entries { Entry }
 import ./lines { BadLines }
 import ./notices
 import ./phrases
@@ -38,9 +39,9 @@ fn load<T: Owned>(file: cli.File?, parse: fn([u8]) -> T fails BadLines) -> T {
   }
 }
 
-fn read_day(options: Options) -> List<briefing.Entry> {
+fn read_day(options: Options) -> List<Entry> {
   phrase_list = load(options.phrases, phrases.parse)
-  briefing.classify(load(options.notices, notices.parse), phrase_list)
+  load(options.notices, notices.parse).map(notice => entries.interpret(notice, phrase_list))
 }
 
 fn main() -> u8 {

@@ -8,6 +8,7 @@ const phrase_list = """
   closure: clsd
   hazard: crane
   hazard: bird activity
+  cancel: cancels
   """
 
 fn with_tool(scene: fn()) {
@@ -16,6 +17,17 @@ fn with_tool(scene: fn()) {
 
 // Runs the command with these notices as its standard input.
 fn classify(day: Str) -> CommandResult { run_command("-p phrases", input: day) }
+
+// Returns the class and the reference of each notice that's listed, in order.
+fn listed(outcome: CommandResult) -> List<Text> {
+  rows = outcome.stdout.lines().filter(line => line.starts_with("  "))
+  rows.map(row => row.words().list().first_items(2).join(" "))
+}
+
+// Makes a day at one airfield, whose notices are A1, A2 and so on.
+fn day_of(bodies: [Str]) -> Text {
+  List.filled_by(bodies.size, at => "A{at + 1} XALD {window} {bodies[at]}").join("\n")
+}
 
 test "notices are grouped by airfield, with the strongest class first" with scenarios {
   day = """
@@ -40,6 +52,29 @@ test "notices are grouped by airfield, with the strongest class first" with scen
     write_file("day", day)
     expect run_command("-p phrases day") == CommandResult { stdout }
     expect classify(day) == CommandResult { stdout }
+  })
+}
+
+test "a cancelled notice is removed, and the one that cancels it is shown" with scenarios {
+  with_tool(() => {
+    expect listed(classify(day_of(["RWY CLSD", "TWY CLSD", "Cancels a1"])))
+      == ["CLOSURE A2", "ADVISORY A3"]
+    expect listed(classify(day_of(["RWY CLSD", "cancels A1, crane remains"]))) == ["HAZARD A2"]
+    expect listed(classify("A1 XALD {window} RWY CLSD\nB1 XBRK {window} cancels A1"))
+      == ["ADVISORY B1"]
+  })
+}
+
+test "cancelling a cancellation brings nothing back" with scenarios {
+  with_tool(() => {
+    expect listed(classify(day_of(["RWY CLSD", "cancels A1", "cancels A2"]))) == ["ADVISORY A3"]
+  })
+}
+
+test "a notice can't cancel an unknown one, a later one or itself" with scenarios {
+  with_tool(() => {
+    outcome = classify(day_of(["cancels A30", "cancels A3", "RWY CLSD", "cancels A4"]))
+    expect listed(outcome) == ["CLOSURE A3", "ADVISORY A1", "ADVISORY A2", "ADVISORY A4"]
   })
 }
 

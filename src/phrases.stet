@@ -1,12 +1,19 @@
 // The configured phrases, and what they make of a notice's body. Their file has one on each line:
 //
 //     closure: RWY CLSD
+//     cancel: cancels
 import unicode
 import extra/multi_search
 import ./lines { BadLine, BadLines, Refusal }
+import ./notices
 import ./overlaps { Hit }
 
 const max_char_bytes = 4
+
+// The punctuation around the reference that follows a cancellation phrase.
+const before_reference = ascii_set(" :#(")
+const after_reference = ascii_set(".:)!")
+const word_end = ascii_set(" ,;")
 
 // The class with the lowest rank is the strongest.
 pub table Class | rank: Int {
@@ -15,7 +22,11 @@ pub table Class | rank: Int {
   advisory      | 3
 }
 
-type Phrase { class: Class, length: Size }
+// What a body says. `cancels` is sorted, and has no repeats.
+pub data Reading { class: Class, cancels: List<Text> }
+
+type Meaning = class(Class) | cancel
+type Phrase { meaning: Meaning, length: Size }
 
 // The searcher's needles are the phrases' folded texts, in the same order.
 pub type PhraseList { phrases: List<Phrase>, searcher: multi_search.Searcher }
@@ -24,6 +35,10 @@ pub type PhraseList { phrases: List<Phrase>, searcher: multi_search.Searcher }
 // The searcher could ignore case by itself, but only that of ASCII letters.
 fn fold(text: Str) -> Text { unicode.words(unicode.name_key(text)).join(" ") }
 
+fn parse_meaning(label: Str) -> Meaning? {
+  if label == "cancel" { :cancel } else { :class(try Class.from_name(label)) }
+}
+
 pub fn parse(file: [u8]) -> PhraseList {
   var phrases = List<Phrase>(), needles = List<Text>(), last_line = 0
   lines.each_entry(file, (number, line) => {
@@ -31,12 +46,12 @@ pub fn parse(file: [u8]) -> PhraseList {
 
     (label, some(written)) = line.cut(':')
       else fail Refusal { reason: "expected a line such as \"closure: RWY CLSD\"" }
-    class = Class.from_name(fold(label))
-      else fail Refusal { reason: "\"{label}\" isn't closure, hazard or advisory" }
+    meaning = parse_meaning(fold(label))
+      else fail Refusal { reason: "\"{label}\" isn't closure, hazard, advisory or cancel" }
     text = fold(written)
     if text.is_empty() { fail Refusal { reason: "the phrase is empty" } }
 
-    phrases.push(Phrase { class, length: text.char_count() })
+    phrases.push(Phrase { meaning, length: text.char_count() })
     needles.push(text)
     last_line = number
   })
@@ -75,8 +90,22 @@ fn strongest(classes: [Class]) -> Class {
   classes.min_by(class => class.rank) else :advisory
 }
 
-pub fn PhraseList.classify(self, body: Str) -> Class {
+// Returns the reference that `text` begins with. It has to be a whole word, so that "cancels A1's
+// time limit" doesn't remove A1.
+fn leading_reference(text: Str) -> Text? {
+  (word, _) = text[text.skip(0, before_reference)..].cut_in(word_end)
+  notices.parse_reference(word.trim_chars(after_reference))
+}
+
+pub fn PhraseList.read(self, body: Str) -> Reading {
   text = fold(body)
-  winners = overlaps.resolve(@find_all(text), text.size)
-  strongest(winners.map(hit => @phrases[hit.phrase].class))
+  var classes = List<Class>(), cancels = List<Text>()
+  for hit in overlaps.resolve(@find_all(text), text.size) {
+    match @phrases[hit.phrase].meaning {
+      :class(class) => classes.push(class)
+      :cancel => if leading_reference(text[hit.end..]) is some(target) { cancels.push(target) }
+    }
+  }
+
+  Reading { class: strongest(classes), cancels: Set.of(cancels).keys().sorted() }
 }

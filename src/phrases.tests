@@ -1,4 +1,8 @@
-fn class_of(body: Str, list: [Str]) -> Class { parse(list.join("\n")).classify(body) }
+fn class_of(body: Str, list: [Str]) -> Class { parse(list.join("\n")).read(body).class }
+
+fn cancels_of(body: Str) -> List<Text> {
+  parse("cancel: cancel\ncancel: cancel notice\nadvisory: does not cancel").read(body).cancels
+}
 
 test "a body that matches nothing is an advisory" {
   expect class_of("apron repainted", ["closure: clsd"]) == :advisory
@@ -44,16 +48,27 @@ test "a longer phrase that ends inside a word doesn't hide a shorter one" {
   expect class_of("closed tonight", ["advisory: closed to", "closure: closed"]) == :closure
 }
 
-test "any body can be classified" (body: Text, phrase: Text) {
-  list = parse("hazard: {phrase}") catch _ { parse("hazard: é") }
-  _ = list.classify("{body}{phrase} {phrase}{body}")
+test "a cancellation phrase names the reference that follows it" {
+  expect cancels_of(each("CANCEL a1/27", "Cancel notice A1/27.", "(cancel: #A1/27)")) == ["A1/27"]
+  expect cancels_of("cancel B2; cancel A1,cancel b2") == ["A1", "B2"]
+}
+
+test "a reference that's only mentioned isn't cancelled" {
+  expect cancels_of("cancel A1, A2 still applies") == ["A1"]
+  expect cancels_of(each("see A1", "may cancel. A1 applies", "cancel A1's limit")).is_empty()
+  expect cancels_of(each("does not cancel A1", "does not cancel notice A1")).is_empty()
+}
+
+test "any body can be read" (body: Text, phrase: Text) {
+  list = parse("{each("hazard", "cancel")}: {phrase}") catch _ { parse("hazard: é") }
+  _ = list.read("{body}{phrase} {phrase}{body}")
 }
 
 test "every bad line of the list is reported" {
   expect parse("# a comment\nclsd\n\ndanger: ice\nhazard: \nhazard: 10:00") fails BadLines {
     lines: [
       BadLine { number: 2, reason: "expected a line such as \"closure: RWY CLSD\"" },
-      BadLine { number: 4, reason: "\"danger\" isn't closure, hazard or advisory" },
+      BadLine { number: 4, reason: "\"danger\" isn't closure, hazard, advisory or cancel" },
       BadLine { number: 5, reason: "the phrase is empty" },
     ],
   }

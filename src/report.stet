@@ -1,6 +1,6 @@
 // The list that the dispatcher reads.
 import printf
-import ./briefing { Entry }
+import ./entries { Entry }
 import ./notices { Window }
 
 const class_width = "ADVISORY".size
