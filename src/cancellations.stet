@@ -20,3 +20,29 @@ pub fn find_cancelled(day: [Entry]) -> List<Bool> {
 
   cancelled
 }
+
+pub type Fault = unknown | issued_later | itself
+
+// The notice `source` says that it cancels `target`, but that has no effect.
+pub data Ignored { source: Text, target: Text, fault: Fault }
+
+fn fault_of(source: Str, target: Str, is_known: Bool) -> Fault {
+  if target == source { :itself } else if is_known { :issued_later } else { :unknown }
+}
+
+// Returns the cancellations that name no earlier notice.
+pub fn find_ignored(day: [Entry]) -> List<Ignored> {
+  known = Set.of(day.map(entry => entry.notice.reference))
+  var ignored = List<Ignored>(), issued = Set<Text>()
+  for entry in day {
+    source = entry.notice.reference
+    for target in entry.cancels {
+      if issued.has(target) { continue }
+      ignored.push(Ignored { source, target, fault: fault_of(source, target, known.has(target)) })
+    }
+
+    issued.add(source)
+  }
+
+  ignored
+}

@@ -1,11 +1,15 @@
 // A notice, with what its body was found to say.
 import ./notices { Notice }
-import ./phrases { Class, PhraseList }
+import ./phrases { Class, PhraseList, Reading }
 
-// `cancels` has the references that the body says it cancels, whether or not they exist.
-pub data Entry { notice: Notice, class: Class, cancels: List<Text> }
+pub data Entry {
+  notice: Notice,
+  class: Class,
+  cancels: List<Text>,    // the references that it says it cancels, whether or not they exist
+  lacks_reference: Bool,  // it has a cancellation phrase that no reference follows
+}
 
 pub fn interpret(notice: Notice, phrases: PhraseList) -> Entry {
-  reading = phrases.read(notice.body)
-  Entry { notice, class: reading.class, cancels: reading.cancels }
+  Reading { class, cancels, lacks_reference } = phrases.read(notice.body)
+  Entry { notice, class, cancels, lacks_reference }
 }

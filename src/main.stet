@@ -17,6 +17,7 @@ data Options {
 
 Options is cli.Cli { phrases as "-p --phrases FILE", notices as "NOTICES" }
 
+const exit_warnings = 1
 const exit_bad_input = 2
 const exit_output_lost = 3
 
@@ -53,5 +54,7 @@ fn main() -> u8 {
     return exit_output_lost
   }
 
-  0
+  warnings = report.warnings(day)
+  for warning in warnings { complain(warning) }
+  if warnings.is_empty() { 0 } else { exit_warnings }
 }

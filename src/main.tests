@@ -75,6 +75,27 @@ test "a notice can't cancel an unknown one, a later one or itself" with scenario
   with_tool(() => {
     outcome = classify(day_of(["cancels A30", "cancels A3", "RWY CLSD", "cancels A4"]))
     expect listed(outcome) == ["CLOSURE A3", "ADVISORY A1", "ADVISORY A2", "ADVISORY A4"]
+    expect outcome.exit_code == 1
+    expect outcome.stderr.lines() == [
+      "notices: A1 can't cancel A30, which is unknown",
+      "notices: A2 can't cancel A3, which was issued after it",
+      "notices: A4 can't cancel A4, which is its own reference",
+    ]
+  })
+}
+
+test "a cancellation with no reference is reported, and others beside it work" with scenarios {
+  with_tool(() => {
+    outcome = classify(day_of(["RWY CLSD", "cancels A1 and cancels the rest"]))
+    expect listed(outcome) == ["ADVISORY A2"] and outcome.exit_code == 1
+    expect outcome.stderr == "notices: A2 has a cancellation phrase with no reference after it\n"
+  })
+}
+
+test "cancelling a notice twice is no mistake" with scenarios {
+  with_tool(() => {
+    outcome = classify(day_of(["RWY CLSD", "cancels A1", "cancels A1"]))
+    expect outcome.exit_code == 0 and outcome.stderr.is_empty()
   })
 }
 

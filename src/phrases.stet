@@ -23,7 +23,7 @@ pub table Class | rank: Int {
 }
 
 // What a body says. `cancels` is sorted, and has no repeats.
-pub data Reading { class: Class, cancels: List<Text> }
+pub data Reading { class: Class, cancels: List<Text>, lacks_reference: Bool }
 
 type Meaning = class(Class) | cancel
 type Phrase { meaning: Meaning, length: Size }
@@ -99,13 +99,16 @@ fn leading_reference(text: Str) -> Text? {
 
 pub fn PhraseList.read(self, body: Str) -> Reading {
   text = fold(body)
-  var classes = List<Class>(), cancels = List<Text>()
+  var classes = List<Class>(), cancels = Set<Text>(), lacks_reference = false
   for hit in overlaps.resolve(@find_all(text), text.size) {
     match @phrases[hit.phrase].meaning {
       :class(class) => classes.push(class)
-      :cancel => if leading_reference(text[hit.end..]) is some(target) { cancels.push(target) }
+      :cancel => match leading_reference(text[hit.end..]) {
+        some(target) => cancels.add(target)
+        none => lacks_reference = true
+      }
     }
   }
 
-  Reading { class: strongest(classes), cancels: Set.of(cancels).keys().sorted() }
+  Reading { class: strongest(classes), cancels: cancels.keys().sorted(), lacks_reference }
 }

@@ -1,5 +1,6 @@
-// The list that the dispatcher reads.
+// The list and the warnings that the dispatcher reads.
 import printf
+import ./cancellations { Fault }
 import ./entries { Entry }
 import ./notices { Window }
 
@@ -31,4 +32,23 @@ fn airfield_section(entries: [Entry]) -> Text {
 pub fn render(entries: [Entry]) -> Text {
   if entries.is_empty() { return "No active notices.\n" }
   entries.chunks_by(entry => entry.notice.airfield).map(airfield_section).join("\n")
+}
+
+table explanation(fault: Fault) -> Str {
+  :unknown      => "is unknown"
+  :issued_later => "was issued after it"
+  :itself       => "is its own reference"
+}
+
+// Returns a line about each cancellation that had no effect.
+pub fn warnings(day: [Entry]) -> List<Text> {
+  ignored = cancellations.find_ignored(day).map(attempt => {
+    "{attempt.source} can't cancel {attempt.target}, which {explanation(attempt.fault)}"
+  })
+
+  unnamed = day.filter(entry => entry.lacks_reference).map(entry => {
+    "{entry.notice.reference} has a cancellation phrase with no reference after it"
+  })
+
+  ignored + unnamed
 }
