@@ -12,10 +12,13 @@ import ./report
 // Classifies a day's notices, and prints the active ones for each airfield, strongest first.
 data Options {
   phrases: cli.File,   // the list of phrases, with lines such as "closure: RWY CLSD"
+  at: notices.Time?,   // show only the notices that are valid then, as in 2027-01-07T06:00Z
   notices: cli.File?,  // the day's notices, in the order of issue (default: standard input)
 }
 
-Options is cli.Cli { phrases as "-p --phrases FILE", notices as "NOTICES" }
+Options is cli.Cli {
+  phrases as "-p --phrases FILE", at as "--at TIME", notices as "NOTICES"
+}
 
 const exit_warnings = 1
 const exit_bad_input = 2
@@ -49,7 +52,8 @@ fn main() -> u8 {
   options = cli.read<Options>("notices") catch e { return cli.report(e) }
   day = read_day(options) catch _ { return exit_bad_input }
 
-  io.with_stdout(print => print(report.render(briefing.active(day)))) catch e {
+  list = report.render(briefing.active(day, options.at))
+  io.with_stdout(print => print(list)) catch e {
     complain("the list is incomplete: {e}")
     return exit_output_lost
   }

@@ -99,6 +99,30 @@ test "cancelling a notice twice is no mistake" with scenarios {
   })
 }
 
+test "--at shows the notices that are valid at that minute" with scenarios {
+  day = "A1 XALD {window} RWY CLSD\nA2 XALD 2027-01-07T18:00Z PERM crane"
+  with_tool(() => {
+    write_file("day", day)
+    expect listed(run_command("-p phrases day --at 2027-01-07T05:59Z")).is_empty()
+    expect listed(run_command("-p phrases day --at 2027-01-07T06:00Z")) == ["CLOSURE A1"]
+    expect listed(run_command("-p phrases day --at 2027-01-07T18:00Z"))
+      == ["CLOSURE A1", "HAZARD A2"]
+    expect listed(run_command("-p phrases day --at 2027-01-07T18:01Z")) == ["HAZARD A2"]
+    expect listed(run_command("-p phrases day --at 9999-12-31T23:59Z")) == ["HAZARD A2"]
+
+    refused = run_command("-p phrases day --at noon")
+    expect refused.exit_code == 2 and refused.stderr.contains("such as 2027-01-07T06:00Z")
+  })
+}
+
+test "a cancellation holds outside its own window" with scenarios {
+  day = "A1 XALD 2027-01-07T00:00Z PERM RWY CLSD\nA2 XALD {window} cancels A1"
+  with_tool(() => {
+    expect run_command("-p phrases --at 2027-01-07T{each("05", "19")}:00Z", input: day)
+      == CommandResult { stdout: "No active notices.\n" }
+  })
+}
+
 test "an empty day says so" with scenarios {
   with_tool(() => {
     expect classify("\n") == CommandResult { stdout: "No active notices.\n" }

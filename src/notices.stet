@@ -28,6 +28,11 @@ pub Time is Shown, FromText {
 // When a notice is valid. A permanent notice has no end.
 pub data Window { start: Time, end: Time? }
 
+// A window includes its last minute, so that one ending at 23:59 lasts the day.
+pub fn Window.covers(self, at: Time) -> Bool {
+  @start.moment <= at.moment and (if @end is some(end) { at.moment <= end.moment } else { true })
+}
+
 // The reference and the airfield are in upper case, however they were written.
 pub data Notice { reference: Text, airfield: Text, window: Window, body: Text }
 
