@@ -1,0 +1,133 @@
+// Compares the whole command with a slow model of the spec, which works on lists of words and
+// shares no code with the program.
+import random
+import server/scenarios { CommandResult, run_command }
+import ./main
+
+// There are few words, so phrases often overlap and tie. Some are parts of others.
+const vocabulary: List<Text> = ["ice", "rwy", "fermé", "service"]
+const classes: List<Text> = ["closure", "hazard", "advisory"]
+const airfields: List<Text> = ["XALD", "XBRK"]
+
+data Phrase { label: Text, words: List<Text> }
+data Notice { reference: Text, airfield: Text, start: Int, end: Int, words: List<Text> }
+data Found { phrase: Phrase, start: Int, end: Int }
+
+fn pick(edit rng: random.Rng, choices: [Text]) -> Text { choices[rng.below(choices.size)] }
+
+fn draw_phrase(edit rng: random.Rng) -> Phrase {
+  label = pick(edit rng, classes + ["cancel"])
+  Phrase { label, words: List.filled_by(1 + rng.below(3), _ => pick(edit rng, vocabulary)) }
+}
+
+fn draw_notice(edit rng: random.Rng, reference: Str) -> Notice {
+  words = List.filled_by(1 + rng.below(9), _ => {
+    if rng.below(4) == 0 { "a{rng.below(7)}" } else { pick(edit rng, vocabulary) }
+  })
+
+  start = rng.below(3)
+  Notice { reference, airfield: pick(edit rng, airfields), start, end: start + rng.below(3), words }
+}
+
+// Takes the longest match that's still free, the first listed among equals, until none is left.
+fn matches(words: [Text], phrases: [Phrase]) -> List<Found> {
+  var found = List<Found>()
+  loop {
+    var best: Found? = none, best_length = 0
+    for phrase in phrases {
+      length = phrase.words.join(" ").char_count()
+      for start in 0..words.size {
+        end = start + phrase.words.size
+        if end > words.size or words[start..end] != phrase.words { continue }
+        if length > best_length and found.all(other => other.end <= start or end <= other.start) {
+          best = Found { phrase, start, end }
+          best_length = length
+        }
+      }
+    }
+
+    found.push(best else return found)
+  }
+}
+
+fn class_of(notice: Notice, phrases: [Phrase]) -> Text {
+  labels = matches(notice.words, phrases).map(found => found.phrase.label)
+  classes.first_where(class => labels.has(class)) else "advisory"
+}
+
+// Returns the word after each cancellation phrase, or "" if it isn't a reference.
+fn targets(notice: Notice, phrases: [Phrase]) -> List<Text> {
+  matches(notice.words, phrases).filter(found => found.phrase.label == "cancel").map(found => {
+    word = notice.words.get(found.end) else ""
+    if word.starts_with("a") { word.upper_ascii() } else { "" }
+  })
+}
+
+fn hour(number: Int) -> Text { "2027-01-07T0{number}:00Z" }
+
+// The notices are written in capitals, and the phrases aren't.
+fn body(notice: Notice) -> Text { notice.words.join(" ").upper_ascii().replace("é", "É") }
+
+fn expected_list(day: [Notice], phrases: [Phrase], at: Int?) -> Text {
+  var sections = List<Text>()
+  for airfield in airfields {
+    var rows = ""
+    for class in classes {
+      for index, notice in day {
+        if notice.airfield != airfield or class_of(notice, phrases) != class { continue }
+        if day[index + 1..].any(later => targets(later, phrases).has(notice.reference)) { continue }
+        if at is some(now) and (now < notice.start or now > notice.end) { continue }
+        rows += "  {class.upper_ascii().pad_end(8)}  {notice.reference}"
+        rows += "  {hour(notice.start)} to {hour(notice.end)}  {body(notice)}\n"
+      }
+    }
+
+    if rows != "" { sections.push("{airfield}\n{rows}") }
+  }
+
+  if sections.is_empty() { "No active notices.\n" } else { sections.join("\n") }
+}
+
+fn expected_warnings(day: [Notice], phrases: [Phrase]) -> Text {
+  var text = ""
+  for index, notice in day {
+    for target in List.filled_by(7, number => "A{number}") {
+      if not targets(notice, phrases).has(target) { continue }
+      why = match day.find_where(other => other.reference == target) {
+        none => "is unknown"
+        some(place) if place > index => "was issued after it"
+        some(place) if place == index => "is its own reference"
+        else => continue
+      }
+
+      text += "notices: {notice.reference} can't cancel {target}, which {why}\n"
+    }
+  }
+
+  for notice in day.filter(notice => targets(notice, phrases).has("")) {
+    text += "notices: {notice.reference} has a cancellation phrase with no reference after it\n"
+  }
+
+  text
+}
+
+test "the command agrees with the model" (seed: u32) with scenarios {
+  var rng = random.new(seed), references = List.filled_by(rng.below(7), number => "A{number}")
+  rng.shuffle(edit references)
+  day = references.map(reference => draw_notice(edit rng, reference))
+  phrases = List.filled_by(rng.below(10), _ => draw_phrase(edit rng))
+  at: Int? = if rng.below(2) == 0 { none } else { rng.below(5) }
+
+  list = phrases.map(phrase => "{phrase.label}: {phrase.words.join(" ")}\n").join("")
+  input = day.map(notice => {
+    "{notice.reference} {notice.airfield} {hour(notice.start)} {hour(notice.end)} {body(notice)}\n"
+  })
+
+  arguments = if at is some(now) { "-p list --at {hour(now)}" } else { "-p list" }
+  stdout = expected_list(day, phrases, at)
+  stderr = expected_warnings(day, phrases)
+  scenarios.run(main.main, autostart: false, files: [("list", list)], () => {
+    expect run_command(arguments, input: input.join(""))
+      == CommandResult { exit_code: if stderr == "" { 0 } else { 1 }, stdout, stderr }
+  })
+}
