@@ -1,14 +1,64 @@
 // Works out which notices the dispatcher sees, and in what order.
 import ./cancellations
 import ./entries { Entry }
-import ./notices { Time }
+import ./notices { Time, Window }
+
+spec fn is_valid_at(window: Window, at: Time?) -> Bool {
+  time = at else return true
+  not (time.moment < window.start.moment or (window.end is some(end) and end.moment < time.moment))
+}
+
+spec fn is_active(day: [Entry], index: Int, at: Time?) -> Bool {
+  0 <= index < day.size
+    and not cancellations.is_cancelled(day, index)
+    and is_valid_at(day[index].notice.window, at)
+}
+
+// Whether `above` may be listed anywhere before `below`.
+spec fn may_precede(above: Entry, below: Entry) -> Bool {
+  if above.notice.airfield == below.notice.airfield {
+    above.class is :closure or below.class is :advisory or above.class == below.class
+  } else {
+    above.notice.airfield < below.notice.airfield
+  }
+}
 
 // Returns the day's active notices by airfield, then by class, and then in the order of issue.
 // With no time, every window counts.
 pub fn active(day: [Entry], at: Time?) -> List<Entry> {
+  claim every entry in result {
+    any index in 0..day.size { day[index] == entry and is_active(day, index, at) }
+  }
+
+  claim every index in 0..day.size {
+    if is_active(day, index, at) { result.has(day[index]) }
+  }
+
+  claim result.size == range_list(0, day.size).count(index => is_active(day, index, at))
+  claim every below in 0..result.size {
+    every above in 0..below { may_precede(result[above], result[below]) }
+  }
+
+  // A closure is never missing from the day's list unless some notice names it as cancelled.
+  claim every entry in day {
+    if at is none and entry.class is :closure and not result.has(entry) {
+      any other in day { other.cancels.has(entry.notice.reference) }
+    }
+  }
+
   cancelled = cancellations.find_cancelled(day)
   var shown = List<Entry>()
   for index, entry in day {
+    invariant every kept in shown {
+      any done in 0..index { day[done] == kept and is_active(day, done, at) }
+    }
+
+    invariant every done in 0..index {
+      if is_active(day, done, at) { shown.has(day[done]) }
+    }
+
+    invariant shown.size == range_list(0, index).count(done => is_active(day, done, at))
+
     if cancelled[index] { continue }
     if at is some(time) and not entry.notice.window.covers(time) { continue }
     shown.push(entry)

@@ -14,6 +14,13 @@ pub fn find_cancelled(day: [Entry]) -> List<Bool> {
 
   var cancelled = List.filled(day.size, false), named_later = Set<Text>()
   for at, entry in reverse day {
+    invariant cancelled.size == day.size
+    invariant every name: Text {
+      named_later.has(name) == any later in at..day.size { day[later].cancels.has(name) }
+    }
+
+    invariant every done in at..day.size { cancelled[done] == is_cancelled(day, done) }
+
     cancelled[at] = named_later.has(entry.notice.reference)
     named_later.extend(entry.cancels)
   }
@@ -30,13 +37,52 @@ fn fault_of(source: Str, target: Str, is_known: Bool) -> Fault {
   if target == source { :itself } else if is_known { :issued_later } else { :unknown }
 }
 
+spec fn is_issued_before(day: [Entry], at: Int, reference: Str) -> Bool {
+  any earlier in 0..at { day[earlier].notice.reference == reference }
+}
+
+spec fn reports(ignored: [Ignored], source: Str, target: Str) -> Bool {
+  any attempt in ignored { attempt.source == source and attempt.target == target }
+}
+
+// Whether the attempt is one of the day's, and names no earlier notice.
+spec fn is_void(day: [Entry], attempt: Ignored) -> Bool {
+  any at in 0..day.size {
+    day[at].notice.reference == attempt.source
+      and day[at].cancels.has(attempt.target)
+      and not is_issued_before(day, at, attempt.target)
+  }
+}
+
+// Whether each cancellation in the first `count` entries names an earlier notice or is reported.
+spec fn is_accounted_for(day: [Entry], count: Int, ignored: [Ignored]) -> Bool {
+  every at in 0..count {
+    every target in day[at].cancels {
+      is_issued_before(day, at, target) or reports(ignored, day[at].notice.reference, target)
+    }
+  }
+}
+
 // Returns the cancellations that name no earlier notice.
 pub fn find_ignored(day: [Entry]) -> List<Ignored> {
+  claim every attempt in result { is_void(day, attempt) }
+  claim is_accounted_for(day, day.size, result)
+
   known = Set.of(day.map(entry => entry.notice.reference))
   var ignored = List<Ignored>(), issued = Set<Text>()
-  for entry in day {
+  for at, entry in day {
+    invariant every name: Text { issued.has(name) == is_issued_before(day, at, name) }
+    invariant every attempt in ignored { is_void(day, attempt) }
+    invariant is_accounted_for(day, at, ignored)
+
     source = entry.notice.reference
-    for target in entry.cancels {
+    for next, target in entry.cancels {
+      invariant every attempt in ignored { is_void(day, attempt) }
+      invariant is_accounted_for(day, at, ignored)
+      invariant every name in entry.cancels[..next] {
+        issued.has(name) or reports(ignored, source, name)
+      }
+
       if issued.has(target) { continue }
       ignored.push(Ignored { source, target, fault: fault_of(source, target, known.has(target)) })
     }

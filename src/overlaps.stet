@@ -11,6 +11,14 @@ spec fn prevails(a: Hit, b: Hit) -> Bool {
   a.length > b.length or (a.length == b.length and a.phrase <= b.phrase)
 }
 
+spec fn loses(hit: Hit, winners: [Hit]) -> Bool {
+  any winner in winners { overlap(winner, hit) and prevails(winner, hit) }
+}
+
+spec fn is_covered(hits: [Hit], at: Int) -> Bool {
+  any hit in hits { hit.start <= at < hit.end }
+}
+
 // Returns the hits that count, in a text of `size` bytes. A hit that has lost to a longer one is
 // out of play, so it can't knock out a third.
 pub fn resolve(hits: [Hit], size: Size) -> List<Hit> {
@@ -20,14 +28,29 @@ pub fn resolve(hits: [Hit], size: Size) -> List<Hit> {
     every b in result { a == b or not overlap(a, b) }
   }
 
-  claim every hit in hits {
-    result.has(hit) or any winner in result { overlap(winner, hit) and prevails(winner, hit) }
-  }
+  claim every hit in hits { result.has(hit) or loses(hit, result) }
 
   var winners = List<Hit>(), is_taken = List.filled(size, false)
-  for hit in hits.sorted_by(hit => (-hit.length, hit.phrase, hit.start)) {
+  ranked = hits.sorted_by(hit => (-hit.length, hit.phrase, hit.start))
+  for next, hit in ranked {
+    invariant is_taken.size == size
+    invariant every winner in winners { ranked[..next].has(winner) }
+    invariant every at in 0..size { is_taken[at] == is_covered(winners, at) }
+    invariant every a in winners {
+      every b in winners { a == b or not overlap(a, b) }
+    }
+
+    invariant every done in ranked[..next] { winners.has(done) or loses(done, winners) }
+
+    prove every winner in winners { prevails(winner, hit) }
     if is_taken[hit.start..hit.end].has(true) { continue }
-    for at in hit.start..hit.end { is_taken[at] = true }
+
+    prove every winner in winners {
+      not is_taken[max(winner.start, hit.start)] or not overlap(winner, hit)
+    }
+
+    prove every winner in winners { not overlap(winner, hit) }
+    is_taken[hit.start..hit.end].fill(true)
     winners.push(hit)
   }
 
