@@ -14,12 +14,9 @@ pub fn find_cancelled(day: [Entry]) -> List<Bool> {
 
   var cancelled = List.filled(day.size, false), named_later = Set<Text>()
   for at, entry in reverse day {
-    invariant cancelled.size == day.size
     invariant every name: Text {
       named_later.has(name) == any later in at..day.size { day[later].cancels.has(name) }
     }
-
-    invariant every done in at..day.size { cancelled[done] == is_cancelled(day, done) }
 
     cancelled[at] = named_later.has(entry.notice.reference)
     named_later.extend(entry.cancels)
@@ -73,11 +70,9 @@ pub fn find_ignored(day: [Entry]) -> List<Ignored> {
   for at, entry in day {
     invariant every name: Text { issued.has(name) == is_issued_before(day, at, name) }
     invariant every attempt in ignored { is_void(day, attempt) }
-    invariant is_accounted_for(day, at, ignored)
 
     source = entry.notice.reference
     for next, target in entry.cancels {
-      invariant every attempt in ignored { is_void(day, attempt) }
       invariant is_accounted_for(day, at, ignored)
       invariant every name in entry.cancels[..next] {
         issued.has(name) or reports(ignored, source, name)

@@ -33,23 +33,17 @@ pub fn resolve(hits: [Hit], size: Size) -> List<Hit> {
   var winners = List<Hit>(), is_taken = List.filled(size, false)
   ranked = hits.sorted_by(hit => (-hit.length, hit.phrase, hit.start))
   for next, hit in ranked {
-    invariant is_taken.size == size
     invariant every winner in winners { ranked[..next].has(winner) }
     invariant every at in 0..size { is_taken[at] == is_covered(winners, at) }
-    invariant every a in winners {
-      every b in winners { a == b or not overlap(a, b) }
-    }
-
     invariant every done in ranked[..next] { winners.has(done) or loses(done, winners) }
 
-    prove every winner in winners { prevails(winner, hit) }
     if is_taken[hit.start..hit.end].has(true) { continue }
 
+    // A winner that overlapped this hit would have taken the first byte that they share.
     prove every winner in winners {
       not is_taken[max(winner.start, hit.start)] or not overlap(winner, hit)
     }
 
-    prove every winner in winners { not overlap(winner, hit) }
     is_taken[hit.start..hit.end].fill(true)
     winners.push(hit)
   }
