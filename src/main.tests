@@ -166,3 +166,16 @@ test "a reader that goes away ends the tool with 141" with scenarios {
     expect process.wait_for_exit(1m) == 141
   })
 }
+
+const example_phrases: [u8] = embed "../examples/phrases.txt"
+const example_day: [u8] = embed "../examples/day.txt"
+
+test "the README's example" with scenarios {
+  with_tool(() => {
+    write_file("phrases", example_phrases)
+    outcome = run_command("-p phrases", input: example_day)
+    expect outcome.exit_code == 0
+    expect listed(outcome)
+      == ["CLOSURE A103", "HAZARD A102", "ADVISORY A101", "HAZARD B202", "ADVISORY B203"]
+  })
+}

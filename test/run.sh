@@ -28,3 +28,9 @@ expect_text err 'no such file or folder'
 
 expect_exit 0 "$PROGRAM" --help
 expect_text out usage
+
+# A full disk mustn't pass for a finished list.
+if [ -w /dev/full ]; then
+  expect_exit 3 sh -c '"$PROGRAM" -p phrases day > /dev/full'
+  expect_text err 'the list is incomplete'
+fi

@@ -1,0 +1,28 @@
+# Each line is "closure:", "hazard:", "advisory:" or "cancel:", and then a phrase.
+# Phrases match whole words, so list each form of a word that people write.
+closure: clsd
+closure: closed
+closure: closure
+
+hazard: crane
+hazard: cranes
+hazard: bird
+hazard: birds
+hazard: obstacle
+hazard: ice
+hazard: work in progress
+hazard: wip
+
+# These are longer than the phrases that they overlap, so they overrule them.
+advisory: no longer closed
+advisory: no longer clsd
+advisory: crane removed
+advisory: do not cancel
+advisory: does not cancel
+
+# The reference of the cancelled notice comes straight after one of these.
+cancel: cancel
+cancel: cancels
+cancel: cancel notice
+cancel: cancels notice
+cancel: cnl
