@@ -25,3 +25,23 @@
 5. A closure is never played down because the notice also mentions something milder elsewhere.
 6. Each airfield's notices are shown together, with the strongest class first.
 7. If a line of the input can't be read, I'm told, and never given a list that only looks complete.
+
+## Other rules
+- A notice that cancels another is itself listed, with the class that its other phrases give it.
+- A cancellation reaches a notice at any airfield.
+- Cancelling a cancellation brings nothing back. Cancelling a notice twice isn't reported.
+- Spaces, `:`, `#` and `(` may stand between a cancellation phrase and its reference. The reference
+  has to be a whole word, apart from closing punctuation, so "cancels A1's limit" leaves A1 alone.
+- A letter next to a digit is a break between words, so "clsd" matches in "RWY27CLSD".
+- A phrase's length is its number of characters, once its case and spacing are evened out. Accents
+  count, so "ferme" doesn't match "fermé".
+- If a phrase overlaps itself, the earlier match counts. A match that has lost to a longer one can't
+  overrule a third.
+- A phrase may be listed twice, and then the first line counts. The list may be empty.
+- References and airfields are compared regardless of case, and printed in capitals.
+- Airfields are in alphabetical order, and notices of one class are in the order of issue. An
+  airfield with no active notice is left out, and an empty list prints "No active notices."
+- A window includes its first and its last minute. One that ends before it starts is a bad line.
+- Both files are UTF-8, and their blank lines are skipped. The notices have no comments, so that a
+  stray `#` can't hide one. A notice with no body is a bad line.
+- A tab in a body is printed as a space, and any other control character as U+FFFD.

@@ -1,3 +1,63 @@
 # notices
 
-Reads a day's aviation notices, and prints them for each airfield.
+Reads a day's free-text aviation notices, and classifies each as a closure, a hazard or an advisory
+by a list of phrases. It removes the cancelled ones, and prints the rest for each airfield, with the
+strongest class first.
+
+Build it with `stet build`, and run it:
+
+    $ tmp/main --phrases examples/phrases.txt examples/day.txt
+    XALD
+      CLOSURE   A103  2027-01-07T09:00Z to 2027-01-07T12:00Z  RWY 09/27 CLSD
+      HAZARD    A102  2027-01-07T06:00Z to PERM               crane erected 300 ft
+      ADVISORY  A101  2027-01-07T06:00Z to 2027-01-07T18:00Z  Fuel from the north apron only
+
+    XBRK
+      HAZARD    B202  2027-01-07T07:00Z to 2027-01-07T10:00Z  bird activity reported
+      ADVISORY  B203  2027-01-07T08:00Z to 2027-01-07T23:59Z  Cancels B201, TWY B no longer closed
+
+With no file of notices, it reads standard input. Add `--at 2027-01-07T13:00Z` to see only the
+notices that are valid at that minute.
+
+| Exit code | Meaning |
+|-|-|
+| 0 | The list was printed. |
+| 1 | The list was printed, but a cancellation had no effect. Standard error says which. |
+| 2 | An option, a file or a line was bad, and nothing was listed. Standard error says where. |
+| 3 | The list couldn't be written in full. |
+
+## The notices
+Write one on each line, **in the order of issue**: its reference, airfield, start, end and body.
+
+    A103 XALD 2027-01-07T09:00Z 2027-01-07T12:00Z RWY 09/27 CLSD
+
+A reference, such as `A103` or `NW-0103/27`, begins with a letter, has a digit, and is used once.
+An airfield is letters and digits. Times are in UTC, and the end may be `PERM`.
+
+## The phrases
+Write one on each line, after `closure:`, `hazard:`, `advisory:` or `cancel:`. A line that begins
+with `#` is a comment. [examples/phrases.txt](examples/phrases.txt) is a list to start from.
+
+- Phrases match whole words, regardless of case and of how many spaces are between them.
+- Where phrases overlap, the longest decides, and a tie goes to the one listed first. That's how
+  `advisory: no longer closed` overrules `closure: closed`. The program knows no other negation.
+- Of the phrases that remain, the strongest gives the class. With none, the notice is an advisory.
+- A `cancel:` phrase cancels the one reference that comes straight after it. To cancel two, write
+  "cancels A101, cancels A102". If the reference is missing, unknown, the notice's own or that of a
+  later notice, that's reported and has no effect.
+
+## What's proved, and what's tested
+These are proved for every input, given the phrases and references that were found in each body:
+
+- The list has exactly the notices that no later notice cancels and, with `--at`, whose window covers
+  that time. So a cancellation of an unknown or later notice removes nothing.
+- The list is in order of airfield, and within an airfield, of class.
+- The cancellations that are picked out for a warning are exactly those whose reference belongs to no
+  earlier notice.
+- No two matches that count overlap, and a match is only set aside for one that counts, overlaps it
+  and is longer, or is as long and isn't listed later.
+- The choice among a notice's classes gives the strongest, or advisory if it has none.
+
+The rest is only tested: reading the files, finding phrases and references in a body, passing the
+matches on to those choices, the reason that a warning gives, and printing. The tests include a
+comparison of the whole command with a slow model on random days, and a run on 200,000 notices.
