@@ -10,9 +10,8 @@ import ./overlaps { Hit }
 
 const max_char_bytes = 4
 
-// The punctuation around the reference that follows a cancellation phrase.
+// What may come between a cancellation phrase and its reference, and what ends that word.
 const before_reference = ascii_set(" :#(")
-const after_reference = ascii_set(".:)!")
 const word_end = ascii_set(" ,;")
 
 // The class with the lowest rank is the strongest.
@@ -94,7 +93,8 @@ fn strongest(classes: [Class]) -> Class {
 // time limit" doesn't remove A1.
 fn leading_reference(text: Str) -> Text? {
   (word, _) = text[text.skip(0, before_reference)..].cut_in(word_end)
-  notices.parse_reference(word.trim_chars(after_reference))
+  (reference, _) = unicode.split_suffix_where(word, char => char is '.' | ':' | ')' | '!')
+  notices.parse_reference(reference)
 }
 
 pub fn PhraseList.read(self, body: Str) -> Reading {

@@ -56,6 +56,7 @@ test "a cancellation phrase names the reference that follows it" {
 test "a reference that's only mentioned isn't cancelled" {
   expect cancels_of("cancel A1, A2 still applies") == ["A1"]
   expect cancels_of(each("see A1", "may cancel. A1 applies", "cancel A1's limit")).is_empty()
+  expect cancels_of(each("may cancel.A1 applies", "(may cancel)A1 applies")).is_empty()
   expect cancels_of(each("does not cancel A1", "does not cancel notice A1")).is_empty()
 }
 
