@@ -6,6 +6,7 @@ const shown = "2027-01-07T06:00Z to 2027-01-07T18:00Z"
 
 const phrase_list = """
   closure: clsd
+  closure: closed
   hazard: crane
   hazard: bird activity
   cancel: cancels
@@ -62,6 +63,37 @@ test "a cancelled notice is removed, and the one that cancels it is shown" with 
     expect listed(classify(day_of(["RWY CLSD", "cancels A1, crane remains"]))) == ["HAZARD A2"]
     expect listed(classify("A1 XALD {window} RWY CLSD\nB1 XBRK {window} cancels A1"))
       == ["ADVISORY B1"]
+  })
+}
+
+// Makes a day whose A1 and A2 are closures, and whose next notices have these bodies.
+fn after_closures(bodies: List<Text>) -> Text {
+  day_of((["RWY 09 CLSD", "TWY B closed"] + bodies).map(body => body[..]))
+}
+
+test "a list of references is cancelled whole" with scenarios {
+  with_tool(() => {
+    expect classify(after_closures(["Cancels A1 and A2"]))
+      == CommandResult { stdout: "XALD\n  ADVISORY  A3  {shown}  Cancels A1 and A2\n" }
+  })
+}
+
+test "each reference of a list is judged alone" with scenarios {
+  day = """
+    A1 XALD {window} RWY 09 CLSD
+    A2 XALD {window} TWY B closed
+    B1 XBRK {window} crane erected 300 ft
+    A3 XALD {window} CANCELS a1,A9, AND b1 & A4 A3; works complete
+    A4 XALD {window} Apron closed
+    """
+  with_tool(() => {
+    outcome = classify(day)
+    expect listed(outcome) == ["CLOSURE A2", "CLOSURE A4", "ADVISORY A3"] and outcome.exit_code == 1
+    expect outcome.stderr.lines() == [
+      "notices: A3 can't cancel A3, which is its own reference",
+      "notices: A3 can't cancel A4, which was issued after it",
+      "notices: A3 can't cancel A9, which is unknown",
+    ]
   })
 }
 
