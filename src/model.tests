@@ -7,10 +7,12 @@ import ./main
 // There are few words, so phrases often overlap and tie. Some are parts of others.
 const vocabulary: List<Text> = ["ice", "rwy", "fermé", "service"]
 const classes: List<Text> = ["closure", "hazard", "advisory"]
+const separators: List<Text> = [",", "&", "and"]
+const marks: List<Text> = [",", ";", ".", "!", "(", ")", ":"]
 const airfields: List<Text> = ["XALD", "XBRK"]
 
 data Phrase { label: Text, words: List<Text> }
-data Notice { reference: Text, airfield: Text, start: Int, end: Int, words: List<Text> }
+data Notice { reference: Text, airfield: Text, start: Int, end: Int, words: List<Text>, body: Text }
 data Found { phrase: Phrase, start: Int, end: Int }
 
 fn pick(edit rng: random.Rng, choices: [Text]) -> Text { choices[rng.below(choices.size)] }
@@ -20,13 +22,48 @@ fn draw_phrase(edit rng: random.Rng) -> Phrase {
   Phrase { label, words: List.filled_by(1 + rng.below(3), _ => pick(edit rng, vocabulary)) }
 }
 
-fn draw_notice(edit rng: random.Rng, reference: Str) -> Notice {
-  words = List.filled_by(1 + rng.below(9), _ => {
-    if rng.below(4) == 0 { "a{rng.below(7)}" } else { pick(edit rng, vocabulary) }
-  })
+fn draw_list(edit rng: random.Rng) -> List<Text> {
+  var words: List<Text> = ["a{rng.below(7)}"]
+  for _ in 0..rng.below(4) {
+    for _ in 0..rng.below(3) { words.push(pick(edit rng, separators)) }
+    words.push("a{rng.below(7)}")
+  }
 
+  words
+}
+
+// A mark counts as a word here. Phrases and lists are drawn whole, so that they often meet.
+fn draw_words(edit rng: random.Rng, phrases: [Phrase]) -> List<Text> {
+  var words = List<Text>()
+  for _ in 0..=rng.below(9) {
+    match rng.below(8) {
+      0 | 1 => words.append(draw_list(edit rng))
+      2 | 3 => words.push(pick(edit rng, marks + separators))
+      4 | 5 if not phrases.is_empty() => words.extend(phrases[rng.below(phrases.size)].words)
+      else => words.push(pick(edit rng, vocabulary))
+    }
+  }
+
+  words
+}
+
+// The notices are written in capitals, and the phrases aren't. Some spaces by marks are left out.
+fn draw_body(edit rng: random.Rng, words: [Text]) -> Text {
+  var body = words[0]
+  for at in 1..words.size {
+    may_touch = ",&;(".contains(words[at - 1]) or ",&;.!):".contains(words[at])
+    body += if may_touch and rng.below(2) == 0 { words[at] } else { " {words[at]}" }
+  }
+
+  body.upper_ascii().replace("é", "É")
+}
+
+fn draw_notice(edit rng: random.Rng, reference: Str, phrases: [Phrase]) -> Notice {
+  words = draw_words(edit rng, phrases)
+  body = draw_body(edit rng, words)
+  airfield = pick(edit rng, airfields)
   start = rng.below(3)
-  Notice { reference, airfield: pick(edit rng, airfields), start, end: start + rng.below(3), words }
+  Notice { reference, airfield, start, end: start + rng.below(3), words, body }
 }
 
 // Takes the longest match that's still free, the first listed among equals, until none is left.
@@ -55,18 +92,32 @@ fn class_of(notice: Notice, phrases: [Phrase]) -> Text {
   classes.first_where(class => labels.has(class)) else "advisory"
 }
 
-// Returns the word after each cancellation phrase, or "" if it isn't a reference.
+fn is_reference(word: Str) -> Bool { word.bytes.any(byte => byte.is_digit()) }
+
+// Takes the words on one side of a cancellation phrase, nearest first, and returns the references
+// that it cancels, or just "" if it has none.
+fn cancelled_among(words: [Text], set_off_by: Str) -> List<Text> {
+  if words.is_empty() or not is_reference(words[0]) { return [""] }
+
+  var size = 1
+  for end in 1..=words.size {
+    is_list = words[..end].all(word => is_reference(word) or separators.has(word))
+    if is_list and is_reference(words[end - 1]) { size = end }
+  }
+
+  is_set_off = size == words.size or set_off_by.contains(words[size])
+  words[..if is_set_off { size } else { 1 }].filter(is_reference).map(word => word.upper_ascii())
+}
+
 fn targets(notice: Notice, phrases: [Phrase]) -> List<Text> {
-  matches(notice.words, phrases).filter(found => found.phrase.label == "cancel").map(found => {
-    word = notice.words.get(found.end) else ""
-    if word.starts_with("a") { word.upper_ascii() } else { "" }
+  matches(notice.words, phrases).filter(found => found.phrase.label == "cancel").flat_map(found => {
+    after = notice.words[found.end..]
+    first = after.find_where(word => word != ":" and word != "(") else after.size
+    cancelled_among(after[first..], ",;.!)")
   })
 }
 
 fn hour(number: Int) -> Text { "2027-01-07T0{number}:00Z" }
-
-// The notices are written in capitals, and the phrases aren't.
-fn body(notice: Notice) -> Text { notice.words.join(" ").upper_ascii().replace("é", "É") }
 
 fn expected_list(day: [Notice], phrases: [Phrase], at: Int?) -> Text {
   var sections = List<Text>()
@@ -78,7 +129,7 @@ fn expected_list(day: [Notice], phrases: [Phrase], at: Int?) -> Text {
         if day[index + 1..].any(later => targets(later, phrases).has(notice.reference)) { continue }
         if at is some(now) and (now < notice.start or now > notice.end) { continue }
         rows += "  {class.upper_ascii().pad_end(8)}  {notice.reference}"
-        rows += "  {hour(notice.start)} to {hour(notice.end)}  {body(notice)}\n"
+        rows += "  {hour(notice.start)} to {hour(notice.end)}  {notice.body}\n"
       }
     }
 
@@ -114,13 +165,13 @@ fn expected_warnings(day: [Notice], phrases: [Phrase]) -> Text {
 test "the command agrees with the model" (seed: u32) with scenarios {
   var rng = random.new(seed), references = List.filled_by(rng.below(7), number => "A{number}")
   rng.shuffle(edit references)
-  day = references.map(reference => draw_notice(edit rng, reference))
   phrases = List.filled_by(rng.below(10), _ => draw_phrase(edit rng))
+  day = references.map(reference => draw_notice(edit rng, reference, phrases))
   at: Int? = if rng.below(2) == 0 { none } else { rng.below(5) }
 
   list = phrases.map(phrase => "{phrase.label}: {phrase.words.join(" ")}\n").join("")
   input = day.map(notice => {
-    "{notice.reference} {notice.airfield} {hour(notice.start)} {hour(notice.end)} {body(notice)}\n"
+    "{notice.reference} {notice.airfield} {hour(notice.start)} {hour(notice.end)} {notice.body}\n"
   })
 
   arguments = if at is some(now) { "-p list --at {hour(now)}" } else { "-p list" }
