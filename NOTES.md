@@ -1,21 +1,10 @@
 # Notes
 
 ## Open questions about the spec
-1. **Which phrase decides when two match without overlapping?** The summary says that the longest
-   phrase wins, but the rule itself speaks only of phrases that overlap. Here length settles only
-   overlaps, and the strongest class among the remaining phrases decides. Otherwise "RWY CLSD due to
-   bird activity" would be a mere hazard.
-2. **When was a notice issued?** A notice has no time of issue, so the order of the file is taken as
-   the order of issue. References and validity windows play no part in it.
-3. **Does the validity window decide what's active?** Only if the dispatcher gives a time with
-   `--at`. Without it, the whole day's notices are shown, and the clock is never read.
-4. **Does a cancellation wait for its own window?** No: the spec says that a cancelled notice never
-   appears as active. So a cancellation that's valid from 18:00 also removes its target at 12:00.
-5. **Does a phrase match inside a word?** No, or "ice" would make a hazard of every "service". The
-   price is that "crane" doesn't match "cranes", so the list has to give both.
+None.
 
 ## Rules that must always hold
-1. A cancelled notice never appears as active.
+1. A notice that a later one cancels, alone or in a list, never appears as active.
 2. No other notice goes missing: each is shown once, unless `--at` is outside its window. One that
    matches no phrase is shown as an advisory.
 3. A cancellation that names an unknown reference, or a notice issued after it, is reported and has
@@ -27,11 +16,22 @@
 7. If a line of the input can't be read, I'm told, and never given a list that only looks complete.
 
 ## Other rules
+- Length settles only phrases that overlap. Among the rest the strongest class decides, so "RWY CLSD
+  due to bird activity" is a closure.
+- The order of the file is the order of issue. References and validity windows play no part in it.
+- A validity window decides what's active only with `--at`. Without it, the whole day's notices are
+  shown, and the clock is never read.
+- A cancellation doesn't wait for its own window. One that's valid from 18:00 also removes its
+  target at 12:00.
+- A phrase doesn't match inside a word, so "ice" isn't found in "service", nor "crane" in "cranes".
 - A notice that cancels another is itself listed, with the class that its other phrases give it.
 - A cancellation reaches a notice at any airfield.
 - Cancelling a cancellation brings nothing back. Cancelling a notice twice isn't reported.
-- Spaces, `:`, `#` and `(` may stand between a cancellation phrase and its reference. The reference
-  has to be a whole word, apart from closing punctuation, so "cancels A1's limit" leaves A1 alone.
+- Spaces, `:`, `#` and `(` may stand between a `cancel:` phrase and its first reference. That has to
+  be a whole word, apart from closing punctuation, so "cancels A1's limit" leaves A1 alone. A space,
+  `,`, `;` or `&` ends that word.
+- A list's other references are whole runs of letters, digits, `/` and `-`. "A2's" and "A2.5" aren't
+  references, so a list ends before them.
 - A letter next to a digit is a break between words, so "clsd" matches in "RWY27CLSD".
 - A phrase's length is its number of characters, once its case and spacing are evened out. Accents
   count, so "ferme" doesn't match "fermé".

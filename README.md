@@ -42,9 +42,18 @@ with `#` is a comment. [examples/phrases.txt](examples/phrases.txt) is a list to
 - Where phrases overlap, the longest decides, and a tie goes to the one listed first. That's how
   `advisory: no longer closed` overrules `closure: closed`. The program knows no other negation.
 - Of the phrases that remain, the strongest gives the class. With none, the notice is an advisory.
-- A `cancel:` phrase cancels the one reference that comes straight after it. To cancel two, write
-  "cancels A101, cancels A102". If the reference is missing, unknown, the notice's own or that of a
-  later notice, that's reported and has no effect.
+
+## Cancellations
+A `cancel:` phrase cancels the reference that comes straight after it.
+
+That reference may be one end of a list: references separated only by spaces, commas, `&` or "and".
+The longest such list is cancelled whole if it's set off at its far end, spaces aside. Otherwise
+only the reference next to the phrase is cancelled.
+
+- After a `cancel:` phrase, the list has to be followed by the end of the body or one of `, ; . ! )`.
+
+If a reference is missing, unknown, the notice's own or that of a later notice, that's reported and
+has no effect. The others in its list still take effect.
 
 ## What's proved, and what's tested
 These are proved for every input, given the phrases and references that were found in each body:

@@ -5,14 +5,10 @@
 import unicode
 import extra/multi_search
 import ./lines { BadLine, BadLines, Refusal }
-import ./notices
 import ./overlaps { Hit }
+import ./wording
 
 const max_char_bytes = 4
-
-// What may come between a cancellation phrase and its reference, and what ends that word.
-const before_reference = ascii_set(" :#(")
-const word_end = ascii_set(" ,;")
 
 // The class with the lowest rank is the strongest.
 pub table Class | rank: Int {
@@ -89,23 +85,16 @@ fn strongest(classes: [Class]) -> Class {
   classes.min_by(class => class.rank) else :advisory
 }
 
-// Returns the reference that `text` begins with. It has to be a whole word, so that "cancels A1's
-// time limit" doesn't remove A1.
-fn leading_reference(text: Str) -> Text? {
-  (word, _) = text[text.skip(0, before_reference)..].cut_in(word_end)
-  (reference, _) = unicode.split_suffix_where(word, char => char is '.' | ':' | ')' | '!')
-  notices.parse_reference(reference)
-}
-
 pub fn PhraseList.read(self, body: Str) -> Reading {
   text = fold(body)
   var classes = List<Class>(), cancels = Set<Text>(), lacks_reference = false
   for hit in overlaps.resolve(@find_all(text), text.size) {
     match @phrases[hit.phrase].meaning {
       :class(class) => classes.push(class)
-      :cancel => match leading_reference(text[hit.end..]) {
-        some(target) => cancels.add(target)
-        none => lacks_reference = true
+      :cancel => {
+        targets = wording.cancelled_at_start(text[hit.end..])
+        if targets.is_empty() { lacks_reference = true }
+        cancels.extend(targets)
       }
     }
   }

@@ -60,6 +60,31 @@ test "a reference that's only mentioned isn't cancelled" {
   expect cancels_of(each("does not cancel A1", "does not cancel notice A1")).is_empty()
 }
 
+test "a list that's set off at its far end is cancelled whole" {
+  between = each(" ", ",", "&", " & ", " AND ", ", and ", " ,, and&")
+  end = each(
+    "",
+    ", RWY open",
+    ";B9",
+    ". B9",
+    ".RWY open",
+    " .",
+    "!",
+    ")",
+    ", and",
+    ", B9's limit stays",
+  )
+  expect cancels_of("cancel: (A1{between}A2{between}A3{end}") == ["A1", "A2", "A3"]
+}
+
+test "of any other list, only the nearest reference is cancelled" {
+  end = each(" stay", " and", " &", ": see below", "?", "(TWY B)", " and the rest.", " and B9's")
+  expect cancels_of("cancel A1, A2, A3{end}") == ["A1"]
+  expect cancels_of("cancel A1{each(" or ", "; ", ". ", " + ", " and #", " sand ")}A2") == ["A1"]
+  expect cancels_of("cancel A1 and A2{each("'s", "’s", ".5", "/", "é")}") == ["A1"]
+  expect cancels_of("cancel{each(",", " and", " &")} A1").is_empty()
+}
+
 test "any body can be read" (body: Text, phrase: Text) {
   list = parse("{each("hazard", "cancel")}: {phrase}") catch _ { parse("hazard: é") }
   _ = list.read("{body}{phrase} {phrase}{body}")
