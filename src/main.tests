@@ -16,6 +16,12 @@ fn with_tool(scene: fn()) {
   scenarios.run(main, autostart: false, files: [("phrases", phrase_list)], scene)
 }
 
+// The same, with phrases whose reference comes before them too.
+fn with_both_kinds(scene: fn()) {
+  more = "cancelled: cancelled\ncancelled: are cancelled\nadvisory: not cancelled"
+  scenarios.run(main, autostart: false, files: [("phrases", "{phrase_list}\n{more}")], scene)
+}
+
 // Runs the command with these notices as its standard input.
 fn classify(day: Str) -> CommandResult { run_command("-p phrases", input: day) }
 
@@ -93,6 +99,30 @@ test "each reference of a list is judged alone" with scenarios {
       "notices: A3 can't cancel A3, which is its own reference",
       "notices: A3 can't cancel A4, which was issued after it",
       "notices: A3 can't cancel A9, which is unknown",
+    ]
+  })
+}
+
+test "a reference may come before its phrase, alone or in a list" with scenarios {
+  with_both_kinds(() => {
+    alone = classify(after_closures(["A2 cancelled"]))
+    expect listed(alone) == ["CLOSURE A1", "ADVISORY A3"] and alone.exit_code == 0
+
+    list = classify(after_closures(["crane", "Works complete, A1, a2 and A3 are cancelled."]))
+    expect listed(list) == ["ADVISORY A4"] and list.exit_code == 0
+  })
+}
+
+test "a phrase with no reference before it is reported once for each notice" with scenarios {
+  with_both_kinds(() => {
+    day = after_closures(["Airshow cancelled", "Tour cancelled, race cancelled, cancels all"])
+    outcome = classify(day)
+    expect listed(outcome) == ["CLOSURE A1", "CLOSURE A2", "ADVISORY A3", "ADVISORY A4"]
+    expect outcome.exit_code == 1
+    expect outcome.stderr.lines() == [
+      "notices: A3 has a cancellation phrase with no reference before it",
+      "notices: A4 has a cancellation phrase with no reference after it",
+      "notices: A4 has a cancellation phrase with no reference before it",
     ]
   })
 }
