@@ -18,7 +18,7 @@ data Found { phrase: Phrase, start: Int, end: Int }
 fn pick(edit rng: random.Rng, choices: [Text]) -> Text { choices[rng.below(choices.size)] }
 
 fn draw_phrase(edit rng: random.Rng) -> Phrase {
-  label = pick(edit rng, classes + ["cancel"])
+  label = pick(edit rng, classes + ["cancel", "cancelled"])
   Phrase { label, words: List.filled_by(1 + rng.below(3), _ => pick(edit rng, vocabulary)) }
 }
 
@@ -92,6 +92,10 @@ fn class_of(notice: Notice, phrases: [Phrase]) -> Text {
   classes.first_where(class => labels.has(class)) else "advisory"
 }
 
+fn labeled(notice: Notice, phrases: [Phrase], label: Str) -> List<Found> {
+  matches(notice.words, phrases).filter(found => found.phrase.label == label)
+}
+
 fn is_reference(word: Str) -> Bool { word.bytes.any(byte => byte.is_digit()) }
 
 // Takes the words on one side of a cancellation phrase, nearest first, and returns the references
@@ -109,12 +113,22 @@ fn cancelled_among(words: [Text], set_off_by: Str) -> List<Text> {
   words[..if is_set_off { size } else { 1 }].filter(is_reference).map(word => word.upper_ascii())
 }
 
-fn targets(notice: Notice, phrases: [Phrase]) -> List<Text> {
-  matches(notice.words, phrases).filter(found => found.phrase.label == "cancel").flat_map(found => {
+fn targets_after(notice: Notice, phrases: [Phrase]) -> List<Text> {
+  labeled(notice, phrases, "cancel").flat_map(found => {
     after = notice.words[found.end..]
     first = after.find_where(word => word != ":" and word != "(") else after.size
     cancelled_among(after[first..], ",;.!)")
   })
+}
+
+fn targets_before(notice: Notice, phrases: [Phrase]) -> List<Text> {
+  labeled(notice, phrases, "cancelled").flat_map(found => {
+    cancelled_among(notice.words[..found.start].reversed(), ",;.!(")
+  })
+}
+
+fn targets(notice: Notice, phrases: [Phrase]) -> List<Text> {
+  targets_after(notice, phrases) + targets_before(notice, phrases)
 }
 
 fn hour(number: Int) -> Text { "2027-01-07T0{number}:00Z" }
@@ -155,8 +169,10 @@ fn expected_warnings(day: [Notice], phrases: [Phrase]) -> Text {
     }
   }
 
-  for notice in day.filter(notice => targets(notice, phrases).has("")) {
-    text += "notices: {notice.reference} has a cancellation phrase with no reference after it\n"
+  for notice in day {
+    start = "notices: {notice.reference} has a cancellation phrase with no reference"
+    if targets_after(notice, phrases).has("") { text += "{start} after it\n" }
+    if targets_before(notice, phrases).has("") { text += "{start} before it\n" }
   }
 
   text
