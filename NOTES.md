@@ -30,8 +30,8 @@ None.
 - Spaces, `:`, `#` and `(` may stand between a `cancel:` phrase and its first reference. That has to
   be a whole word, apart from closing punctuation, so "cancels A1's limit" leaves A1 alone. A space,
   `,`, `;` or `&` ends that word.
-- A list's other references are whole runs of letters, digits, `/` and `-`. "A2's" and "A2.5" aren't
-  references, so a list ends before them.
+- A list's other references, and one before a `cancelled:` phrase, are whole runs of letters, digits,
+  `/` and `-`. "A2's" and "A2.5" aren't references, so a list ends before them.
 - A letter next to a digit is a break between words, so "clsd" matches in "RWY27CLSD".
 - A phrase's length is its number of characters, once its case and spacing are evened out. Accents
   count, so "ferme" doesn't match "fermé".

@@ -35,8 +35,9 @@ A reference, such as `A103` or `NW-0103/27`, begins with a letter, has a digit, 
 An airfield is letters and digits. Times are in UTC, and the end may be `PERM`.
 
 ## The phrases
-Write one on each line, after `closure:`, `hazard:`, `advisory:` or `cancel:`. A line that begins
-with `#` is a comment. [examples/phrases.txt](examples/phrases.txt) is a list to start from.
+Write one on each line, after `closure:`, `hazard:`, `advisory:`, `cancel:` or `cancelled:`. A line
+that begins with `#` is a comment. [examples/phrases.txt](examples/phrases.txt) is a list to start
+from.
 
 - Phrases match whole words, regardless of case and of how many spaces are between them.
 - Where phrases overlap, the longest decides, and a tie goes to the one listed first. That's how
@@ -44,13 +45,15 @@ with `#` is a comment. [examples/phrases.txt](examples/phrases.txt) is a list to
 - Of the phrases that remain, the strongest gives the class. With none, the notice is an advisory.
 
 ## Cancellations
-A `cancel:` phrase cancels the reference that comes straight after it.
+A `cancel:` phrase cancels the reference that comes straight after it. A `cancelled:` phrase
+cancels the one straight before it, with only spaces between.
 
 That reference may be one end of a list: references separated only by spaces, commas, `&` or "and".
 The longest such list is cancelled whole if it's set off at its far end, spaces aside. Otherwise
 only the reference next to the phrase is cancelled.
 
 - After a `cancel:` phrase, the list has to be followed by the end of the body or one of `, ; . ! )`.
+- Before a `cancelled:` phrase, it has to be preceded by the start of the body or one of `, ; . ! (`.
 
 If a reference is missing, unknown, the notice's own or that of a later notice, that's reported and
 has no effect. The others in its list still take effect.

@@ -1,4 +1,4 @@
-# Each line is "closure:", "hazard:", "advisory:" or "cancel:", and then a phrase.
+# Each line is "closure:", "hazard:", "advisory:", "cancel:" or "cancelled:", and then a phrase.
 # Phrases match whole words, so list each form of a word that people write.
 closure: clsd
 closure: closed
@@ -19,6 +19,7 @@ advisory: no longer clsd
 advisory: crane removed
 advisory: do not cancel
 advisory: does not cancel
+advisory: not cancelled
 
 # The reference of the cancelled notice comes straight after one of these.
 cancel: cancel
@@ -26,3 +27,8 @@ cancel: cancels
 cancel: cancel notice
 cancel: cancels notice
 cancel: cnl
+
+# It comes straight before one of these.
+cancelled: cancelled
+cancelled: is cancelled
+cancelled: are cancelled

@@ -5,11 +5,13 @@ import ./phrases { Class, PhraseList, Reading }
 pub data Entry {
   notice: Notice,
   class: Class,
-  cancels: List<Text>,    // the references that it says it cancels, whether or not they exist
-  lacks_reference: Bool,  // it has a cancellation phrase that no reference follows
+  cancels: List<Text>,  // the references that it says it cancels, whether or not they exist
+  lacks_reference_after: Bool,  // it has a `cancel:` phrase with no reference after it
+  lacks_reference_before: Bool,  // it has a `cancelled:` phrase with no reference before it
 }
 
 pub fn interpret(notice: Notice, phrases: PhraseList) -> Entry {
-  Reading { class, cancels, lacks_reference } = phrases.read(notice.body)
-  Entry { notice, class, cancels, lacks_reference }
+  Reading { class, cancels, lacks_reference_after, lacks_reference_before } =
+    phrases.read(notice.body)
+  Entry { notice, class, cancels, lacks_reference_after, lacks_reference_before }
 }

@@ -232,6 +232,19 @@ test "a reader that goes away ends the tool with 141" with scenarios {
 const example_phrases: [u8] = embed "../examples/phrases.txt"
 const example_day: [u8] = embed "../examples/day.txt"
 
+test "the example phrases cancel a notice whose reference comes first" with scenarios {
+  with_tool(() => {
+    write_file("phrases", example_phrases)
+    body = each(
+      "A2 cancelled",
+      "A2 is cancelled",
+      "A2 are cancelled",
+      "A1 is not cancelled; A2 is cancelled",
+    )
+    expect listed(classify(after_closures([body]))) == ["CLOSURE A1", "ADVISORY A3"]
+  })
+}
+
 test "the README's example" with scenarios {
   with_tool(() => {
     write_file("phrases", example_phrases)

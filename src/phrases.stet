@@ -2,6 +2,7 @@
 //
 //     closure: RWY CLSD
 //     cancel: cancels
+//     cancelled: is cancelled
 import unicode
 import extra/multi_search
 import ./lines { BadLine, BadLines, Refusal }
@@ -18,9 +19,14 @@ pub table Class | rank: Int {
 }
 
 // What a body says. `cancels` is sorted, and has no repeats.
-pub data Reading { class: Class, cancels: List<Text>, lacks_reference: Bool }
+pub data Reading {
+  class: Class,
+  cancels: List<Text>,
+  lacks_reference_after: Bool,
+  lacks_reference_before: Bool,
+}
 
-type Meaning = class(Class) | cancel
+type Meaning = class(Class) | cancel | cancelled
 type Phrase { meaning: Meaning, length: Size }
 
 // The searcher's needles are the phrases' folded texts, in the same order.
@@ -31,7 +37,11 @@ pub type PhraseList { phrases: List<Phrase>, searcher: multi_search.Searcher }
 fn fold(text: Str) -> Text { unicode.words(unicode.name_key(text)).join(" ") }
 
 fn parse_meaning(label: Str) -> Meaning? {
-  if label == "cancel" { :cancel } else { :class(try Class.from_name(label)) }
+  match label {
+    "cancel" => :cancel
+    "cancelled" => :cancelled
+    else => :class(try Class.from_name(label))
+  }
 }
 
 pub fn parse(file: [u8]) -> PhraseList {
@@ -41,8 +51,10 @@ pub fn parse(file: [u8]) -> PhraseList {
 
     (label, some(written)) = line.cut(':')
       else fail Refusal { reason: "expected a line such as \"closure: RWY CLSD\"" }
-    meaning = parse_meaning(fold(label))
-      else fail Refusal { reason: "\"{label}\" isn't closure, hazard, advisory or cancel" }
+    meaning = parse_meaning(fold(label)) else fail Refusal {
+      reason: "\"{label}\" isn't closure, hazard, advisory, cancel or cancelled",
+    }
+
     text = fold(written)
     if text.is_empty() { fail Refusal { reason: "the phrase is empty" } }
 
@@ -87,17 +99,28 @@ fn strongest(classes: [Class]) -> Class {
 
 pub fn PhraseList.read(self, body: Str) -> Reading {
   text = fold(body)
-  var classes = List<Class>(), cancels = Set<Text>(), lacks_reference = false
+  var classes = List<Class>(), cancels = Set<Text>()
+  var lacks_reference_after = false, lacks_reference_before = false
   for hit in overlaps.resolve(@find_all(text), text.size) {
     match @phrases[hit.phrase].meaning {
       :class(class) => classes.push(class)
       :cancel => {
         targets = wording.cancelled_at_start(text[hit.end..])
-        if targets.is_empty() { lacks_reference = true }
+        if targets.is_empty() { lacks_reference_after = true }
+        cancels.extend(targets)
+      }
+      :cancelled => {
+        targets = wording.cancelled_at_end(text[..hit.start])
+        if targets.is_empty() { lacks_reference_before = true }
         cancels.extend(targets)
       }
     }
   }
 
-  Reading { class: strongest(classes), cancels: cancels.keys().sorted(), lacks_reference }
+  Reading {
+    class: strongest(classes),
+    cancels: cancels.keys().sorted(),
+    lacks_reference_after,
+    lacks_reference_before,
+  }
 }

@@ -1,7 +1,8 @@
 fn class_of(body: Str, list: [Str]) -> Class { parse(list.join("\n")).read(body).class }
 
 fn cancels_of(body: Str) -> List<Text> {
-  parse("cancel: cancel\ncancel: cancel notice\nadvisory: does not cancel").read(body).cancels
+  list = "cancel: cancel\ncancel: cancel notice\nadvisory: does not cancel\ncancelled: cancelled"
+  parse(list).read(body).cancels
 }
 
 test "a body that matches nothing is an advisory" {
@@ -85,8 +86,27 @@ test "of any other list, only the nearest reference is cancelled" {
   expect cancels_of("cancel{each(",", " and", " &")} A1").is_empty()
 }
 
+test "only spaces may stand between a reference and the phrase after it" {
+  expect cancels_of(each("a1/27 \t CANCELLED", "A1/27cancelled", "note:#A1/27 cancelled"))
+    == ["A1/27"]
+  expect cancels_of("{each("", "A1,", "A1.", "(A1)", "A1 and", "A1's", "éA1", "09/A1")} cancelled")
+    .is_empty()
+}
+
+test "a list before its phrase is cancelled whole only if it's set off" {
+  between = each(" ", ",", "&", ", and ")
+  list = "A1{between}A2{between}A3 cancelled"
+  for start in ["", "done, ", "B9;", "done.", "done! ", "see ( "] {
+    expect cancels_of("{start}{list}") == ["A1", "A2", "A3"]
+  }
+
+  for start in ["see ", "done: ", "done, and ", "& ", "(done) ", "#", "B9 or "] {
+    expect cancels_of("{start}{list}") == ["A3"]
+  }
+}
+
 test "any body can be read" (body: Text, phrase: Text) {
-  list = parse("{each("hazard", "cancel")}: {phrase}") catch _ { parse("hazard: é") }
+  list = parse("{each("hazard", "cancel", "cancelled")}: {phrase}") catch _ { parse("hazard: é") }
   _ = list.read("{body}{phrase} {phrase}{body}")
 }
 
@@ -94,7 +114,10 @@ test "every bad line of the list is reported" {
   expect parse("# a comment\nclsd\n\ndanger: ice\nhazard: \nhazard: 10:00") fails BadLines {
     lines: [
       BadLine { number: 2, reason: "expected a line such as \"closure: RWY CLSD\"" },
-      BadLine { number: 4, reason: "\"danger\" isn't closure, hazard, advisory or cancel" },
+      BadLine {
+        number: 4,
+        reason: "\"danger\" isn't closure, hazard, advisory, cancel or cancelled",
+      },
       BadLine { number: 5, reason: "the phrase is empty" },
     ],
   }

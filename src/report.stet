@@ -40,15 +40,21 @@ table explanation(fault: Fault) -> Str {
   :itself       => "is its own reference"
 }
 
+fn no_reference(entry: Entry, side: Str) -> Text {
+  "{entry.notice.reference} has a cancellation phrase with no reference {side} it"
+}
+
 // Returns a line about each cancellation that had no effect.
 pub fn warnings(day: [Entry]) -> List<Text> {
   ignored = cancellations.find_ignored(day).map(attempt => {
     "{attempt.source} can't cancel {attempt.target}, which {explanation(attempt.fault)}"
   })
 
-  unnamed = day.filter(entry => entry.lacks_reference).map(entry => {
-    "{entry.notice.reference} has a cancellation phrase with no reference after it"
-  })
+  var unnamed = List<Text>()
+  for entry in day {
+    if entry.lacks_reference_after { unnamed.push(no_reference(entry, "after")) }
+    if entry.lacks_reference_before { unnamed.push(no_reference(entry, "before")) }
+  }
 
   ignored + unnamed
 }

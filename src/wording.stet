@@ -3,7 +3,7 @@
 import unicode
 import ./notices
 
-// What may come between a cancellation phrase and its reference, and what ends that word.
+// What may come between a `cancel:` phrase and its reference, and what ends that word.
 const before_reference = ascii_set(" :#(")
 const word_end = ascii_set(" ,;&")
 
@@ -12,6 +12,7 @@ const separators = ascii_set(" ,&")
 
 // What sets a list off from the rest of its sentence.
 const after_list = ascii_set(",;.!)")
+const before_list = ascii_set(",;.!(")
 
 fn is_word_char(char: Char) -> Bool {
   unicode.is_letter(char) or unicode.is_digit(char) or char is '/' | '-'
@@ -55,4 +56,33 @@ pub fn cancelled_at_start(text: Str) -> List<Text> {
 
   mark = rest.trim_start().bytes.first() else return list
   if after_list.has(mark) { list } else { [nearest] }
+}
+
+// Returns the reference that `text` ends with, and the text before it.
+fn trailing_reference(text: Str) -> (Text, Str)? {
+  (before, word) = unicode.split_suffix_where(text, is_word_char)
+  (try notices.parse_reference(word), before)
+}
+
+// Takes the text before a list so far, and returns its previous reference and the text before that.
+fn previous_in_list(text: Str) -> (Text, Str)? {
+  var rest = text.trim_end_chars(separators)
+  while unicode.split_suffix_where(rest, is_word_char) is (before, "and") {
+    rest = before.trim_end_chars(separators)
+  }
+
+  trailing_reference(rest)
+}
+
+// Takes the text before a `cancelled:` phrase, and returns the references that the phrase cancels.
+pub fn cancelled_at_end(text: Str) -> List<Text> {
+  (nearest, before_nearest) = trailing_reference(text.trim_end()) else return []
+  var list: List<Text> = [nearest], rest = before_nearest
+  while previous_in_list(rest) is some((reference, before)) {
+    list.push(reference)
+    rest = before
+  }
+
+  mark = rest.trim_end().bytes.last() else return list
+  if before_list.has(mark) { list } else { [nearest] }
 }
