@@ -127,6 +127,60 @@ test "a phrase with no reference before it is reported once for each notice" wit
   })
 }
 
+test "a cancelling notice that mentions one that stays is reported" with scenarios {
+  with_both_kinds(() => {
+    forward = classify(after_closures(["Cancels A1, A2 remains in force"]))
+    expect listed(forward) == ["CLOSURE A2", "ADVISORY A3"] and forward.exit_code == 1
+    expect forward.stderr == "notices: A3 mentions A2, which was not cancelled\n"
+
+    // The last notice's cancellation phrase is overruled, so its mention raises no doubt.
+    backward = classify(after_closures(["crane", "See A1, A2 cancelled", "A3 not cancelled"]))
+    expect listed(backward) == ["CLOSURE A1", "HAZARD A3", "ADVISORY A4", "ADVISORY A5"]
+    expect backward.stderr == "notices: A4 mentions A1, which was not cancelled\n"
+    expect backward.exit_code == 1
+  })
+}
+
+test "a mention is no doubt if anything in the day cancels its notice" with scenarios {
+  with_tool(() => {
+    bodies: List<Text> = ["Cancels A1 (runway) and A2 (taxiway)", "Cancels A2, RWY27 open"]
+    outcome = classify(after_closures(each(bodies, bodies.reversed())))
+    expect listed(outcome) == ["ADVISORY A3", "ADVISORY A4"] and outcome.exit_code == 0
+  })
+}
+
+test "a mention is a whole run of letters, digits, slashes and hyphens" with scenarios {
+  with_tool(() => {
+    body = each("a2's", "(A2)", "\"A2\"", "x.A2.5", "x_A2")
+    expect classify(after_closures(["cancels A1; {body}"])).stderr
+      == "notices: A3 mentions A2, which was not cancelled\n"
+    expect classify(after_closures(["cancels A1; A22 XA2 ÉA2 A2é A2/27 A2- -A2"])).exit_code == 0
+  })
+}
+
+test "doubts come last, once each and in order, whatever --at is" with scenarios {
+  day = """
+    B1 XALD {window} cancels A2
+    A2 XALD {window} RWY CLSD
+    A10 XALD {window} TWY CLSD
+    Z1 XALD {window} cancels nothing in A2, a10 or a2
+    C1 XALD {window} cancels C1; see B1 and D1
+    D1 XALD {window} crane
+    """
+  with_tool(() => {
+    outcome = run_command(each("-p phrases", "-p phrases --at 2027-01-08T00:00Z"), input: day)
+    expect outcome.exit_code == 1
+    expect outcome.stderr.lines() == [
+      "notices: B1 can't cancel A2, which was issued after it",
+      "notices: C1 can't cancel C1, which is its own reference",
+      "notices: Z1 has a cancellation phrase with no reference after it",
+      "notices: Z1 mentions A10, which was not cancelled",
+      "notices: Z1 mentions A2, which was not cancelled",
+      "notices: C1 mentions B1, which was not cancelled",
+    ]
+  })
+}
+
 test "cancelling a cancellation brings nothing back" with scenarios {
   with_tool(() => {
     expect listed(classify(day_of(["RWY CLSD", "cancels A1", "cancels A2"]))) == ["ADVISORY A3"]
