@@ -131,6 +131,10 @@ fn targets(notice: Notice, phrases: [Phrase]) -> List<Text> {
   targets_after(notice, phrases) + targets_before(notice, phrases)
 }
 
+fn is_cancelled(day: [Notice], index: Int, phrases: [Phrase]) -> Bool {
+  day[index + 1..].any(later => targets(later, phrases).has(day[index].reference))
+}
+
 fn hour(number: Int) -> Text { "2027-01-07T0{number}:00Z" }
 
 fn expected_list(day: [Notice], phrases: [Phrase], at: Int?) -> Text {
@@ -140,7 +144,7 @@ fn expected_list(day: [Notice], phrases: [Phrase], at: Int?) -> Text {
     for class in classes {
       for index, notice in day {
         if notice.airfield != airfield or class_of(notice, phrases) != class { continue }
-        if day[index + 1..].any(later => targets(later, phrases).has(notice.reference)) { continue }
+        if is_cancelled(day, index, phrases) { continue }
         if at is some(now) and (now < notice.start or now > notice.end) { continue }
         rows += "  {class.upper_ascii().pad_end(8)}  {notice.reference}"
         rows += "  {hour(notice.start)} to {hour(notice.end)}  {notice.body}\n"
@@ -173,6 +177,16 @@ fn expected_warnings(day: [Notice], phrases: [Phrase]) -> Text {
     start = "notices: {notice.reference} has a cancellation phrase with no reference"
     if targets_after(notice, phrases).has("") { text += "{start} after it\n" }
     if targets_before(notice, phrases).has("") { text += "{start} before it\n" }
+  }
+
+  for index, notice in day {
+    if targets(notice, phrases).is_empty() { continue }
+    for name in List.filled_by(7, number => "A{number}") {
+      earlier = day[..index].find_where(other => other.reference == name) else continue
+      if notice.words.has(name.lower_ascii()) and not is_cancelled(day, earlier, phrases) {
+        text += "notices: {notice.reference} mentions {name}, which was not cancelled\n"
+      }
+    }
   }
 
   text
