@@ -14,6 +14,7 @@ None.
 5. A closure is never played down because the notice also mentions something milder elsewhere.
 6. Each airfield's notices are shown together, with the strongest class first.
 7. If a line of the input can't be read, I'm told, and never given a list that only looks complete.
+8. When a cancelling notice mentions an earlier one that stays uncancelled, I'm told.
 
 ## Other rules
 - Length settles only phrases that overlap. Among the rest the strongest class decides, so "RWY CLSD
@@ -32,6 +33,8 @@ None.
   `,`, `;` or `&` ends that word.
 - A list's other references, and one before a `cancelled:` phrase, are whole runs of letters, digits,
   `/` and `-`. "A2's" and "A2.5" aren't references, so a list ends before them.
+- Warnings of a missing reference are in the order of issue, with a notice's "after it" straight
+  before its "before it".
 - A letter next to a digit is a break between words, so "clsd" matches in "RWY27CLSD".
 - A phrase's length is its number of characters, once its case and spacing are evened out. Accents
   count, so "ferme" doesn't match "fermé".

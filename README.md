@@ -22,7 +22,7 @@ notices that are valid at that minute.
 | Exit code | Meaning |
 |-|-|
 | 0 | The list was printed. |
-| 1 | The list was printed, but a cancellation had no effect. Standard error says which. |
+| 1 | The list was printed, but a cancellation had no effect or is in doubt. Standard error says which. |
 | 2 | An option, a file or a line was bad, and nothing was listed. Standard error says where. |
 | 3 | The list couldn't be written in full. |
 
@@ -57,6 +57,12 @@ only the reference next to the phrase is cancelled.
 
 If a reference is missing, unknown, the notice's own or that of a later notice, that's reported and
 has no effect. The others in its list still take effect.
+
+If a notice has a cancellation phrase that isn't overruled, and mentions an earlier notice that
+nothing in the day cancels, you're told: "A3 mentions A2, which was not cancelled". A mention is a
+whole run of letters, digits, `/` and `-` that equals the reference, regardless of case. These
+warnings come last, by order of issue and then by the mentioned reference's text. No warning depends
+on `--at`.
 
 ## What's proved, and what's tested
 These are proved for every input, given the phrases and references that were found in each body:

@@ -87,3 +87,61 @@ pub fn find_ignored(day: [Entry]) -> List<Ignored> {
 
   ignored
 }
+
+// The notice `source` has a cancellation phrase and mentions `target`, which stays uncancelled.
+pub data Doubt { source: Text, target: Text }
+
+// Whether the reference is that of a notice before `day[at]` that nothing in the day cancels.
+spec fn stands_before(day: [Entry], at: Int, reference: Str) -> Bool {
+  any earlier in 0..at {
+    day[earlier].notice.reference == reference and not is_cancelled(day, earlier)
+  }
+}
+
+spec fn is_founded(day: [Entry], doubt: Doubt) -> Bool {
+  any at in 0..day.size {
+    day[at].notice.reference == doubt.source
+      and day[at].mentions.has(doubt.target)
+      and stands_before(day, at, doubt.target)
+  }
+}
+
+spec fn raises(doubts: [Doubt], source: Str, target: Str) -> Bool {
+  any doubt in doubts { doubt.source == source and doubt.target == target }
+}
+
+// Whether each mention of an uncancelled, earlier notice in the first `count` entries is raised.
+spec fn raises_all(day: [Entry], count: Int, doubts: [Doubt]) -> Bool {
+  every at in 0..count {
+    every target in day[at].mentions {
+      if stands_before(day, at, target) { raises(doubts, day[at].notice.reference, target) }
+    }
+  }
+}
+
+// Returns the mentions that may have been meant as cancellations, in the order of issue.
+pub fn find_doubts(day: [Entry]) -> List<Doubt> {
+  claim every doubt in result { is_founded(day, doubt) }
+  claim raises_all(day, day.size, result)
+
+  cancelled = find_cancelled(day)
+  var doubts = List<Doubt>(), standing = Set<Text>()
+  for at, entry in day {
+    invariant every name: Text { standing.has(name) == stands_before(day, at, name) }
+    invariant every doubt in doubts { is_founded(day, doubt) }
+
+    source = entry.notice.reference
+    for next, target in entry.mentions {
+      invariant raises_all(day, at, doubts)
+      invariant every name in entry.mentions[..next] {
+        if standing.has(name) { raises(doubts, source, name) }
+      }
+
+      if standing.has(target) { doubts.push(Doubt { source, target }) }
+    }
+
+    if not cancelled[at] { standing.add(source) }
+  }
+
+  doubts
+}

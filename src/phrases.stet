@@ -18,10 +18,11 @@ pub table Class | rank: Int {
   advisory      | 3
 }
 
-// What a body says. `cancels` is sorted, and has no repeats.
+// What a body says. `cancels` and `mentions` are sorted, and have no repeats.
 pub data Reading {
   class: Class,
   cancels: List<Text>,
+  mentions: List<Text>,
   lacks_reference_after: Bool,
   lacks_reference_before: Bool,
 }
@@ -117,9 +118,11 @@ pub fn PhraseList.read(self, body: Str) -> Reading {
     }
   }
 
+  has_cancellation = not cancels.is_empty() or lacks_reference_after or lacks_reference_before
   Reading {
     class: strongest(classes),
     cancels: cancels.keys().sorted(),
+    mentions: if has_cancellation { wording.mentions(text) } else { [] },
     lacks_reference_after,
     lacks_reference_before,
   }

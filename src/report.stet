@@ -44,8 +44,17 @@ fn no_reference(entry: Entry, side: Str) -> Text {
   "{entry.notice.reference} has a cancellation phrase with no reference {side} it"
 }
 
-// Returns a line about each cancellation that had no effect.
+// Returns a line about each cancellation that had no effect, and then about each doubt.
 pub fn warnings(day: [Entry]) -> List<Text> {
+  // There's never silence while a notice that a cancelling one mentions stays in force.
+  claim every at in 0..day.size {
+    every earlier in 0..at {
+      if result.is_empty() and day[at].mentions.has(day[earlier].notice.reference) {
+        cancellations.is_cancelled(day, earlier)
+      }
+    }
+  }
+
   ignored = cancellations.find_ignored(day).map(attempt => {
     "{attempt.source} can't cancel {attempt.target}, which {explanation(attempt.fault)}"
   })
@@ -56,5 +65,9 @@ pub fn warnings(day: [Entry]) -> List<Text> {
     if entry.lacks_reference_before { unnamed.push(no_reference(entry, "before")) }
   }
 
-  ignored + unnamed
+  doubts = cancellations.find_doubts(day).map(doubt => {
+    "{doubt.source} mentions {doubt.target}, which was not cancelled"
+  })
+
+  ignored + unnamed + doubts
 }

@@ -1,5 +1,5 @@
-// Which references the words around a cancellation phrase name. Each text here is part of a folded
-// body, so it's in lower case, and its only whitespace is the space.
+// Which references a body cancels or mentions. Each text here is part of a folded body, so it's in
+// lower case, and its only whitespace is the space.
 import unicode
 import ./notices
 
@@ -85,4 +85,13 @@ pub fn cancelled_at_end(text: Str) -> List<Text> {
 
   mark = rest.trim_end().bytes.last() else return list
   if before_list.has(mark) { list } else { [nearest] }
+}
+
+// Returns the references that stand anywhere in the text, sorted and with no repeats.
+pub fn mentions(text: Str) -> List<Text> {
+  words = unicode.split_where(text, char => not is_word_char(char))
+  var references = words.filter_map(notices.parse_reference)
+  references.sort()
+  references.dedup()
+  references
 }
