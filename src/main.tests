@@ -299,6 +299,15 @@ test "the example phrases cancel a notice whose reference comes first" with scen
   })
 }
 
+test "the example phrases know a denied or promised cancellation" with scenarios {
+  with_tool(() => {
+    write_file("phrases", example_phrases)
+    phrase = each("don't cancel", "will cancel", "not cancelled")
+    outcome = classify(after_closures(["A2 {phrase}{each("", " notice")} A1"]))
+    expect listed(outcome) == ["CLOSURE A1", "CLOSURE A2", "ADVISORY A3"] and outcome.exit_code == 0
+  })
+}
+
 test "the README's example" with scenarios {
   with_tool(() => {
     write_file("phrases", example_phrases)
