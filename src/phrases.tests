@@ -122,3 +122,22 @@ test "every bad line of the list is reported" {
     ],
   }
 }
+
+const example_list: [u8] = embed "../examples/phrases.txt"
+
+// An advisory has to outdo each cancellation phrase that it overlaps, including any that's added.
+test "no form of \"cancel\" in the example list survives a denial or a promise" {
+  list = parse(example_list)
+  word = each("do not", "does not", "will not", "will", "don't", "doesn't", "won't")
+  before = word.replace("'", each("'", "’"))
+  forms = example_list.utf8_lossy()
+    .lines()
+    .filter_map(line => line.strip_prefix("cancel: "))
+    .filter(form => form.cut(' ').0 == "cancel")
+    .map(form => "{form} A1")
+  expect not forms.is_empty()
+  for form in forms {
+    expect list.read(form).cancels == ["A1"]
+    expect list.read("{before} {form}") == list.read("")
+  }
+}
