@@ -19,7 +19,22 @@ advisory: no longer clsd
 advisory: crane removed
 advisory: do not cancel
 advisory: does not cancel
+advisory: doesn't cancel
+advisory: doesn’t cancel
+advisory: will not cancel
 advisory: not cancelled
+
+# These are shorter than "cancel notice", so each needs a second form to overrule that.
+advisory: don't cancel
+advisory: don't cancel notice
+advisory: don’t cancel
+advisory: don’t cancel notice
+advisory: won't cancel
+advisory: won't cancel notice
+advisory: won’t cancel
+advisory: won’t cancel notice
+advisory: will cancel
+advisory: will cancel notice
 
 # The reference of the cancelled notice comes straight after one of these.
 cancel: cancel
