@@ -24,3 +24,30 @@ awk 'BEGIN {
 }' > long
 "$PROGRAM" -p phrases long > out
 grep -q '^  HAZARD ' out
+
+# One list of 200,000 closures, which a last notice begins and ends with the given words.
+printf 'cancelled: cancelled\n' >> phrases
+list_between() {
+  awk -v first="$1" -v last="$2" 'BEGIN {
+    for (i = 0; i < 200000; i++) print "A" i, "XALD 2027-01-07T06:00Z PERM RWY CLSD"
+    printf "B1 XALD 2027-01-07T06:00Z PERM %s A0", first
+    for (i = 1; i < 200000; i++) printf ", A%d", i
+    print "", last
+  }' > list
+}
+
+list_between cancels .
+"$PROGRAM" -p phrases list > out
+[ "$(grep -c '^  ' out)" = 1 ]
+
+list_between done, cancelled
+"$PROGRAM" -p phrases list > out
+[ "$(grep -c '^  ' out)" = 1 ]
+
+# The list isn't set off, so all but its first notice stay, and each is reported.
+list_between cancels remain
+code=0
+"$PROGRAM" -p phrases list > out 2> err || code=$?
+[ "$code" = 1 ]
+[ "$(grep -c '^  CLOSURE ' out)" = 199999 ]
+[ "$(grep -c 'which was not cancelled$' err)" = 199999 ]
