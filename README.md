@@ -64,6 +64,30 @@ whole run of letters, digits, `/` and `-` that equals the reference, regardless 
 warnings come last, by order of issue and then by the mentioned reference's text. No warning depends
 on `--at`.
 
+### The limits of these rules
+They go by punctuation and not by meaning, so read the warnings. With the example phrases:
+
+| Body | Cancels | Doubts |
+|-|-|-|
+| Cancels A1, A2 and A3. | A1, A2, A3 | |
+| Works complete, A1 and A2 are cancelled | A1, A2 | |
+| Cancels A1, A2 remains in force | A1 | A2 |
+| Cancels A1 and A2 from noon | A1 | A2 |
+| Cancels A1 (runway) and A2 (taxiway) | A1 | A2 |
+| Update: A1 and A2 cancelled | A2 | A1 |
+| A1 has been cancelled | | A1 |
+
+Some wording goes wrong **with no warning**:
+- A list that's set off is cancelled whatever the rest says. "Cancels A1, A2, however, remains"
+  removes A2.
+- A denial or a promise works only if the phrase list has an advisory that overrules the
+  cancellation phrase. The example list has "don't cancel" and "will cancel", but "may cancel A1"
+  removes A1.
+- A notice with no cancellation phrase, such as "A1 withdrawn", cancels nothing and raises no doubt.
+
+A range isn't understood. "Cancels A1-A3" and "Cancels A1/A2" each name one unknown reference, and
+are reported as that.
+
 ## What's proved, and what's tested
 These are proved for every input, given the phrases and references that were found in each body:
 
@@ -72,10 +96,13 @@ These are proved for every input, given the phrases and references that were fou
 - The list is in order of airfield, and within an airfield, of class.
 - The cancellations that are picked out for a warning are exactly those whose reference belongs to no
   earlier notice.
+- The mentions that are picked out as doubts are exactly those of an earlier notice that nothing in
+  the day cancels. While there's one, there's a warning to print.
 - No two matches that count overlap, and a match is only set aside for one that counts, overlaps it
   and is longer, or is as long and isn't listed later.
 - The choice among a notice's classes gives the strongest, or advisory if it has none.
 
-The rest is only tested: reading the files, finding phrases and references in a body, passing the
-matches on to those choices, the reason that a warning gives, and printing. The tests include a
-comparison of the whole command with a slow model on random days, and a run on 200,000 notices.
+The rest is only tested: reading the files, finding phrases, references, lists and mentions in a
+body, passing the matches on to those choices, the wording and order of the warnings, and printing.
+The tests include a comparison of the whole command with a slow model on random days, and runs on
+200,000 notices.
