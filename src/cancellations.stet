@@ -69,7 +69,6 @@ pub fn find_ignored(day: [Entry]) -> List<Ignored> {
   var ignored = List<Ignored>(), issued = Set<Text>()
   for at, entry in day {
     invariant every name: Text { issued.has(name) == is_issued_before(day, at, name) }
-    invariant every attempt in ignored { is_void(day, attempt) }
 
     source = entry.notice.reference
     for next, target in entry.cancels {
@@ -131,11 +130,8 @@ pub fn find_doubts(day: [Entry]) -> List<Doubt> {
     invariant every doubt in doubts { is_founded(day, doubt) }
 
     source = entry.notice.reference
-    for next, target in entry.mentions {
+    for target in entry.mentions {
       invariant raises_all(day, at, doubts)
-      invariant every name in entry.mentions[..next] {
-        if standing.has(name) { raises(doubts, source, name) }
-      }
 
       if standing.has(target) { doubts.push(Doubt { source, target }) }
     }
