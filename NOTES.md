@@ -31,8 +31,8 @@ None.
 - Spaces, `:`, `#` and `(` may stand between a `cancel:` phrase and its first reference. That has to
   be a whole word, apart from closing punctuation, so "cancels A1's limit" leaves A1 alone. A space,
   `,`, `;` or `&` ends that word.
-- A list's other references, and one before a `cancelled:` phrase, are whole runs of letters, digits,
-  `/` and `-`. "A2's" and "A2.5" aren't references, so a list ends before them.
+- A list's other references, and one before a `cancelled:` phrase, are whole runs of letters,
+  digits, `/` and `-`. "A2's" and "A2.5" aren't references, so a list ends before them.
 - Warnings of a missing reference are in the order of issue, with a notice's "after it" straight
   before its "before it".
 - A letter next to a digit is a break between words, so "clsd" matches in "RWY27CLSD".

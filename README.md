@@ -52,8 +52,10 @@ That reference may be one end of a list: references separated only by spaces, co
 The longest such list is cancelled whole if it's set off at its far end, spaces aside. Otherwise
 only the reference next to the phrase is cancelled.
 
-- After a `cancel:` phrase, the list has to be followed by the end of the body or one of `, ; . ! )`.
-- Before a `cancelled:` phrase, it has to be preceded by the start of the body or one of `, ; . ! (`.
+- After a `cancel:` phrase, the list has to be followed by the end of the body or one of
+  `, ; . ! )`.
+- Before a `cancelled:` phrase, it has to be preceded by the start of the body or one of
+  `, ; . ! (`.
 
 If a reference is missing, unknown, the notice's own or that of a later notice, that's reported and
 has no effect. The others in its list still take effect.
