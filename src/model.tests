@@ -1,84 +1,142 @@
-// Compares the whole command with a slow model of the spec, which works on lists of words and
-// shares no code with the program.
+// Compares the program with a slow model of README.md and NOTES.md, which works on lists of
+// characters and shares no code with it.
 import random
 import server/scenarios { CommandResult, run_command }
 import ./main
 
-// There are few words, so phrases often overlap and tie. Some are parts of others.
+// There are few words, so phrases often overlap and tie. Some are parts of others, and some have a
+// digit or a mark at one end.
 const vocabulary: List<Text> = ["ice", "rwy", "fermé", "service"]
+const odd_words: List<Text> = ["ferme", "9", "09", "rwy9", "a/c", "don't", "#ice", "rwy:", "a"]
+
+// Some references begin or end with another, and one has a phrase's word in it.
+const references: List<Text> = ["A1", "A2", "A10", "A1B", "A1/27", "NW-A2", "ICE9"]
+const near_references: List<Text> = ["09/27", "A1/", "A2-", "-A1", "ÉA1", "A2é", "A1.5", "A2'S"]
+
 const classes: List<Text> = ["closure", "hazard", "advisory"]
 const separators: List<Text> = [",", "&", "and"]
-const marks: List<Text> = [",", ";", ".", "!", "(", ")", ":"]
-const airfields: List<Text> = ["XALD", "XBRK"]
+const marks = ",;.!():#?'’-/\"_"
+const gaps: List<Text> = ["\t", "  ", " \t", "\u{a0}"]
+const airfields: List<Text> = ["X10", "X9", "XALD", "XALDA"]  // in alphabetical order
 
-data Phrase { label: Text, words: List<Text> }
-data Notice { reference: Text, airfield: Text, start: Int, end: Int, words: List<Text>, body: Text }
-data Found { phrase: Phrase, start: Int, end: Int }
+data Phrase { label: Text, text: Text }
+data Notice { reference: Text, airfield: Text, start: Int, end: Int?, body: Text }
+data Found { label: Text, start: Int, end: Int }
+
+// What a body says. `after` and `before` have a "" for each phrase with no reference on that side.
+data Said { class: Text, after: List<Text>, before: List<Text>, mentions: List<Text> }
 
 fn pick(edit rng: random.Rng, choices: [Text]) -> Text { choices[rng.below(choices.size)] }
 
-fn draw_phrase(edit rng: random.Rng) -> Phrase {
-  label = pick(edit rng, classes + ["cancel", "cancelled"])
-  Phrase { label, words: List.filled_by(1 + rng.below(3), _ => pick(edit rng, vocabulary)) }
+fn draw_word(edit rng: random.Rng) -> Text {
+  if rng.below(5) == 0 { pick(edit rng, odd_words) } else { pick(edit rng, vocabulary) }
 }
 
-fn draw_list(edit rng: random.Rng) -> List<Text> {
-  var words: List<Text> = ["a{rng.below(7)}"]
-  for _ in 0..rng.below(4) {
-    for _ in 0..rng.below(3) { words.push(pick(edit rng, separators)) }
-    words.push("a{rng.below(7)}")
-  }
+fn draw_mark(edit rng: random.Rng) -> Text { "{marks.char_list()[rng.below(marks.char_count())]}" }
 
-  words
+fn draw_reference(edit rng: random.Rng) -> Text {
+  if rng.below(10) == 0 { pick(edit rng, near_references) } else { pick(edit rng, references) }
 }
 
-// A mark counts as a word here. Phrases and lists are drawn whole, so that they often meet.
-fn draw_words(edit rng: random.Rng, phrases: [Phrase]) -> List<Text> {
-  var words = List<Text>()
-  for _ in 0..=rng.below(9) {
-    match rng.below(8) {
-      0 | 1 => words.append(draw_list(edit rng))
-      2 | 3 => words.push(pick(edit rng, marks + separators))
-      4 | 5 if not phrases.is_empty() => words.extend(phrases[rng.below(phrases.size)].words)
-      else => words.push(pick(edit rng, vocabulary))
+// Writes the words in any case, with any spacing. Marks often touch their neighbors, and so
+// sometimes do two words.
+fn draw_spelling(edit rng: random.Rng, words: [Text]) -> Text {
+  var text = ""
+  for at, word in words {
+    if at > 0 {
+      is_by_mark = word.char_count() == 1 or words[at - 1].char_count() == 1
+      touches = rng.below(if is_by_mark { 2 } else { 8 }) == 0
+      text += if touches { "" } else if rng.below(4) == 0 { pick(edit rng, gaps) } else { " " }
+    }
+
+    text += match rng.below(3) {
+      0 => word.upper_ascii().replace("é", "É")
+      1 => word.lower_ascii().replace("é", "e\u{301}")
+      else => word
     }
   }
 
+  text
+}
+
+fn draw_phrases(edit rng: random.Rng) -> List<Phrase> {
+  List.filled_by(rng.below(10), _ => {
+    label = pick(edit rng, classes + ["cancel", "cancelled"])
+    words = List.filled_by(1 + rng.below(3), _ => draw_word(edit rng))
+    Phrase { label, text: draw_spelling(edit rng, words) }
+  })
+}
+
+// A list often has a mark at either end, since those decide how much of it is cancelled.
+fn draw_list(edit rng: random.Rng) -> List<Text> {
+  var words = List<Text>()
+  if rng.below(3) == 0 { words.push(draw_mark(edit rng)) }
+  words.push(draw_reference(edit rng))
+  for _ in 0..rng.below(4) {
+    for _ in 0..rng.below(3) { words.push(pick(edit rng, separators)) }
+    words.push(draw_reference(edit rng))
+  }
+
+  if rng.below(3) == 0 { words.push(draw_mark(edit rng)) }
   words
 }
 
-// The notices are written in capitals, and the phrases aren't. Some spaces by marks are left out.
-fn draw_body(edit rng: random.Rng, words: [Text]) -> Text {
-  var body = words[0]
-  for at in 1..words.size {
-    may_touch = ",&;(".contains(words[at - 1]) or ",&;.!):".contains(words[at])
-    body += if may_touch and rng.below(2) == 0 { words[at] } else { " {words[at]}" }
+// Phrases and lists are drawn whole, so that they often meet.
+fn draw_body(edit rng: random.Rng, phrases: [Phrase]) -> Text {
+  var words = List<Text>()
+  for _ in 0..=rng.below(9) {
+    match rng.below(9) {
+      0 | 1 | 2 => words.append(draw_list(edit rng))
+      3 => words.push(draw_mark(edit rng))
+      4 => words.push(pick(edit rng, separators))
+      5 | 6 | 7 if not phrases.is_empty() => words.push(phrases[rng.below(phrases.size)].text)
+      else => words.push(draw_word(edit rng))
+    }
   }
 
-  body.upper_ascii().replace("é", "É")
+  draw_spelling(edit rng, words)
 }
 
 fn draw_notice(edit rng: random.Rng, reference: Str, phrases: [Phrase]) -> Notice {
-  words = draw_words(edit rng, phrases)
-  body = draw_body(edit rng, words)
-  airfield = pick(edit rng, airfields)
+  body = draw_body(edit rng, phrases)
+  airfield = pick(edit rng, airfields.last_items(1 + rng.below(airfields.size)))
   start = rng.below(3)
-  Notice { reference, airfield, start, end: start + rng.below(3), words, body }
+  end: Int? = if rng.below(4) == 0 { none } else { start + rng.below(3) }
+  Notice { reference, airfield, start, end, body }
+}
+
+// Evens out case and spacing, for the characters that are drawn here.
+fn evened(text: Str) -> List<Char> {
+  capitals = text.upper_ascii().replace("é", "É").replace("E\u{301}", "É")
+  capitals.replace("\u{a0}", " ").words().list().join(" ").char_list()
+}
+
+fn text_of(chars: [Char]) -> Text { chars.map(char => "{char}").join("") }
+fn is_letter(char: Char) -> Bool { char is 'A'..='Z' | 'É' }
+fn is_digit(char: Char) -> Bool { char is '0'..='9' }
+fn is_in_run(char: Char) -> Bool { is_letter(char) or is_digit(char) or char is '/' | '-' }
+fn is_among(char: Char, set: Str) -> Bool { set.char_list().has(char) }
+
+fn is_break(body: [Char], at: Int) -> Bool {
+  if at == 0 or at == body.size { return true }
+  pair = body[at - 1..at + 1]
+  not pair.all(is_letter) and not pair.all(is_digit)
 }
 
 // Takes the longest match that's still free, the first listed among equals, until none is left.
-fn matches(words: [Text], phrases: [Phrase]) -> List<Found> {
+fn matches(body: [Char], phrases: [Phrase]) -> List<Found> {
   var found = List<Found>()
   loop {
     var best: Found? = none, best_length = 0
     for phrase in phrases {
-      length = phrase.words.join(" ").char_count()
-      for start in 0..words.size {
-        end = start + phrase.words.size
-        if end > words.size or words[start..end] != phrase.words { continue }
-        if length > best_length and found.all(other => other.end <= start or end <= other.start) {
-          best = Found { phrase, start, end }
-          best_length = length
+      chars = evened(phrase.text)
+      for start in 0..body.size {
+        end = start + chars.size
+        if end > body.size or chars.size <= best_length or body[start..end] != chars { continue }
+        is_free = found.all(other => other.end <= start or end <= other.start)
+        if is_free and is_break(body, start) and is_break(body, end) {
+          best = Found { label: phrase.label, start, end }
+          best_length = chars.size
         }
       }
     }
@@ -87,68 +145,107 @@ fn matches(words: [Text], phrases: [Phrase]) -> List<Found> {
   }
 }
 
-fn class_of(notice: Notice, phrases: [Phrase]) -> Text {
-  labels = matches(notice.words, phrases).map(found => found.phrase.label)
-  classes.first_where(class => labels.has(class)) else "advisory"
+fn is_reference(word: [Char]) -> Bool {
+  word.any(is_digit)
+    and word.all(char => is_in_run(char) and char != 'É')
+    and is_letter(word[0])
+    and word[word.size - 1] is not '/' | '-'
 }
 
-fn labeled(notice: Notice, phrases: [Phrase], label: Str) -> List<Found> {
-  matches(notice.words, phrases).filter(found => found.phrase.label == label)
-}
-
-fn is_reference(word: Str) -> Bool { word.bytes.any(byte => byte.is_digit()) }
-
-// Takes the words on one side of a cancellation phrase, nearest first, and returns the references
-// that it cancels, or just "" if it has none.
-fn cancelled_among(words: [Text], set_off_by: Str) -> List<Text> {
-  if words.is_empty() or not is_reference(words[0]) { return [""] }
-
-  var size = 1
-  for end in 1..=words.size {
-    is_list = words[..end].all(word => is_reference(word) or separators.has(word))
-    if is_list and is_reference(words[end - 1]) { size = end }
+// Returns the references in a stretch of a body, if it's a list that begins and ends with one.
+fn list_in(stretch: [Char]) -> List<Text>? {
+  words = stretch.split_where(char => is_among(char, " ,&"))
+  if not is_reference(words[0]) or not is_reference(words[words.size - 1]) { return none }
+  for word in words {
+    if not (word.is_empty() or is_reference(word) or text_of(word) == "AND") { return none }
   }
 
-  is_set_off = size == words.size or set_off_by.contains(words[size])
-  words[..if is_set_off { size } else { 1 }].filter(is_reference).map(word => word.upper_ascii())
+  words.filter(is_reference).map(text_of)
 }
 
-fn targets_after(notice: Notice, phrases: [Phrase]) -> List<Text> {
-  labeled(notice, phrases, "cancel").flat_map(found => {
-    after = notice.words[found.end..]
-    first = after.find_where(word => word != ":" and word != "(") else after.size
-    cancelled_among(after[first..], ",;.!)")
-  })
+// Takes the characters past a list's far end, nearest first.
+fn cancelled_of(list: List<Text>, beyond: [Char], set_off_by: Str) -> List<Text> {
+  mark = beyond.first_where(char => char != ' ') else return list
+  if is_among(mark, set_off_by) { list } else { [list[0]] }
 }
 
-fn targets_before(notice: Notice, phrases: [Phrase]) -> List<Text> {
-  labeled(notice, phrases, "cancelled").flat_map(found => {
-    cancelled_among(notice.words[..found.start].reversed(), ",;.!(")
-  })
+fn targets_after(after: [Char]) -> List<Text> {
+  rest = after[after.find_where(char => not is_among(char, " :#(")) else after.size..]
+  var word = rest.split_where(char => is_among(char, " ,;&"))[0]
+  while word.last() is some('.' | ':' | ')' | '!') { word = word[..word.size - 1] }
+  if not is_reference(word) { return [""] }
+
+  for end in reverse 0..=rest.size {
+    beyond = rest[end..]
+    if beyond.first() is some(char) and (is_in_run(char) or is_among(char, "'’")) { continue }
+    if beyond is ['.', '0'..='9', ..] { continue }
+    if list_in(rest[..end]) is some(list) { return cancelled_of(list, beyond, ",;.!)") }
+  }
+
+  panic("one reference is a list")
 }
 
-fn targets(notice: Notice, phrases: [Phrase]) -> List<Text> {
-  targets_after(notice, phrases) + targets_before(notice, phrases)
+fn targets_before(before: [Char]) -> List<Text> {
+  rest = if before.last() == ' ' { before[..before.size - 1] } else { before }
+  for start in 0..rest.size {
+    if start > 0 and is_in_run(rest[start - 1]) { continue }
+    list = list_in(rest[start..]) else continue
+    return cancelled_of(list.reversed(), rest[..start].reversed(), ",;.!(")
+  }
+
+  [""]
 }
 
-fn is_cancelled(day: [Notice], index: Int, phrases: [Phrase]) -> Bool {
-  day[index + 1..].any(later => targets(later, phrases).has(day[index].reference))
+fn said_in(written: Str, phrases: [Phrase]) -> Said {
+  body = evened(written)
+  found = matches(body, phrases)
+  labels = found.map(each => each.label)
+  runs = body.split_where(char => not is_in_run(char)).filter(is_reference).map(text_of)
+  Said {
+    class: classes.first_where(class => labels.has(class)) else "advisory",
+    after: found
+      .filter(each => each.label == "cancel")
+      .flat_map(each => targets_after(body[each.end..])),
+    before: found
+      .filter(each => each.label == "cancelled")
+      .flat_map(each => targets_before(body[..each.start])),
+    mentions: if labels.has("cancel") or labels.has("cancelled") { in_order(runs) } else { [] },
+  }
 }
 
-fn hour(number: Int) -> Text { "2027-01-07T0{number}:00Z" }
+fn in_order(names: [Text]) -> List<Text> {
+  Set.of(names).keys().filter(name => name != "").sorted()
+}
 
-fn expected_list(day: [Notice], phrases: [Phrase], at: Int?) -> Text {
+fn Said.targets(self) -> List<Text> { in_order(@after + @before) }
+
+fn is_cancelled(day: [Notice], said: [Said], index: Int) -> Bool {
+  said[index + 1..].any(later => later.targets().has(day[index].reference))
+}
+
+fn hour(number: Int?) -> Text {
+  if number is some(n) { "2027-01-07T0{n}:00Z" } else { "PERM" }
+}
+
+fn expected_list(day: [Notice], said: [Said], at: Int?) -> Text {
   var sections = List<Text>()
   for airfield in airfields {
-    var rows = ""
+    var shown = List<(Text, Notice)>(), width = 0
     for class in classes {
       for index, notice in day {
-        if notice.airfield != airfield or class_of(notice, phrases) != class { continue }
-        if is_cancelled(day, index, phrases) { continue }
-        if at is some(now) and (now < notice.start or now > notice.end) { continue }
-        rows += "  {class.upper_ascii().pad_end(8)}  {notice.reference}"
-        rows += "  {hour(notice.start)} to {hour(notice.end)}  {notice.body}\n"
+        if notice.airfield != airfield or said[index].class != class { continue }
+        if is_cancelled(day, said, index) { continue }
+        if at is some(now) and (now < notice.start or now > (notice.end else now)) { continue }
+        shown.push((class, notice))
+        width = max(width, notice.reference.size)
       }
+    }
+
+    var rows = ""
+    for (class, notice) in shown {
+      rows += "  {class.upper_ascii().pad_end(8)}  {notice.reference.pad_end(width)}"
+      rows += "  {hour(notice.start)} to {hour(notice.end).pad_end(17)}"
+      rows += "  {notice.body.replace("\t", " ")}\n"
     }
 
     if rows != "" { sections.push("{airfield}\n{rows}") }
@@ -157,11 +254,10 @@ fn expected_list(day: [Notice], phrases: [Phrase], at: Int?) -> Text {
   if sections.is_empty() { "No active notices.\n" } else { sections.join("\n") }
 }
 
-fn expected_warnings(day: [Notice], phrases: [Phrase]) -> Text {
+fn expected_warnings(day: [Notice], said: [Said]) -> Text {
   var text = ""
   for index, notice in day {
-    for target in List.filled_by(7, number => "A{number}") {
-      if not targets(notice, phrases).has(target) { continue }
+    for target in said[index].targets() {
       why = match day.find_where(other => other.reference == target) {
         none => "is unknown"
         some(place) if place > index => "was issued after it"
@@ -173,17 +269,16 @@ fn expected_warnings(day: [Notice], phrases: [Phrase]) -> Text {
     }
   }
 
-  for notice in day {
+  for index, notice in day {
     start = "notices: {notice.reference} has a cancellation phrase with no reference"
-    if targets_after(notice, phrases).has("") { text += "{start} after it\n" }
-    if targets_before(notice, phrases).has("") { text += "{start} before it\n" }
+    if said[index].after.has("") { text += "{start} after it\n" }
+    if said[index].before.has("") { text += "{start} before it\n" }
   }
 
   for index, notice in day {
-    if targets(notice, phrases).is_empty() { continue }
-    for name in List.filled_by(7, number => "A{number}") {
+    for name in said[index].mentions {
       earlier = day[..index].find_where(other => other.reference == name) else continue
-      if notice.words.has(name.lower_ascii()) and not is_cancelled(day, earlier, phrases) {
+      if not is_cancelled(day, said, earlier) {
         text += "notices: {notice.reference} mentions {name}, which was not cancelled\n"
       }
     }
@@ -192,22 +287,28 @@ fn expected_warnings(day: [Notice], phrases: [Phrase]) -> Text {
   text
 }
 
+fn file_of(phrases: [Phrase]) -> Text {
+  phrases.map(phrase => "{phrase.label}: {phrase.text}\n").join("")
+}
+
 test "the command agrees with the model" (seed: u32) with scenarios {
-  var rng = random.new(seed), references = List.filled_by(rng.below(7), number => "A{number}")
-  rng.shuffle(edit references)
-  phrases = List.filled_by(rng.below(10), _ => draw_phrase(edit rng))
-  day = references.map(reference => draw_notice(edit rng, reference, phrases))
+  var rng = random.new(seed), names = copy references
+  rng.shuffle(edit names)
+  phrases = draw_phrases(edit rng)
+  day = names.first_items(rng.below(7)).map(name => draw_notice(edit rng, name, phrases))
   at: Int? = if rng.below(2) == 0 { none } else { rng.below(5) }
 
-  list = phrases.map(phrase => "{phrase.label}: {phrase.words.join(" ")}\n").join("")
   input = day.map(notice => {
-    "{notice.reference} {notice.airfield} {hour(notice.start)} {hour(notice.end)} {notice.body}\n"
+    fields = [notice.reference, notice.airfield, hour(notice.start), hour(notice.end)]
+    start = fields.map(field => draw_spelling(edit rng, [field])).join(pick(edit rng, gaps + [" "]))
+    "{start} {notice.body}\n"
   })
 
-  arguments = if at is some(now) { "-p list --at {hour(now)}" } else { "-p list" }
-  stdout = expected_list(day, phrases, at)
-  stderr = expected_warnings(day, phrases)
-  scenarios.run(main.main, autostart: false, files: [("list", list)], () => {
+  said = day.map(notice => said_in(notice.body, phrases))
+  arguments = if at is none { "-p list" } else { "-p list --at {hour(at)}" }
+  stdout = expected_list(day, said, at)
+  stderr = expected_warnings(day, said)
+  scenarios.run(main.main, autostart: false, files: [("list", file_of(phrases))], () => {
     expect run_command(arguments, input: input.join(""))
       == CommandResult { exit_code: if stderr == "" { 0 } else { 1 }, stdout, stderr }
   })
