@@ -3,6 +3,7 @@
 import random
 import server/scenarios { CommandResult, run_command }
 import ./main
+import ./phrases as program { PhraseList }
 
 // There are few words, so phrases often overlap and tie. Some are parts of others, and some have a
 // digit or a mark at one end.
@@ -312,4 +313,41 @@ test "the command agrees with the model" (seed: u32) with scenarios {
     expect run_command(arguments, input: input.join(""))
       == CommandResult { exit_code: if stderr == "" { 0 } else { 1 }, stdout, stderr }
   })
+}
+
+fn expect_agreement(body: Str, phrases: [Phrase], list: PhraseList) {
+  reading = list.read(body)
+  said = said_in(body, phrases)
+
+  // The body is on both sides so that a failure shows it.
+  expect (body, reading.class.name, reading.cancels, reading.mentions)
+    == (body, said.class[..], said.targets(), said.mentions)
+  expect (body, reading.lacks_reference_after, reading.lacks_reference_before)
+    == (body, said.after.has(""), said.before.has(""))
+}
+
+// This needs no simulated machine, so it tries far more bodies than the test of the command can.
+test "a body is read as the model reads it" (seed: u32) {
+  var rng = random.new(seed)
+  phrases = draw_phrases(edit rng)
+  list = program.parse(file_of(phrases))
+  for _ in 0..10 {
+    expect_agreement(draw_body(edit rng, phrases), phrases, list)
+  }
+}
+
+// Random bodies seldom have one particular character at the one place where it matters.
+test "any character, put anywhere in a cancellation, is read as the model reads it" {
+  phrases = [
+    Phrase { label: "cancel", text: "cnl" },
+    Phrase { label: "cancelled", text: "void" },
+    Phrase { label: "closure", text: "rwy 9" },
+  ]
+  list = program.parse(file_of(phrases))
+  body = each("cnl A1 and A2, B3", "cnl A1 A2.5", "A1, A2 and B3 void", "rwy 9; A1&A2 void")
+  for char in List.filled_by(95, code => Char(u8(32 + code))) + "\t\u{a0}é’".char_list() {
+    for at in 0..=body.size {
+      expect_agreement("{body[..at]}{char}{body[at..]}", phrases, list)
+    }
+  }
 }
