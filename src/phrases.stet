@@ -98,11 +98,45 @@ fn strongest(classes: [Class]) -> Class {
   classes.min_by(class => class.rank) else :advisory
 }
 
+spec fn PhraseList.means(self, hit: Hit, meaning: Meaning) -> Bool {
+  @phrases.get(hit.phrase) is some(phrase) and phrase.meaning == meaning
+}
+
+spec fn PhraseList.has_meaning(self, hits: [Hit], meaning: Meaning) -> Bool {
+  any hit in hits { @means(hit, meaning) }
+}
+
 pub fn PhraseList.read(self, body: Str) -> Reading {
+  spec folded = fold(body)
+  spec found = @find_all(folded)
+  spec counted = overlaps.resolve(found, folded.size)
+
+  // The class is the strongest among the matches that count, or else advisory.
+  claim (result.class is :closure) == @has_meaning(counted, :class(:closure))
+  claim (result.class is :hazard)
+    == (@has_meaning(counted, :class(:hazard)) and not @has_meaning(counted, :class(:closure)))
+
+  // Nothing elsewhere in the body can play a closure down.
+  claim every hit in found {
+    if @means(hit, :class(:closure)) and result.class is not :closure {
+      any rival in found {
+        rival.start < hit.end
+          and hit.start < rival.end
+          and rival.length >= hit.length
+          and not @means(rival, :class(:closure))
+      }
+    }
+  }
+
   text = fold(body)
   var classes = List<Class>(), cancels = Set<Text>()
   var lacks_reference_after = false, lacks_reference_before = false
-  for hit in overlaps.resolve(@find_all(text), text.size) {
+  hits = overlaps.resolve(@find_all(text), text.size)
+  for next, hit in hits {
+    invariant every class: Class {
+      classes.has(class) == @has_meaning(hits[..next], :class(class))
+    }
+
     match @phrases[hit.phrase].meaning {
       :class(class) => classes.push(class)
       :cancel => {
