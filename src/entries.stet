@@ -12,6 +12,12 @@ pub data Entry {
 }
 
 pub fn interpret(notice: Notice, phrases: PhraseList) -> Entry {
+  spec reading = phrases.read(notice.body)
+  claim result.notice == notice and result.class == reading.class
+  claim result.cancels == reading.cancels and result.mentions == reading.mentions
+  claim result.lacks_reference_after == reading.lacks_reference_after
+  claim result.lacks_reference_before == reading.lacks_reference_before
+
   Reading { class, cancels, mentions, lacks_reference_after, lacks_reference_before } =
     phrases.read(notice.body)
   Entry { notice, class, cancels, mentions, lacks_reference_after, lacks_reference_before }

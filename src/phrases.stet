@@ -80,6 +80,8 @@ fn is_inside_word(text: Str, at: Size) -> Bool {
 
 // Returns every place where a phrase stands as whole words in a folded text.
 fn PhraseList.find_all(self, text: Str) -> List<Hit> {
+  claim every hit in result { hit.end <= text.size }
+
   var hits = List<Hit>()
   @searcher.each_end(text.bytes, (end, phrase) => {
     start = end - @searcher.needle_size(phrase)
@@ -106,6 +108,31 @@ spec fn PhraseList.has_meaning(self, hits: [Hit], meaning: Meaning) -> Bool {
   any hit in hits { @means(hit, meaning) }
 }
 
+// Whether `rival` isn't a closure, overlaps `hit` and is at least as long.
+spec fn PhraseList.may_play_down(self, rival: Hit, hit: Hit) -> Bool {
+  not @means(rival, :class(:closure))
+    and rival.start < hit.end
+    and hit.start < rival.end
+    and rival.length >= hit.length
+}
+
+// Whether one of the hits is a cancellation phrase that names the reference.
+spec fn PhraseList.names(self, text: Str, hits: [Hit], reference: Str) -> Bool {
+  any hit in hits { @targets(text, hit).has(reference) }
+}
+
+// Whether one of the hits has this meaning, and names no reference.
+spec fn PhraseList.names_nothing(self, text: Str, hits: [Hit], meaning: Meaning) -> Bool {
+  any hit in hits { @means(hit, meaning) and @targets(text, hit).is_empty() }
+}
+
+// The references that a hit cancels.
+spec fn PhraseList.targets(self, text: Str, hit: Hit) -> List<Text> {
+  if @means(hit, :cancel) { return wording.cancelled_at_start(text[hit.end..]) }
+  if @means(hit, :cancelled) { return wording.cancelled_at_end(text[..hit.start]) }
+  []
+}
+
 pub fn PhraseList.read(self, body: Str) -> Reading {
   spec folded = fold(body)
   spec found = @find_all(folded)
@@ -117,25 +144,47 @@ pub fn PhraseList.read(self, body: Str) -> Reading {
     == (@has_meaning(counted, :class(:hazard)) and not @has_meaning(counted, :class(:closure)))
 
   // Nothing elsewhere in the body can play a closure down.
-  claim every hit in found {
-    if @means(hit, :class(:closure)) and result.class is not :closure {
-      any rival in found {
-        rival.start < hit.end
-          and hit.start < rival.end
-          and rival.length >= hit.length
-          and not @means(rival, :class(:closure))
-      }
+  claim result.class is :closure or every hit in found {
+    if @means(hit, :class(:closure)) {
+      any rival in found { @may_play_down(rival, hit) }
     }
+  }
+
+  // It cancels what its cancellation phrases name, and nothing else.
+  claim every reference: Text {
+    result.cancels.has(reference) == @names(folded, counted, reference)
+  }
+
+  claim result.lacks_reference_after == @names_nothing(folded, counted, :cancel)
+  claim result.lacks_reference_before == @names_nothing(folded, counted, :cancelled)
+
+  // Its mentions are read whenever a cancellation phrase counts, even one that names nothing.
+  claim if @has_meaning(counted, :cancel) or @has_meaning(counted, :cancelled) {
+    result.mentions == wording.mentions(folded)
+  } else {
+    result.mentions.is_empty()
   }
 
   text = fold(body)
   var classes = List<Class>(), cancels = Set<Text>()
-  var lacks_reference_after = false, lacks_reference_before = false
+  var has_cancellation = false, lacks_reference_after = false, lacks_reference_before = false
   hits = overlaps.resolve(@find_all(text), text.size)
+  prove @has_meaning(hits, :class(:closure)) or every hit in found {
+    if @means(hit, :class(:closure)) {
+      any rival in found { @may_play_down(rival, hit) }
+    }
+  }
+
   for next, hit in hits {
     invariant every class: Class {
       classes.has(class) == @has_meaning(hits[..next], :class(class))
     }
+
+    invariant every name: Text { cancels.has(name) == @names(text, hits[..next], name) }
+    invariant lacks_reference_after == @names_nothing(text, hits[..next], :cancel)
+    invariant lacks_reference_before == @names_nothing(text, hits[..next], :cancelled)
+    invariant has_cancellation
+      == (@has_meaning(hits[..next], :cancel) or @has_meaning(hits[..next], :cancelled))
 
     match @phrases[hit.phrase].meaning {
       :class(class) => classes.push(class)
@@ -143,19 +192,22 @@ pub fn PhraseList.read(self, body: Str) -> Reading {
         targets = wording.cancelled_at_start(text[hit.end..])
         if targets.is_empty() { lacks_reference_after = true }
         cancels.extend(targets)
+        has_cancellation = true
       }
       :cancelled => {
         targets = wording.cancelled_at_end(text[..hit.start])
         if targets.is_empty() { lacks_reference_before = true }
         cancels.extend(targets)
+        has_cancellation = true
       }
     }
   }
 
-  has_cancellation = not cancels.is_empty() or lacks_reference_after or lacks_reference_before
+  sorted_cancels = cancels.keys().sorted()
+  prove every name: Text { sorted_cancels.has(name) == cancels.has(name) }
   Reading {
     class: strongest(classes),
-    cancels: cancels.keys().sorted(),
+    cancels: sorted_cancels,
     mentions: if has_cancellation { wording.mentions(text) } else { [] },
     lacks_reference_after,
     lacks_reference_before,
