@@ -155,6 +155,9 @@ pub fn PhraseList.read(self, body: Str) -> Reading {
     result.cancels.has(reference) == @names(folded, counted, reference)
   }
 
+  // It never cancels a notice whose reference isn't written in the body.
+  claim every reference in result.cancels { wording.is_written_in(folded.bytes, reference.bytes) }
+
   claim result.lacks_reference_after == @names_nothing(folded, counted, :cancel)
   claim result.lacks_reference_before == @names_nothing(folded, counted, :cancelled)
 
@@ -181,6 +184,10 @@ pub fn PhraseList.read(self, body: Str) -> Reading {
     }
 
     invariant every name: Text { cancels.has(name) == @names(text, hits[..next], name) }
+    invariant every name: Text {
+      if cancels.has(name) { wording.is_written_in(text.bytes, name.bytes) }
+    }
+
     invariant lacks_reference_after == @names_nothing(text, hits[..next], :cancel)
     invariant lacks_reference_before == @names_nothing(text, hits[..next], :cancelled)
     invariant has_cancellation
@@ -190,12 +197,20 @@ pub fn PhraseList.read(self, body: Str) -> Reading {
       :class(class) => classes.push(class)
       :cancel => {
         targets = wording.cancelled_at_start(text[hit.end..])
+        prove every name in targets { wording.is_written_in(text.bytes, name.bytes) } by {
+          wording.written_in_whole(text.bytes, hit.end, text.size, name.bytes)
+        }
+
         if targets.is_empty() { lacks_reference_after = true }
         cancels.extend(targets)
         has_cancellation = true
       }
       :cancelled => {
         targets = wording.cancelled_at_end(text[..hit.start])
+        prove every name in targets { wording.is_written_in(text.bytes, name.bytes) } by {
+          wording.written_in_whole(text.bytes, 0, hit.start, name.bytes)
+        }
+
         if targets.is_empty() { lacks_reference_before = true }
         cancels.extend(targets)
         has_cancellation = true

@@ -15,12 +15,81 @@ const after_list = ascii_set(",;.!)")
 const before_list = ascii_set(",;.!(")
 
 fn is_word_char(char: Char) -> Bool {
+  claim if Int(char) < 128 { result == notices.is_reference_byte(u8(Int(char))) }
+
   unicode.is_letter(char) or unicode.is_digit(char) or char is '/' | '-'
+}
+
+// Whether the text has the reference at this byte, in any case.
+spec fn is_written_at(text: [u8], at: Int, reference: [u8]) -> Bool {
+  0 <= at
+    and at + reference.size <= text.size
+    and not reference.is_empty()
+    and every i in 0..reference.size { reference[i] == text[at + i].upper_ascii() }
+}
+
+pub spec fn is_written_in(text: [u8], reference: [u8]) -> Bool {
+  any at in 0..text.size { is_written_at(text, at, reference) }
+}
+
+spec fn has_reference_byte(text: [u8], at: Int) -> Bool {
+  0 <= at < text.size and notices.is_reference_byte(text[at])
+}
+
+// Whether it's written there whole, and not as A1 is in "A12" or "NW-A1".
+spec fn stands_at(text: [u8], at: Int, reference: [u8]) -> Bool {
+  is_written_at(text, at, reference)
+    and not has_reference_byte(text, at - 1)
+    and not has_reference_byte(text, at + reference.size)
+}
+
+pub spec fn stands_in(text: [u8], reference: [u8]) -> Bool {
+  any at in 0..text.size { stands_at(text, at, reference) }
+}
+
+pub proof fn written_in_whole(text: [u8], from: Int, to: Int, reference: [u8]) {
+  require 0 <= from <= to <= text.size, stands_in(text[from..to], reference)
+  claim is_written_in(text, reference)
+
+  prove every at in 0..to - from {
+    if stands_at(text[from..to], at, reference) { is_written_at(text, from + at, reference) }
+  }
+}
+
+// Returns the run of word characters that `text` begins with, and the text after it.
+fn split_first_run(text: Str) -> (Str, Str) {
+  claim result.0.bytes + result.1.bytes == text.bytes and not has_reference_byte(result.1.bytes, 0)
+
+  unicode.split_prefix_where(text, is_word_char)
+}
+
+// Returns the text before the run of word characters that it ends with, and that run.
+fn split_last_run(text: Str) -> (Str, Str) {
+  claim result.0.bytes + result.1.bytes == text.bytes
+  claim not has_reference_byte(result.0.bytes, result.0.size - 1)
+
+  unicode.split_suffix_where(text, is_word_char)
+}
+
+// Whether the reference stands in the text, and `after` is all that follows it.
+spec fn is_followed_by(text: [u8], reference: [u8], after: [u8]) -> Bool {
+  stands_at(text, text.size - after.size - reference.size, reference)
+    and text[text.size - after.size..] == after
+}
+
+// Whether the reference stands in the text, and `before` is all that precedes it.
+spec fn is_preceded_by(text: [u8], reference: [u8], before: [u8]) -> Bool {
+  stands_at(text, before.size, reference) and text[..before.size] == before
 }
 
 // Returns the reference that `text` begins with, and the text after it. It has to be a whole word,
 // so that "cancels A1's time limit" doesn't remove A1.
 fn leading_reference(text: Str) -> (Text, Str)? {
+  claim if result is some((reference, after)) {
+    reference.size + after.size == text.size
+      and is_followed_by(text.bytes, reference.bytes, after.bytes)
+  }
+
   (word, _) = text.cut_in(word_end)
   (reference, _) = unicode.split_suffix_where(word, char => char is '.' | ':' | ')' | '!')
   (try notices.parse_reference(reference), text[reference.size..])
@@ -35,9 +104,16 @@ fn continues_word(text: Str) -> Bool {
 // A reference with a mark attached, such as "A3?", still belongs to the list. Otherwise the comma
 // before it would pass for the end of "A1, A2, A3?".
 fn next_in_list(text: Str) -> (Text, Str)? {
+  claim if result is some((reference, after)) and not has_reference_byte(text.bytes, 0) {
+    is_followed_by(text.bytes, reference.bytes, after.bytes)
+  }
+
   var rest = text
   loop {
-    (word, after) = unicode.split_prefix_where(rest.trim_start_chars(separators), is_word_char)
+    invariant rest.size <= text.size and text.bytes[text.size - rest.size..] == rest.bytes
+    invariant has_reference_byte(text.bytes, 0) or not has_reference_byte(rest.bytes, 0)
+
+    (word, after) = split_first_run(rest.trim_start_chars(separators))
     if continues_word(after) { return none }
     if word != "and" { return (try notices.parse_reference(word), after) }
     rest = after
@@ -46,10 +122,18 @@ fn next_in_list(text: Str) -> (Text, Str)? {
 
 // Takes the text after a `cancel:` phrase, and returns the references that the phrase cancels.
 pub fn cancelled_at_start(text: Str) -> List<Text> {
+  claim every reference in result { stands_in(text.bytes, reference.bytes) }
+
   (nearest, after_nearest) =
     leading_reference(text.trim_start_chars(before_reference)) else return []
+  prove stands_at(text.bytes, text.size - after_nearest.size - nearest.size, nearest.bytes)
   var list: List<Text> = [nearest], rest = after_nearest
   while next_in_list(rest) is some((reference, after)) {
+    invariant rest.size <= text.size and text.bytes[text.size - rest.size..] == rest.bytes
+    invariant not has_reference_byte(rest.bytes, 0)
+    invariant every name in list { stands_in(text.bytes, name.bytes) }
+
+    prove stands_at(text.bytes, text.size - after.size - reference.size, reference.bytes)
     list.push(reference)
     rest = after
   }
@@ -60,14 +144,29 @@ pub fn cancelled_at_start(text: Str) -> List<Text> {
 
 // Returns the reference that `text` ends with, and the text before it.
 fn trailing_reference(text: Str) -> (Text, Str)? {
-  (before, word) = unicode.split_suffix_where(text, is_word_char)
+  claim if result is some((reference, before)) {
+    before.size + reference.size == text.size
+      and has_reference_byte(text.bytes, text.size - 1)
+      and is_preceded_by(text.bytes, reference.bytes, before.bytes)
+  }
+
+  (before, word) = split_last_run(text)
   (try notices.parse_reference(word), before)
 }
 
 // Takes the text before a list so far, and returns its previous reference and the text before that.
 fn previous_in_list(text: Str) -> (Text, Str)? {
+  claim if result is some((reference, before))
+      and not has_reference_byte(text.bytes, text.size - 1) {
+    is_preceded_by(text.bytes, reference.bytes, before.bytes)
+  }
+
   var rest = text.trim_end_chars(separators)
-  while unicode.split_suffix_where(rest, is_word_char) is (before, "and") {
+  while split_last_run(rest) is (before, "and") {
+    invariant rest.size <= text.size and text.bytes[..rest.size] == rest.bytes
+    invariant not has_reference_byte(text.bytes, rest.size)
+      or not has_reference_byte(text.bytes, rest.size - 1)
+
     rest = before.trim_end_chars(separators)
   }
 
@@ -76,9 +175,17 @@ fn previous_in_list(text: Str) -> (Text, Str)? {
 
 // Takes the text before a `cancelled:` phrase, and returns the references that the phrase cancels.
 pub fn cancelled_at_end(text: Str) -> List<Text> {
+  claim every reference in result { stands_in(text.bytes, reference.bytes) }
+
   (nearest, before_nearest) = trailing_reference(text.trim_end()) else return []
+  prove stands_at(text.bytes, before_nearest.size, nearest.bytes)
   var list: List<Text> = [nearest], rest = before_nearest
   while previous_in_list(rest) is some((reference, before)) {
+    invariant rest.size <= text.size and text.bytes[..rest.size] == rest.bytes
+    invariant not has_reference_byte(rest.bytes, rest.size - 1)
+    invariant every name in list { stands_in(text.bytes, name.bytes) }
+
+    prove stands_at(text.bytes, before.size, reference.bytes)
     list.push(reference)
     rest = before
   }
