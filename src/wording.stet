@@ -7,6 +7,9 @@ import ./notices
 const before_reference = ascii_set(" :#(")
 const word_end = ascii_set(" ,;&")
 
+// The punctuation that may end that word, and isn't part of the reference.
+const closing_marks = ascii_set(".:)!")
+
 // What separates the references of a list, along with the word "and".
 const separators = ascii_set(" ,&")
 
@@ -67,6 +70,7 @@ fn split_first_run(text: Str) -> (Str, Str) {
 fn split_last_run(text: Str) -> (Str, Str) {
   claim result.0.bytes + result.1.bytes == text.bytes
   claim not has_reference_byte(result.0.bytes, result.0.size - 1)
+  claim every byte in result.1.bytes { byte >= 128 or notices.is_reference_byte(byte) }
 
   unicode.split_suffix_where(text, is_word_char)
 }
@@ -90,8 +94,17 @@ fn leading_reference(text: Str) -> (Text, Str)? {
       and is_followed_by(text.bytes, reference.bytes, after.bytes)
   }
 
+  claim every end in 0..=text.size {
+    every stop in 0..=text.size {
+      if is_first_word(text.bytes, 0, end, stop) {
+        result is some((reference, _))
+          and notices.is_in_capitals(text.bytes[..end], reference.bytes)
+      }
+    }
+  }
+
   (word, _) = text.cut_in(word_end)
-  (reference, _) = unicode.split_suffix_where(word, char => char is '.' | ':' | ')' | '!')
+  reference = word.trim_end_chars(closing_marks)
   (try notices.parse_reference(reference), text[reference.size..])
 }
 
@@ -120,15 +133,36 @@ fn next_in_list(text: Str) -> (Text, Str)? {
   }
 }
 
+// Whether the first word is a reference at `start..end`, and then closing punctuation up to `stop`.
+spec fn is_first_word(text: [u8], start: Int, end: Int, stop: Int) -> Bool {
+  0 <= start < end <= stop <= text.size
+    and (every at in 0..start { text[at] is ' ' | ':' | '#' | '(' })
+    and notices.has_reference_form(text[start..end])
+    and (every at in end..stop { text[at] is '.' | ':' | ')' | '!' })
+    and (stop == text.size or text[stop] is ' ' | ',' | ';' | '&')
+}
+
 // Takes the text after a `cancel:` phrase, and returns the references that the phrase cancels.
 pub fn cancelled_at_start(text: Str) -> List<Text> {
   claim every reference in result { stands_in(text.bytes, reference.bytes) }
+
+  // The reference straight after the phrase is always cancelled, whatever comes next.
+  claim every start in 0..text.size {
+    every end in 0..=text.size {
+      every stop in 0..=text.size {
+        if is_first_word(text.bytes, start, end, stop) {
+          result.size > 0 and notices.is_in_capitals(text.bytes[start..end], result[0].bytes)
+        }
+      }
+    }
+  }
 
   (nearest, after_nearest) =
     leading_reference(text.trim_start_chars(before_reference)) else return []
   prove stands_at(text.bytes, text.size - after_nearest.size - nearest.size, nearest.bytes)
   var list: List<Text> = [nearest], rest = after_nearest
   while next_in_list(rest) is some((reference, after)) {
+    invariant list.size > 0 and list[0] == nearest
     invariant rest.size <= text.size and text.bytes[text.size - rest.size..] == rest.bytes
     invariant not has_reference_byte(rest.bytes, 0)
     invariant every name in list { stands_in(text.bytes, name.bytes) }
@@ -148,6 +182,13 @@ fn trailing_reference(text: Str) -> (Text, Str)? {
     before.size + reference.size == text.size
       and has_reference_byte(text.bytes, text.size - 1)
       and is_preceded_by(text.bytes, reference.bytes, before.bytes)
+  }
+
+  claim every start in 0..text.size {
+    if is_last_word(text.bytes, start, text.size) {
+      result is some((reference, _))
+        and notices.is_in_capitals(text.bytes[start..], reference.bytes)
+    }
   }
 
   (before, word) = split_last_run(text)
@@ -173,14 +214,33 @@ fn previous_in_list(text: Str) -> (Text, Str)? {
   trailing_reference(rest)
 }
 
+// Whether the last word is a reference at `start..end`. One that comes straight after a character
+// that isn't ASCII is left out, since that may be a letter.
+spec fn is_last_word(text: [u8], start: Int, end: Int) -> Bool {
+  0 <= start < end <= text.size
+    and (start == 0 or (text[start - 1] < 128 and not has_reference_byte(text, start - 1)))
+    and notices.has_reference_form(text[start..end])
+    and every at in end..text.size { text[at] == ' ' }
+}
+
 // Takes the text before a `cancelled:` phrase, and returns the references that the phrase cancels.
 pub fn cancelled_at_end(text: Str) -> List<Text> {
   claim every reference in result { stands_in(text.bytes, reference.bytes) }
+
+  // The reference straight before the phrase is always cancelled, whatever comes before it.
+  claim every start in 0..text.size {
+    every end in 0..=text.size {
+      if is_last_word(text.bytes, start, end) {
+        result.size > 0 and notices.is_in_capitals(text.bytes[start..end], result[0].bytes)
+      }
+    }
+  }
 
   (nearest, before_nearest) = trailing_reference(text.trim_end()) else return []
   prove stands_at(text.bytes, before_nearest.size, nearest.bytes)
   var list: List<Text> = [nearest], rest = before_nearest
   while previous_in_list(rest) is some((reference, before)) {
+    invariant list.size > 0 and list[0] == nearest
     invariant rest.size <= text.size and text.bytes[..rest.size] == rest.bytes
     invariant not has_reference_byte(rest.bytes, rest.size - 1)
     invariant every name in list { stands_in(text.bytes, name.bytes) }
