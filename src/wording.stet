@@ -59,9 +59,23 @@ pub proof fn written_in_whole(text: [u8], from: Int, to: Int, reference: [u8]) {
   }
 }
 
+spec fn is_plain_break(text: [u8], at: Int) -> Bool {
+  not (0 <= at < text.size) or (text[at] < 128 and not notices.is_reference_byte(text[at]))
+}
+
+// Whether `start..end` is a whole reference. One that touches a character outside ASCII is left
+// out, since that may be a letter.
+spec fn is_plain_reference(text: [u8], start: Int, end: Int) -> Bool {
+  0 <= start < end <= text.size
+    and notices.has_reference_form(text[start..end])
+    and is_plain_break(text, start - 1)
+    and is_plain_break(text, end)
+}
+
 // Returns the run of word characters that `text` begins with, and the text after it.
 fn split_first_run(text: Str) -> (Str, Str) {
   claim result.0.bytes + result.1.bytes == text.bytes and not has_reference_byte(result.1.bytes, 0)
+  claim every byte in result.0.bytes { byte >= 128 or notices.is_reference_byte(byte) }
 
   unicode.split_prefix_where(text, is_word_char)
 }
@@ -214,13 +228,9 @@ fn previous_in_list(text: Str) -> (Text, Str)? {
   trailing_reference(rest)
 }
 
-// Whether the last word is a reference at `start..end`. One that comes straight after a character
-// that isn't ASCII is left out, since that may be a letter.
+// Whether the last word is a reference at `start..end`.
 spec fn is_last_word(text: [u8], start: Int, end: Int) -> Bool {
-  0 <= start < end <= text.size
-    and (start == 0 or (text[start - 1] < 128 and not has_reference_byte(text, start - 1)))
-    and notices.has_reference_form(text[start..end])
-    and every at in end..text.size { text[at] == ' ' }
+  is_plain_reference(text, start, end) and every at in end..text.size { text[at] == ' ' }
 }
 
 // Takes the text before a `cancelled:` phrase, and returns the references that the phrase cancels.
@@ -254,10 +264,58 @@ pub fn cancelled_at_end(text: Str) -> List<Text> {
   if before_list.has(mark) { list } else { [nearest] }
 }
 
+// Returns the text from its first word character on.
+fn skip_to_run(text: Str) -> Str {
+  claim result.size <= text.size and text.bytes[text.size - result.size..] == result.bytes
+  claim every at in 0..text.size - result.size { not has_reference_byte(text.bytes, at) }
+
+  unicode.split_prefix_where(text, char => not is_word_char(char)).1
+}
+
+// Whether the list has each plain reference that starts in the text's first `count` bytes.
+spec fn has_references_of(text: [u8], count: Int, references: [Text]) -> Bool {
+  every start in 0..count {
+    every end in 0..=text.size {
+      if is_plain_reference(text, start, end) {
+        any reference in references { notices.is_in_capitals(text[start..end], reference.bytes) }
+      }
+    }
+  }
+}
+
 // Returns the references that stand anywhere in the text, sorted and with no repeats.
 pub fn mentions(text: Str) -> List<Text> {
-  words = unicode.split_where(text, char => not is_word_char(char))
-  var references = words.filter_map(notices.parse_reference)
+  claim every reference in result { stands_in(text.bytes, reference.bytes) }
+  claim has_references_of(text.bytes, text.size, result)
+
+  var references = List<Text>(), rest = text
+  while not rest.is_empty() {
+    spec at = text.size - rest.size
+
+    invariant at >= 0 and text.bytes[at..] == rest.bytes
+    invariant not has_reference_byte(text.bytes, at - 1) or not has_reference_byte(text.bytes, at)
+    invariant every name in references { stands_in(text.bytes, name.bytes) }
+    invariant has_references_of(text.bytes, at, references)
+
+    (word, after) = split_first_run(rest)
+    prove word.bytes == text.bytes[at..at + word.size]
+    prove not has_reference_byte(text.bytes, at + word.size)
+    prove every i in at..at + word.size { not is_plain_break(text.bytes, i) }
+    if notices.parse_reference(word) is some(reference) {
+      prove has_reference_byte(text.bytes, at)
+      prove stands_at(text.bytes, at, reference.bytes)
+      references.push(reference)
+    }
+
+    rest = skip_to_run(after)
+    prove every i in at + word.size..text.size - rest.size { not has_reference_byte(text.bytes, i) }
+    prove every start in at..text.size - rest.size {
+      every end in 0..=text.size {
+        if is_plain_reference(text.bytes, start, end) { start == at and end == at + word.size }
+      }
+    }
+  }
+
   references.sort()
   references.dedup()
   references
