@@ -34,7 +34,7 @@ fn fault_of(source: Str, target: Str, is_known: Bool) -> Fault {
   if target == source { :itself } else if is_known { :issued_later } else { :unknown }
 }
 
-spec fn is_issued_before(day: [Entry], at: Int, reference: Str) -> Bool {
+pub spec fn is_issued_before(day: [Entry], at: Int, reference: Str) -> Bool {
   any earlier in 0..at { day[earlier].notice.reference == reference }
 }
 
@@ -60,9 +60,19 @@ spec fn is_accounted_for(day: [Entry], count: Int, ignored: [Ignored]) -> Bool {
   }
 }
 
+// Whether the fault is true of the attempt, given that it names no earlier notice.
+spec fn has_right_fault(day: [Entry], attempt: Ignored) -> Bool {
+  is_known = is_issued_before(day, day.size, attempt.target)
+  match attempt.fault {
+    :itself => attempt.target == attempt.source
+    :issued_later => attempt.target != attempt.source and is_known
+    :unknown => not is_known
+  }
+}
+
 // Returns the cancellations that name no earlier notice.
 pub fn find_ignored(day: [Entry]) -> List<Ignored> {
-  claim every attempt in result { is_void(day, attempt) }
+  claim every attempt in result { is_void(day, attempt) and has_right_fault(day, attempt) }
   claim is_accounted_for(day, day.size, result)
 
   known = Set.of(day.map(entry => entry.notice.reference))
@@ -91,7 +101,7 @@ pub fn find_ignored(day: [Entry]) -> List<Ignored> {
 pub data Doubt { source: Text, target: Text }
 
 // Whether the reference is that of a notice before `day[at]` that nothing in the day cancels.
-spec fn stands_before(day: [Entry], at: Int, reference: Str) -> Bool {
+pub spec fn stands_before(day: [Entry], at: Int, reference: Str) -> Bool {
   any earlier in 0..at {
     day[earlier].notice.reference == reference and not is_cancelled(day, earlier)
   }
