@@ -23,6 +23,18 @@ spec fn may_precede(above: Entry, below: Entry) -> Bool {
   }
 }
 
+pub spec fn has_distinct_references(entries: [Entry]) -> Bool {
+  every later in 0..entries.size {
+    every earlier in 0..later {
+      entries[earlier].notice.reference != entries[later].notice.reference
+    }
+  }
+}
+
+spec fn is_same_group(a: Entry, b: Entry) -> Bool {
+  a.notice.airfield == b.notice.airfield and a.class == b.class
+}
+
 // Returns the day's active notices by airfield, then by class, and then in the order of issue.
 // With no time, every window counts.
 pub fn active(day: [Entry], at: Time?) -> List<Entry> {
@@ -38,6 +50,18 @@ pub fn active(day: [Entry], at: Time?) -> List<Entry> {
   claim every below in 0..result.size {
     every above in 0..below { may_precede(result[above], result[below]) }
   }
+
+  // Notices of one airfield and class stay in the order of issue.
+  claim every below in 0..result.size {
+    every above in 0..below {
+      if is_same_group(result[above], result[below]) {
+        appears_before(day, result[above], result[below])
+      }
+    }
+  }
+
+  // No notice is listed twice.
+  claim if has_distinct_references(day) { has_distinct_references(result) }
 
   // A closure is never missing from the day's list unless some notice names it as cancelled.
   claim every entry in day {
@@ -58,6 +82,11 @@ pub fn active(day: [Entry], at: Time?) -> List<Entry> {
     }
 
     invariant shown.size == range_list(0, index).count(done => is_active(day, done, at))
+    invariant every below in 0..shown.size {
+      every above in 0..below { appears_before(day, shown[above], shown[below]) }
+    }
+
+    invariant if has_distinct_references(day) { has_distinct_references(shown) }
 
     if cancelled[index] { continue }
     if at is some(time) and not entry.notice.window.covers(time) { continue }
