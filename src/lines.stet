@@ -22,8 +22,14 @@ fn text_of(line: [u8]) -> Str {
 
 // Calls `read` with the number and the trimmed text of each line that isn't blank.
 pub fn each_entry(file: [u8], read: fn(Int, Str) fails Refusal) {
+  spec all_lines = (file.strip_prefix("\u{feff}") else file).parts('\n')
+  claim every line in all_lines { text_of(line) called }
+
   var bad = List<BadLine>(), number = 0
   for line in (file.strip_prefix("\u{feff}") else file).split('\n') {
+    invariant number <= all_lines.size and _rest.remaining() == all_lines[number..]
+    invariant every done in all_lines[..number] { text_of(done) called }
+
     number += 1
     {
       text = text_of(line)

@@ -44,11 +44,40 @@ fn load<T: Owned>(file: cli.File?, parse: fn([u8]) -> T fails BadLines) -> T {
 }
 
 fn read_day(options: Options) -> List<Entry> {
+  // The day has an entry for each notice that was read, in the same order.
+  claim if succeeds {
+    any phrases.parse(_) returned list {
+      any notices.parse(_) returned parsed {
+        result == parsed.map(notice => entries.interpret(notice, list))
+      }
+    }
+  }
+
   phrase_list = load(options.phrases, phrases.parse)
   load(options.notices, notices.parse).map(notice => entries.interpret(notice, phrase_list))
 }
 
 fn main() -> u8 {
+  claim after cli.read<Options>(_, _, _, _, _) returned options { read_day(options) called }
+
+  // Nothing is listed unless both files were read in full.
+  claim before io.with_stdout(_) { read_day returned _ }
+  claim if read_day failed _ { result == exit_bad_input }
+  claim (result == exit_output_lost) == (io.with_stdout failed _)
+
+  // Unless its output is lost, it prints the day's active notices and each warning.
+  claim result == exit_output_lost or every read_day(options) returned day {
+    io.printed() == report.render(briefing.active(day, options.at)).bytes
+  }
+
+  claim after read_day(_) returned day {
+    result == exit_output_lost or every warning in report.warnings(day) { complain(warning) called }
+  }
+
+  claim result == exit_output_lost or every read_day(_) returned day {
+    result == if report.warnings(day).is_empty() { 0 } else { exit_warnings }
+  }
+
   options = cli.read<Options>("notices") catch e { return cli.report(e) }
   day = read_day(options) catch _ { return exit_bad_input }
 
@@ -59,6 +88,11 @@ fn main() -> u8 {
   }
 
   warnings = report.warnings(day)
-  for warning in warnings { complain(warning) }
+  for next, warning in warnings {
+    invariant every done in warnings[..next] { complain(done) called }
+
+    complain(warning)
+  }
+
   if warnings.is_empty() { 0 } else { exit_warnings }
 }

@@ -108,8 +108,21 @@ fn parse_notice(line: Str) -> Notice {
 
 // Returns the file's notices in order. No two have the same reference.
 pub fn parse(file: [u8]) -> List<Notice> {
+  // No line is passed over: each is blank or gives a notice, or else the whole file is refused.
+  claim if succeeds { lines.text_of never failed and parse_notice never failed }
+  claim after lines.text_of(_) returned text { text.is_empty() or parse_notice(text) called }
+  claim if succeeds { result.size == parse_notice.calls.size }
+
+  claim if succeeds {
+    every later in 0..result.size {
+      every earlier in 0..later { result[earlier].reference != result[later].reference }
+    }
+  }
+
   var notices = List<Notice>(), line_of = Map<Text, Int>()
   lines.each_entry(file, (number, line) => {
+    invariant every kept in notices { line_of.has(kept.reference) }
+
     notice = parse_notice(line)
     if line_of.get(notice.reference) is some(first) {
       fail Refusal { reason: "{notice.reference} is already used on line {first}" }
