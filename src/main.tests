@@ -317,3 +317,34 @@ test "the README's example" with scenarios {
       == ["CLOSURE A103", "HAZARD A102", "ADVISORY A101", "HAZARD B202", "ADVISORY B203"]
   })
 }
+
+// Returns which of A1, A2 and A3 the body cancels, and which it raises a doubt about.
+fn effect_of(body: Str) -> (Text, Text) {
+  outcome = classify(day_of(["RWY CLSD", "RWY CLSD", "RWY CLSD", body]))
+  names: List<Text> = ["A1", "A2", "A3"]
+  cancelled = names.filter(name => not listed(outcome).has("CLOSURE {name}"))
+  doubted = names.filter(name => outcome.stderr.contains("A4 mentions {name},"))
+  (cancelled.join(" "), doubted.join(" "))
+}
+
+test "the README's limits of the cancellation rules" with scenarios {
+  with_tool(() => {
+    write_file("phrases", example_phrases)
+    expect effect_of("Cancels A1, A2 and A3.") == ("A1 A2 A3", "")
+    expect effect_of("Works complete, A1 and A2 are cancelled") == ("A1 A2", "")
+    expect effect_of("Cancels A1, A2 remains in force") == ("A1", "A2")
+    expect effect_of("Cancels A1 and A2 from noon") == ("A1", "A2")
+    expect effect_of("Cancels A1 (runway) and A2 (taxiway)") == ("A1", "A2")
+    expect effect_of("Update: A1 and A2 cancelled") == ("A2", "A1")
+    expect effect_of("A1 has been cancelled") == ("", "A1")
+
+    expect effect_of("Cancels A1, A2, however, remains") == ("A1 A2", "")
+    expect effect_of("may cancel A1") == ("A1", "")
+    expect effect_of("A1 withdrawn") == ("", "")
+
+    range = each("A1-A3", "A1/A2")
+    expect effect_of("Cancels {range}") == ("", "")
+    expect classify(day_of(["Cancels {range}"])).stderr
+      == "notices: A1 can't cancel {range}, which is unknown\n"
+  })
+}

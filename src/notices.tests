@@ -1,3 +1,4 @@
+import random
 import ./lines { BadLines }
 
 const window = "2027-01-07T06:00Z 2027-01-07T18:00Z"
@@ -22,6 +23,18 @@ test "a notice's fields are read, whatever their case and spacing" {
 expect parse("").is_empty()
 expect problems("A1 XALD 2027-01-07T06:00Z 2027-01-07T06:00Z one minute").is_empty()
 
+test "a line of any kind of space is blank, but the notices have no comments" {
+  expect parse(" \t\n\u{a0}\u{2003}\r\n").is_empty()
+  expect problems("#A1 XALD {window} RWY CLSD") == ["1: \"#A1\" isn't a reference such as A101"]
+  expect problems("A1 XALD {window} \u{a0}")
+    == ["1: expected a reference, an airfield, a start, an end and a body"]
+}
+
+test "only LF ends a line, and other breaks stay in the body" {
+  body = "one{each("\u{b}", "\u{c}", "\u{85}", "\u{2028}")}two"
+  expect parse("A1 XALD {window} {body}").map(notice => notice.body) == [body]
+}
+
 test "a reference begins with a letter and has a digit" {
   expect parse_reference(each("A1", "NW-0101/27", "A1B")) is not none
   expect parse_reference(each("", "101", "09/27", "RWY", "A1/", "A1.2", "É1", "#A1")) is none
@@ -31,6 +44,25 @@ test "a time has to exist, and be a whole minute in UTC" {
   expect Time.read(each("0000-01-01T00:00Z", "2028-02-29T12:30Z", "9999-12-31T23:59Z")) is not none
   expect Time.read(each("2027-02-29T06:00Z", "2027-01-07T24:00Z", "2027-01-07T06:60Z")) is none
   expect Time.read(each("", "Z", "2027-01-07Z", "2027-01-07T06:00", "2027-01-07T06:00:30Z")) is none
+}
+
+// Any minute of the first 28 days of any month, from the year 0 to 9999.
+fn draw_time(edit rng: random.Rng) -> Text {
+  year = [2026, 2027, rng.below(10_000)][rng.below(3)]
+  date = "{year.zero_pad(4)}-{(1 + rng.below(12)).zero_pad(2)}-{(1 + rng.below(28)).zero_pad(2)}"
+  "{date}T{rng.below(24).zero_pad(2)}:{rng.below(60).zero_pad(2)}Z"
+}
+
+// Times in this format are in the same order as their texts.
+test "a window is printed as it was written, and covers the times between its ends" (seed: u32) {
+  var rng = random.new(seed)
+  [start, end] = [draw_time(edit rng), draw_time(edit rng)].sorted() else panic("there are two")
+  [notice] = parse("A1 XALD {start} {end} ice") else panic("expected one notice")
+  expect "{notice.window.start}" == start and notice.window.end.map(time => "{time}") == end
+  for text in [start, end, draw_time(edit rng)] {
+    at = Time.read(text) else panic("expected a time")
+    expect notice.window.covers(at) == (start <= text and text <= end)
+  }
 }
 
 test "every bad line is reported" {
