@@ -25,6 +25,7 @@ notices that are valid at that minute.
 | 1 | The list was printed, but a cancellation had no effect or is in doubt. Standard error says which. |
 | 2 | An option, a file or a line was bad, and nothing was listed. Standard error says where. |
 | 3 | The list couldn't be written in full. |
+| 141 | Its reader went away, as `head` does. No warnings were printed. |
 
 ## The notices
 Write one on each line, **in the order of issue**: its reference, airfield, start, end and body.
@@ -91,20 +92,48 @@ A range isn't understood. "Cancels A1-A3" and "Cancels A1/A2" each name one unkn
 are reported as that.
 
 ## What's proved, and what's tested
-These are proved for every input, given the phrases and references that were found in each body:
+Each proof holds for every input, on runs that finish. None rules out a crash or limits the time.
 
-- The list has exactly the notices that no later notice cancels and, with `--at`, whose window covers
-  that time. So a cancellation of an unknown or later notice removes nothing.
-- The list is in order of airfield, and within an airfield, of class.
-- The cancellations that are picked out for a warning are exactly those whose reference belongs to no
-  earlier notice.
-- The mentions that are picked out as doubts are exactly those of an earlier notice that nothing in
-  the day cancels. While there's one, there's a warning to print.
+**Reading the notices**
+- No line is passed over. Each is blank or gives one notice, or else the file is refused and nothing
+  is listed. No two notices have the same reference.
+- Trimming a line, reading its fields and reading the phrase list are only tested.
+
+**Classifying a body**
 - No two matches that count overlap, and a match is only set aside for one that counts, overlaps it
   and is longer, or is as long and isn't listed later.
-- The choice among a notice's classes gives the strongest, or advisory if it has none.
+- The class is the strongest among the matches that count, or advisory if there are none. Only a
+  match that overlaps a closure, and is at least as long, can play it down.
+- These start from the matches that were found. Evening out case and spacing, finding the phrases as
+  whole words and measuring them are only tested.
 
-The rest is only tested: reading the files, finding phrases, references, lists and mentions in a
-body, passing the matches on to those choices, the wording and order of the warnings, and printing.
-The tests include a comparison of the whole command with a slow model on random days, and runs on
-200,000 notices.
+**Finding references**, in a body whose case and spacing have been evened out
+- A notice cancels all that its cancellation phrases name, if they count, and nothing else.
+- A phrase names only references that are written on its side of the body, and never part of a
+  longer one, such as the A1 in "A12".
+- It always names the reference next to it, if that's a whole word.
+- A notice with a cancellation phrase that counts has its mentions read, and no other notice does.
+  Each mention is written in the body, and each whole reference there is a mention.
+- How far a list goes, and whether it's set off, are only tested. So is whether a reference is
+  whole when it touches a character outside ASCII, such as "é".
+
+**The list**
+- It has exactly the notices that no later notice cancels and, with `--at`, whose window covers that
+  time, once each. So a cancellation of an unknown or later notice removes nothing.
+- It's in order of airfield, then of class, and then of issue.
+- What's printed has a row for each of those in turn, under its own airfield, which begins with its
+  own class and reference. A body is printed with no ASCII control characters.
+- The rest of a row, with its window and its body's text, is only tested.
+
+**The warnings**
+- There's a warning for each cancellation of an unknown notice, a later one or the notice itself,
+  with the right reason. There's one for a phrase with no reference, and for each mention of an
+  earlier notice that nothing in the day cancels. There are no others.
+- Unless the list can't be written, each is passed on to be printed, and the exit code is 1 if there
+  are any and 0 if not.
+- Their order, that none is repeated, and writing them to standard error are only tested.
+
+The tests compare the whole command with a slow model on random days, and compare the reading of
+single bodies with it too. It works a character at a time, and draws odd references, marks, spacing
+and words that touch. Its only letter outside ASCII is "é". Scripts run the built program on 200,000
+notices, and on a full disk.
