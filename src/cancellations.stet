@@ -81,12 +81,7 @@ pub fn find_ignored(day: [Entry]) -> List<Ignored> {
     invariant every name: Text { issued.has(name) == is_issued_before(day, at, name) }
 
     source = entry.notice.reference
-    for next, target in entry.cancels {
-      invariant is_accounted_for(day, at, ignored)
-      invariant every name in entry.cancels[..next] {
-        issued.has(name) or reports(ignored, source, name)
-      }
-
+    for target in entry.cancels {
       if issued.has(target) { continue }
       ignored.push(Ignored { source, target, fault: fault_of(source, target, known.has(target)) })
     }

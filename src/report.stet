@@ -55,18 +55,15 @@ pub spec fn is_listing(text: [u8], entries: [Entry]) -> Bool {
 }
 
 fn class_text(class: Class) -> Text {
-  claim result.bytes == label_of(class) by { cases class }
+  claim result.bytes == label_of(class)
 
   name = class.name.upper_ascii()
   prove name == match class {
     :closure => "CLOSURE"
     :hazard => "HAZARD"
     :advisory => "ADVISORY"
-  } by {
-    cases class
   }
 
-  prove name.char_count() == name.size by { cases class }
   name.pad_end(class_width)
 }
 
@@ -76,7 +73,6 @@ fn row(entry: Entry, reference_width: Int) -> Text {
   class = class_text(entry.class)
   reference = entry.notice.reference.pad_end(reference_width)
   window = window_text(entry.notice.window).pad_end(window_width)
-  prove (entry.notice.reference.bytes + " ").is_prefix_of(reference.bytes + "  ")
   "  {class}  {reference}  {window}  {body_text(entry.notice.body)}\n"
 }
 

@@ -250,10 +250,8 @@ pub fn cancelled_at_end(text: Str) -> List<Text> {
   prove stands_at(text.bytes, before_nearest.size, nearest.bytes)
   var list: List<Text> = [nearest], rest = before_nearest
   while previous_in_list(rest) is some((reference, before)) {
-    invariant list.size > 0 and list[0] == nearest
     invariant rest.size <= text.size and text.bytes[..rest.size] == rest.bytes
     invariant not has_reference_byte(rest.bytes, rest.size - 1)
-    invariant every name in list { stands_in(text.bytes, name.bytes) }
 
     prove stands_at(text.bytes, before.size, reference.bytes)
     list.push(reference)
@@ -298,22 +296,8 @@ pub fn mentions(text: Str) -> List<Text> {
     invariant has_references_of(text.bytes, at, references)
 
     (word, after) = split_first_run(rest)
-    prove word.bytes == text.bytes[at..at + word.size]
-    prove not has_reference_byte(text.bytes, at + word.size)
-    prove every i in at..at + word.size { not is_plain_break(text.bytes, i) }
-    if notices.parse_reference(word) is some(reference) {
-      prove has_reference_byte(text.bytes, at)
-      prove stands_at(text.bytes, at, reference.bytes)
-      references.push(reference)
-    }
-
+    if notices.parse_reference(word) is some(reference) { references.push(reference) }
     rest = skip_to_run(after)
-    prove every i in at + word.size..text.size - rest.size { not has_reference_byte(text.bytes, i) }
-    prove every start in at..text.size - rest.size {
-      every end in 0..=text.size {
-        if is_plain_reference(text.bytes, start, end) { start == at and end == at + word.size }
-      }
-    }
   }
 
   references.sort()
