@@ -97,7 +97,8 @@ Each proof holds for every input, on runs that finish. None rules out a crash or
 **Reading the notices**
 - No line is passed over. Each is blank or gives one notice, or else the file is refused and nothing
   is listed. No two notices have the same reference.
-- Trimming a line, reading its fields and reading the phrase list are only tested.
+- Opening the files, trimming a line, reading its fields and reading the phrase list are only
+  tested.
 
 **Classifying a body**
 - No two matches that count overlap, and a match is only set aside for one that counts, overlaps it
@@ -110,8 +111,9 @@ Each proof holds for every input, on runs that finish. None rules out a crash or
 **Finding references**, in a body whose case and spacing have been evened out
 - A notice cancels all that its cancellation phrases name, if they count, and nothing else.
 - A phrase names only references that are written on its side of the body, and never part of a
-  longer one, such as the A1 in "A12".
-- It always names the reference next to it, if that's a whole word.
+  longer word there, such as the A1 in "A12".
+- It always names a whole reference straight next to it. After a `cancel:` phrase, that means one
+  whose word ends at a space, `,`, `;`, `&` or the end of the body, apart from any of `. : ) !`.
 - A notice with a cancellation phrase that counts has its mentions read, and no other notice does.
   Each mention is written in the body, and each whole reference there is a mention.
 - How far a list goes, and whether it's set off, are only tested. So is whether a reference is
@@ -122,8 +124,8 @@ Each proof holds for every input, on runs that finish. None rules out a crash or
   time, once each. So a cancellation of an unknown or later notice removes nothing.
 - It's in order of airfield, then of class, and then of issue.
 - What's printed has a row for each of those in turn, under its own airfield, which begins with its
-  own class and reference. A body is printed with no ASCII control characters.
-- The rest of a row, with its window and its body's text, is only tested.
+  own class and reference. The rest of the row is on the same line, with no ASCII control character.
+- That the rest gives the right window and body is only tested.
 
 **The warnings**
 - There's a warning for each cancellation of an unknown notice, a later one or the notice itself,

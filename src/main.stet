@@ -75,7 +75,7 @@ fn main() -> u8 {
   }
 
   claim result == exit_output_lost or every read_day(_) returned day {
-    result == if report.warnings(day).is_empty() { 0 } else { exit_warnings }
+    result == if report.warnings(day).is_empty() { 0 } else { 1 }
   }
 
   options = cli.read<Options>("notices") catch e { return cli.report(e) }

@@ -8,13 +8,19 @@ import ./phrases { Class }
 const class_width = "ADVISORY".size
 const window_width = "2027-01-07T06:00Z to 2027-01-07T18:00Z".size
 
+spec fn is_printable(text: [u8]) -> Bool {
+  every byte in text { byte >= ' ' and byte != 127 }
+}
+
 fn window_text(window: Window) -> Text {
+  claim is_printable(result.bytes)
+
   if window.end is some(end) { "{window.start} to {end}" } else { "{window.start} to PERM" }
 }
 
 // A body mustn't be able to move the cursor and hide another notice.
 fn body_text(body: Str) -> Text {
-  claim every byte in result.bytes { byte >= ' ' and byte != 127 }
+  claim is_printable(result.bytes)
 
   printf.replace_control_chars(body.replace("\t", " "))
 }
@@ -27,10 +33,14 @@ spec fn label_of(class: Class) -> [u8] {
   }
 }
 
-// Whether the text begins with the entry's class and its whole reference, and ends its line.
+// Whether the text begins with the entry's class and its whole reference, and is one line
+// with no control bytes after those.
 spec fn is_row(text: [u8], entry: Entry) -> Bool {
   start = "  ".bytes + label_of(entry.class) + "  " + entry.notice.reference.bytes + " "
-  start.is_prefix_of(text) and text.last() == '\n'
+  start.is_prefix_of(text)
+    and start.size < text.size
+    and is_printable(text[start.size..text.size - 1])
+    and text.last() == '\n'
 }
 
 // Whether the text is the heading of the entries' one airfield, and then a row for each in turn.
