@@ -265,6 +265,15 @@ test "nothing is listed unless all the notices can be read" with scenarios {
   })
 }
 
+test "a notice can't hide behind another kind of line break" with scenarios {
+  with_tool(() => {
+    outcome = classify("A1 XALD {window} fuel\u{2028}B1 XBRK {window} RWY CLSD")
+    expect outcome.exit_code == 2 and outcome.stdout.is_empty()
+    expect outcome.stderr
+      == "notices: standard input, line 1: lines must end with LF or CR LF, not U+2028\n"
+  })
+}
+
 test "nothing is listed without a good phrase list" with scenarios {
   with_tool(() => {
     expect run_command("").exit_code == 2
