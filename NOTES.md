@@ -47,6 +47,6 @@ None.
 - A window includes its first and its last minute. One that ends before it starts is a bad line.
 - Both files are UTF-8, and their blank lines are skipped. The notices have no comments, so that a
   stray `#` can't hide one. A notice with no body is a bad line.
-- Only LF or CR LF ends a line. A bare CR makes a bad line, and any other break, such as a form feed
-  or U+2028, is part of the body.
+- Only LF or CR LF ends a line. Any other break inside one, such as a bare CR, a form feed or
+  U+2028, makes it a bad line. At either end of a line, it's trimmed like a space.
 - A tab in a body is printed as a space, and any other control character as U+FFFD.

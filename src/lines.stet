@@ -9,12 +9,25 @@ pub data BadLine { number: Int, reason: Text }
 // Every line of a file that was refused, so that they can all be mended at once.
 pub data BadLines { lines: List<BadLine> }
 
+// The characters besides LF that start a new line, in Unicode's rules.
+table name_of_break(char: Char) -> Str? {
+  '\r'       => "a bare CR"
+  '\u{b}'    => "a vertical tab"
+  '\u{c}'    => "a form feed"
+  '\u{85}'   => "U+0085"
+  '\u{2028}' => "U+2028"
+  '\u{2029}' => "U+2029"
+  else       => none
+}
+
 fn text_of(line: [u8]) -> Str {
   text = unicode.trim(line.utf8() else fail Refusal { reason: "the line isn't UTF-8" })
 
-  // A file whose lines end with a bare CR would otherwise pass for one long entry.
-  if text.has('\r') {
-    fail Refusal { reason: "lines must end with LF or CR LF, not a bare CR" }
+  // A file whose lines end in some other way would otherwise pass for one long entry.
+  for char in text.chars {
+    if name_of_break(char) is some(name) {
+      fail Refusal { reason: "lines must end with LF or CR LF, not {name}" }
+    }
   }
 
   text

@@ -30,9 +30,10 @@ test "a line of any kind of space is blank, but the notices have no comments" {
     == ["1: expected a reference, an airfield, a start, an end and a body"]
 }
 
-test "only LF ends a line, and other breaks stay in the body" {
+test "only LF ends a line, and any other break in a body is refused" {
   body = "one{each("\u{b}", "\u{c}", "\u{85}", "\u{2028}")}two"
-  expect parse("A1 XALD {window} {body}").map(notice => notice.body) == [body]
+  [problem] = problems("A1 XALD {window} {body}") else panic("expected one bad line")
+  expect problem.starts_with("1: lines must end with LF or CR LF, not ")
 }
 
 test "a reference begins with a letter and has a digit" {
