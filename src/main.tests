@@ -251,6 +251,16 @@ test "a body can't control the terminal" with scenarios {
   })
 }
 
+test "an invisible character neither hides a closure nor changes what's cancelled" with scenarios {
+  with_tool(() => {
+    write_file("phrases", example_phrases)
+    expect listed(classify(day_of(["RWY clo\u{ad}sed"]))) == ["CLOSURE A1"]
+    expect effect_of("Can\u{ad}cels A1") == ("A1", "")
+    expect effect_of("Cancels A1, A\u{200b}2") == ("A1 A2", "")
+    expect effect_of("Do not\u{200b} cancel A1") == ("", "")
+  })
+}
+
 test "nothing is listed unless all the notices can be read" with scenarios {
   stderr = """
     notices: standard input, line 2: A1 is already used on line 1
