@@ -1,6 +1,7 @@
 // Compares the program with a slow model of README.md and NOTES.md, which works on lists of
 // characters and shares no code with it.
 import random
+import unicode
 import server/scenarios { CommandResult, run_command }
 import ./main
 import ./phrases as program { PhraseList }
@@ -349,5 +350,38 @@ test "any character, put anywhere in a cancellation, is read as the model reads 
     for at in 0..=body.size {
       expect_agreement("{body[..at]}{char}{body[at..]}", phrases, list)
     }
+  }
+}
+
+// Scatters the characters through the text, at about one place in four.
+fn sprinkle(edit rng: random.Rng, text: Str, extras: [Char]) -> Text {
+  var chars = text.char_list()
+  for _ in 0..=chars.size / 4 {
+    chars.insert(rng.below(chars.size + 1), extras[rng.below(extras.size)])
+  }
+
+  text_of(chars)
+}
+
+// Every character that Unicode calls invisible, apart from the thousands that it only reserves.
+fn list_invisible() -> List<Char> {
+  chars = List.filled_by(0x110000, code => u32(code)).filter_map(code => Char.of(code))
+  chars.filter(char => unicode.is_default_ignorable(char) and unicode.category(char) != :unassigned)
+}
+
+const invisible: List<Char> = list_invisible()
+
+test "invisible characters in a body or a phrase change nothing" (seed: u32) {
+  var rng = random.new(seed)
+  phrases = draw_phrases(edit rng)
+  list = program.parse(file_of(phrases))
+  pasted_phrases =
+    phrases.map(phrase => Phrase { ..phrase, text: sprinkle(edit rng, phrase.text, invisible) })
+  pasted_list = program.parse(file_of(pasted_phrases))
+  for _ in 0..10 {
+    body = draw_body(edit rng, phrases)
+    pasted = sprinkle(edit rng, body, invisible)
+    expect (pasted, list.read(pasted)) == (pasted, list.read(body))
+    expect (body, pasted_list.read(body)) == (body, list.read(body))
   }
 }
