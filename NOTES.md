@@ -36,6 +36,8 @@ None.
 - Warnings of a missing reference are in the order of issue, with a notice's "after it" straight
   before its "before it".
 - A letter next to a digit is a break between words, so "clsd" matches in "RWY27CLSD".
+- An invisible character in a body or a phrase, such as a soft hyphen or a zero-width space, is read
+  as if it weren't there. So it neither splits a word nor stands for a space.
 - A phrase's length is its number of characters, once its case and spacing are evened out. Accents
   count, so "ferme" doesn't match "fermé".
 - If a phrase overlaps itself, the earlier match counts. A match that has lost to a longer one can't

@@ -33,9 +33,21 @@ type Phrase { meaning: Meaning, length: Size }
 // The searcher's needles are the phrases' folded texts, in the same order.
 pub type PhraseList { phrases: List<Phrase>, searcher: multi_search.Searcher }
 
+// The text as a reader sees it, without the likes of soft hyphens and zero-width spaces.
+fn as_seen(text: Str) -> Text {
+  if text.is_ascii() { return text }
+
+  var seen = ""
+  for char in text.chars {
+    if not unicode.is_default_ignorable(char) { seen.push_char(char) }
+  }
+
+  seen
+}
+
 // The form in which phrases and bodies are compared: one case, and single spaces between words.
 // The searcher could ignore case by itself, but only that of ASCII letters.
-fn fold(text: Str) -> Text { unicode.words(unicode.name_key(text)).join(" ") }
+fn fold(text: Str) -> Text { unicode.words(unicode.name_key(as_seen(text))).join(" ") }
 
 fn parse_meaning(label: Str) -> Meaning? {
   match label {
