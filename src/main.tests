@@ -261,6 +261,14 @@ test "an invisible character neither hides a closure nor changes what's cancelle
   })
 }
 
+test "a non-breaking hyphen doesn't cut a reference in two" with scenarios {
+  start = "A1 XALD {window} RWY CLSD\nNW-A1 XALD {window} TWY CLSD\nB1 XALD {window}"
+  with_both_kinds(() => {
+    expect listed(classify("{start} NW\u{2011}A1 cancelled")) == ["CLOSURE A1", "ADVISORY B1"]
+    expect listed(classify("{start} Cancels A1, NW\u{2011}A1")) == ["ADVISORY B1"]
+  })
+}
+
 test "nothing is listed unless all the notices can be read" with scenarios {
   stderr = """
     notices: standard input, line 2: A1 is already used on line 1
