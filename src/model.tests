@@ -9,7 +9,10 @@ import ./phrases as program { PhraseList }
 // There are few words, so phrases often overlap and tie. Some are parts of others, and some have a
 // digit or a mark at one end.
 const vocabulary: List<Text> = ["ice", "rwy", "fermé", "service"]
-const odd_words: List<Text> = ["ferme", "9", "09", "rwy9", "a/c", "don't", "#ice", "rwy:", "a"]
+
+const odd_words: List<Text> = [
+  "ferme", "9", "09", "rwy9", "a/c", "de-ice", "don't", "#ice", "rwy:", "a",
+]
 
 // Some references begin or end with another, and one has a phrase's word in it.
 const references: List<Text> = ["A1", "A2", "A10", "A1B", "A1/27", "NW-A2", "ICE9"]
@@ -18,6 +21,7 @@ const near_references: List<Text> = ["09/27", "A1/", "A2-", "-A1", "ÉA1", "A2é
 const classes: List<Text> = ["closure", "hazard", "advisory"]
 const separators: List<Text> = [",", "&", "and"]
 const marks = ",;.!():#?'’-/\"_"
+const hyphens: List<Text> = ["-", "\u{2010}", "\u{2011}"]
 const gaps: List<Text> = ["\t", "  ", " \t", "\u{a0}"]
 const airfields: List<Text> = ["X10", "X9", "XALD", "XALDA"]  // in alphabetical order
 
@@ -61,11 +65,16 @@ fn draw_spelling(edit rng: random.Rng, words: [Text]) -> Text {
   text
 }
 
+// A notice's own fields take only "-", but free text may have any kind of hyphen.
+fn draw_free_text(edit rng: random.Rng, words: [Text]) -> Text {
+  draw_spelling(edit rng, words).replace("-", pick(edit rng, hyphens))
+}
+
 fn draw_phrases(edit rng: random.Rng) -> List<Phrase> {
   List.filled_by(rng.below(10), _ => {
     label = pick(edit rng, classes + ["cancel", "cancelled"])
     words = List.filled_by(1 + rng.below(3), _ => draw_word(edit rng))
-    Phrase { label, text: draw_spelling(edit rng, words) }
+    Phrase { label, text: draw_free_text(edit rng, words) }
   })
 }
 
@@ -96,7 +105,7 @@ fn draw_body(edit rng: random.Rng, phrases: [Phrase]) -> Text {
     }
   }
 
-  draw_spelling(edit rng, words)
+  draw_free_text(edit rng, words)
 }
 
 fn draw_notice(edit rng: random.Rng, reference: Str, phrases: [Phrase]) -> Notice {
@@ -107,10 +116,11 @@ fn draw_notice(edit rng: random.Rng, reference: Str, phrases: [Phrase]) -> Notic
   Notice { reference, airfield, start, end, body }
 }
 
-// Evens out case and spacing, for the characters that are drawn here.
+// Evens out case, spacing and hyphens, for the characters that are drawn here.
 fn evened(text: Str) -> List<Char> {
   capitals = text.upper_ascii().replace("é", "É").replace("E\u{301}", "É")
-  capitals.replace("\u{a0}", " ").words().list().join(" ").char_list()
+  plain = capitals.replace("\u{2010}", "-").replace("\u{2011}", "-")
+  plain.replace("\u{a0}", " ").words().list().join(" ").char_list()
 }
 
 fn text_of(chars: [Char]) -> Text { chars.map(char => "{char}").join("") }
@@ -346,7 +356,8 @@ test "any character, put anywhere in a cancellation, is read as the model reads 
   ]
   list = program.parse(file_of(phrases))
   body = each("cnl A1 and A2, B3", "cnl A1 A2.5", "A1, A2 and B3 void", "rwy 9; A1&A2 void")
-  for char in List.filled_by(95, code => Char(u8(32 + code))) + "\t\u{a0}é’".char_list() {
+  for char in List.filled_by(95, code => Char(u8(32 + code)))
+      + "\t\u{a0}é’\u{2010}\u{2011}".char_list() {
     for at in 0..=body.size {
       expect_agreement("{body[..at]}{char}{body[at..]}", phrases, list)
     }
