@@ -38,6 +38,7 @@ None.
 - A letter next to a digit is a break between words, so "clsd" matches in "RWY27CLSD".
 - An invisible character in a body or a phrase, such as a soft hyphen or a zero-width space, is read
   as if it weren't there. So it neither splits a word nor stands for a space.
+- In a body or a phrase, the hyphens U+2010 and U+2011 are read as `-`. A dash such as `–` isn't.
 - A phrase's length is its number of characters, once its case and spacing are evened out. Accents
   count, so "ferme" doesn't match "fermé".
 - If a phrase overlaps itself, the earlier match counts. A match that has lost to a longer one can't

@@ -33,13 +33,15 @@ type Phrase { meaning: Meaning, length: Size }
 // The searcher's needles are the phrases' folded texts, in the same order.
 pub type PhraseList { phrases: List<Phrase>, searcher: multi_search.Searcher }
 
-// The text as a reader sees it, without the likes of soft hyphens and zero-width spaces.
+// The text as a reader sees it: every hyphen is "-", and the likes of soft hyphens and zero-width
+// spaces aren't there.
 fn as_seen(text: Str) -> Text {
   if text.is_ascii() { return text }
 
   var seen = ""
   for char in text.chars {
-    if not unicode.is_default_ignorable(char) { seen.push_char(char) }
+    if unicode.is_default_ignorable(char) { continue }
+    seen.push_char(if char is '\u{2010}' | '\u{2011}' { '-' } else { char })
   }
 
   seen
