@@ -45,6 +45,16 @@ test "a phrase doesn't match inside a word or a number" {
   expect class_of(each("snow/ice", "09ICE", "(ice)", "🧊ice", "stand 1a"), list) == :hazard
 }
 
+test "a combining mark doesn't end a word" {
+  // Hindi's "closed" begins its word for "prisoner", whose last vowel is a mark.
+  expect class_of("बंद", ["closure: बंद"]) == :closure
+  expect class_of("बंदी", ["closure: बंद"]) == :advisory
+
+  // A dotted capital I is folded to an i and a mark.
+  expect class_of("İCE", ["hazard: ce"]) == :advisory
+  expect cancels_of("İA1 cancelled").is_empty()
+}
+
 test "a longer phrase that ends inside a word doesn't hide a shorter one" {
   expect class_of("closed tonight", ["advisory: closed to", "closure: closed"]) == :closure
 }
