@@ -151,3 +151,22 @@ test "no form of \"cancel\" in the example list survives a denial or a promise" 
     expect list.read("{before} {form}") == list.read("")
   }
 }
+
+// Most of these have no single character, so they're still a letter and a mark once folded.
+test "no phrase or reference begins or ends between a letter and its mark" {
+  list = parse("hazard: q\ncancelled: cancelled")
+  for code in 0..=0x10ffff {
+    mark = Char.of(u32(code)) else continue
+    if unicode.category(mark) is not :nonspacing_mark | :spacing_mark { continue }
+    if unicode.is_default_ignorable(mark) { continue }
+
+    for body in ["q{mark}", "x{mark}q", "q{mark}x", "x{mark}{mark}q"] {
+      expect (body, list.read(body).class) == (body, :advisory)
+    }
+
+    for body in ["x{mark}A1 cancelled", "A1x{mark} was cancelled"] {
+      reading = list.read(body)
+      expect (body, reading.cancels, reading.mentions) == (body, [], [])
+    }
+  }
+}
