@@ -25,6 +25,7 @@ None.
 - A cancellation doesn't wait for its own window. One that's valid from 18:00 also removes its
   target at 12:00.
 - A phrase doesn't match inside a word, so "ice" isn't found in "service", nor "crane" in "cranes".
+  A combining accent or vowel sign counts as a letter, there and next to a reference.
 - A notice that cancels another is itself listed, with the class that its other phrases give it.
 - A cancellation reaches a notice at any airfield.
 - Cancelling a cancellation brings nothing back. Cancelling a notice twice isn't reported.

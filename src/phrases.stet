@@ -88,7 +88,7 @@ pub fn parse(file: [u8]) -> PhraseList {
 fn is_inside_word(text: Str, at: Size) -> Bool {
   before = text[..at].last_bytes(max_char_bytes).char_list().last() else return false
   (after, _) = text.bytes.decode_char(at) else return false
-  (unicode.is_letter(before) and unicode.is_letter(after))
+  (wording.is_alphabetic(before) and wording.is_alphabetic(after))
     or (unicode.is_digit(before) and unicode.is_digit(after))
 }
 

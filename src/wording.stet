@@ -17,10 +17,18 @@ const separators = ascii_set(" ,&")
 const after_list = ascii_set(",;.!)")
 const before_list = ascii_set(",;.!(")
 
+// Whether it's a letter, or a mark that belongs to one, such as an accent or a vowel sign.
+pub fn is_alphabetic(char: Char) -> Bool {
+  claim if Int(char) < 128 { result == u8(Int(char)).is_letter() }
+
+  unicode.is_letter(char)
+    or (Int(char) >= 128 and unicode.category(char) is :nonspacing_mark | :spacing_mark)
+}
+
 fn is_word_char(char: Char) -> Bool {
   claim if Int(char) < 128 { result == notices.is_reference_byte(u8(Int(char))) }
 
-  unicode.is_letter(char) or unicode.is_digit(char) or char is '/' | '-'
+  is_alphabetic(char) or unicode.is_digit(char) or char is '/' | '-'
 }
 
 // Whether the text has the reference at this byte, in any case.
