@@ -301,6 +301,24 @@ test "nothing is listed without a good phrase list" with scenarios {
   })
 }
 
+test "a second phrase list is refused, and can't replace the first" with scenarios {
+  with_tool(() => {
+    write_file("hazards", "hazard: ice")
+    outcome = run_command("-p phrases {each("-p", "--phrases")} hazards", input: day_of(["CLSD"]))
+    expect outcome.exit_code == 2 and outcome.stdout.is_empty()
+    expect outcome.stderr.contains("was given twice")
+  })
+}
+
+test "a second time is refused, and can't replace the first" with scenarios {
+  with_tool(() => {
+    times = "--at 2027-01-07T06:00Z --at 2027-01-07T19:00Z"
+    outcome = run_command("-p phrases {times}", input: day_of(["CLSD"]))
+    expect outcome.exit_code == 2 and outcome.stdout.is_empty()
+    expect outcome.stderr.contains("was given twice")
+  })
+}
+
 test "a reader that goes away ends the tool with 141" with scenarios {
   with_tool(() => {
     write_file("day", "")
