@@ -54,3 +54,4 @@ None.
 - Only LF or CR LF ends a line. Any other break inside one, such as a bare CR, a form feed or
   U+2028, makes it a bad line. At either end of a line, it's trimmed like a space.
 - A tab in a body is printed as a space, and any other control character as U+FFFD.
+- An option that's given twice is refused, so there is one phrase list and at most one time.

@@ -78,7 +78,7 @@ fn main() -> u8 {
     result == if report.warnings(day).is_empty() { 0 } else { 1 }
   }
 
-  options = cli.read<Options>("notices") catch e { return cli.report(e) }
+  options = cli.read<Options>("notices", reject_repeats: true) catch e { return cli.report(e) }
   day = read_day(options) catch _ { return exit_bad_input }
 
   list = report.render(briefing.active(day, options.at))
