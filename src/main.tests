@@ -353,6 +353,13 @@ test "the example phrases know a denied or promised cancellation" with scenarios
   })
 }
 
+test "the example phrases know \"cannot cancel\", and a denial of CNL" with scenarios {
+  with_tool(() => {
+    write_file("phrases", example_phrases)
+    expect effect_of(each("Do not CNL A1", "Cannot cancel A1", "Didn't cancel A1")) == ("", "")
+  })
+}
+
 test "the README's example" with scenarios {
   with_tool(() => {
     write_file("phrases", example_phrases)
