@@ -138,17 +138,17 @@ const example_list: [u8] = embed "../examples/phrases.txt"
 // An advisory has to outdo each cancellation phrase that it overlaps, including any that's added.
 test "no form of \"cancel\" in the example list survives a denial or a promise" {
   list = parse(example_list)
-  word = each("do not", "does not", "will not", "will", "don't", "doesn't", "won't")
-  before = word.replace("'", each("'", "’"))
+  verb = each("do", "does", "did", "can", "could", "must", "shall", "should", "will", "would")
+  before = each("{verb} not", "{verb}n't", "{verb}n’t", "can't", "won't", "won’t", "cannot", "will")
   forms = example_list.utf8_lossy()
     .lines()
     .filter_map(line => line.strip_prefix("cancel: "))
-    .filter(form => form.cut(' ').0 == "cancel")
+    .filter(form => form.cut(' ').0 != "cancels")  // This can't follow another verb.
     .map(form => "{form} A1")
   expect not forms.is_empty()
   for form in forms {
     expect list.read(form).cancels == ["A1"]
-    expect list.read("{before} {form}") == list.read("")
+    expect (form, list.read("{before} {form}")) == (form, list.read(""))
   }
 }
 
