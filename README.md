@@ -84,8 +84,8 @@ Some wording goes wrong **with no warning**:
 - A list that's set off is cancelled whatever the rest says. "Cancels A1, A2, however, remains"
   removes A2.
 - A denial or a promise works only if the phrase list has an advisory that overrules the
-  cancellation phrase. The example list has "don't cancel" and "will cancel", but "may cancel A1"
-  removes A1.
+  cancellation phrase. The example list covers "not", "cannot", "n't" and "will" straight before
+  "cancel" or "CNL", but "may cancel A1" removes A1.
 - A notice with no cancellation phrase, such as "A1 withdrawn", cancels nothing and raises no doubt.
 
 A range isn't understood. "Cancels A1-A3" and "Cancels A1/A2" each name one unknown reference, and

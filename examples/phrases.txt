@@ -17,24 +17,25 @@ hazard: wip
 advisory: no longer closed
 advisory: no longer clsd
 advisory: crane removed
-advisory: do not cancel
-advisory: does not cancel
-advisory: doesn't cancel
-advisory: doesn’t cancel
-advisory: will not cancel
 advisory: not cancelled
 
-# These are shorter than "cancel notice", so each needs a second form to overrule that.
-advisory: don't cancel
-advisory: don't cancel notice
-advisory: don’t cancel
-advisory: don’t cancel notice
-advisory: won't cancel
-advisory: won't cancel notice
-advisory: won’t cancel
-advisory: won’t cancel notice
+# A denial or a promise needs a line for each form of "cancel" below that can follow it. The lines
+# that begin with 't match the end of don't, can't, won't and the like.
+advisory: not cancel
+advisory: not cancel notice
+advisory: not cnl
+advisory: cannot cancel
+advisory: cannot cancel notice
+advisory: cannot cnl
+advisory: 't cancel
+advisory: 't cancel notice
+advisory: 't cnl
+advisory: ’t cancel
+advisory: ’t cancel notice
+advisory: ’t cnl
 advisory: will cancel
 advisory: will cancel notice
+advisory: will cnl
 
 # The reference of the cancelled notice comes straight after one of these.
 cancel: cancel
