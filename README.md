@@ -96,19 +96,20 @@ Each proof holds for every input, on runs that finish. None rules out a crash or
 
 **Reading the notices**
 - No line is passed over. Each is blank or gives one notice, or else the file is refused and nothing
-  is listed. No two notices have the same reference.
+  is listed. The notices are kept in the order that they're read, and no two have the same
+  reference.
 - Opening the files, trimming a line, reading its fields and reading the phrase list are only
-  tested.
+  tested. So is which lines are refused, such as one with another kind of line break inside it.
 
 **Classifying a body**
 - No two matches that count overlap, and a match is only set aside for one that counts, overlaps it
   and is longer, or is as long and isn't listed later.
 - The class is the strongest among the matches that count, or advisory if there are none. Only a
   match that overlaps a closure, and is at least as long, can play it down.
-- These start from the matches that were found. Evening out case and spacing, finding the phrases as
-  whole words and measuring them are only tested.
+- These start from the matches that were found. Evening out the text (its case, spacing, hyphens and
+  invisible characters), finding the phrases as whole words and measuring them are only tested.
 
-**Finding references**, in a body whose case and spacing have been evened out
+**Finding references**, in a body that has been evened out
 - A notice cancels all that its cancellation phrases name, if they count, and nothing else.
 - A phrase names only references that are written on its side of the body, and never part of a
   longer word there, such as the A1 in "A12".

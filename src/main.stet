@@ -58,6 +58,7 @@ fn read_day(options: Options) -> List<Entry> {
 }
 
 fn main() -> u8 {
+  claim cli.read<Options>(_, _, _, _, _) called
   claim after cli.read<Options>(_, _, _, _, _) returned options { read_day(options) called }
 
   // Nothing is listed unless both files were read in full.

@@ -109,9 +109,18 @@ fn parse_notice(line: Str) -> Notice {
 // Returns the file's notices in order. No two have the same reference.
 pub fn parse(file: [u8]) -> List<Notice> {
   // No line is passed over: each is blank or gives a notice, or else the whole file is refused.
+  claim every line in (file.strip_prefix("\u{feff}") else file).parts('\n') {
+    lines.text_of(line) called
+  }
+
   claim if succeeds { lines.text_of never failed and parse_notice never failed }
   claim after lines.text_of(_) returned text { text.is_empty() or parse_notice(text) called }
   claim if succeeds { result.size == parse_notice.calls.size }
+
+  // The notices are kept as they were read, and in that order.
+  claim if succeeds {
+    every at in 0..result.size { parse_notice.calls[at].result == result[at] }
+  }
 
   claim if succeeds {
     every later in 0..result.size {
