@@ -1,7 +1,27 @@
 # Notes
 
 ## Open questions about the spec
-None.
+Each of these can give a wrong list with no warning and exit 0. The examples use the example phrases.
+
+1. **Should a cancellation in the middle of a sentence raise a doubt?** "May cancel A1", "RWY CLSD
+   until A1 is cancelled" and "Work on TWY A1 cancelled" each remove A1. The alternative is to warn
+   unless the cancellation is a clause of its own, which would also warn of some true ones.
+2. **Should a list that ends at a comma be cancelled whole?** It is, so "Cancels A1, A2, however,
+   remains" removes A2. The alternative is to keep A2 and warn, also in "Cancels A1, A2, RWY open".
+3. **Should every mention of an earlier notice raise a doubt?** Only a notice with a cancellation
+   phrase does, so A1 stays after "A1 withdrawn", "A1 canceled" or "Cancellation of A1". Adding
+   such words to the phrase list mends each. A warning for all would also flag "see A1".
+4. **Must the notices end with a line break?** They needn't, so a file that's cut off at "RWY CL"
+   gives an advisory, and one cut from "Cancels A12" to "Cancels A1" removes A1. If `cat` joins such
+   a file to another, the second's first notice becomes part of a body. The alternatives are to
+   refuse a last line with no break, and to warn of a body that holds an airfield and two times.
+5. **Is a dash part of a reference?** It isn't, so "NW–A1 cancelled" removes A1 and leaves NW-A1. If
+   it were, "works done–A1 cancelled" would leave A1, with a warning.
+6. **Should a phrase match inside a reference?** It does, so "Cancels WIP12" is a hazard. Skipping
+   anything shaped like a reference would miss the closure in "RWY27CLSD".
+7. **May a phrase have a comment after it?** It may not, so `closure: clsd # runway` is one long
+   phrase that matches nothing, and "RWY CLSD" is an advisory. The alternative is to end a phrase at
+   a `#` between spaces, or to refuse it.
 
 ## Rules that must always hold
 1. A notice that a later one cancels, alone or in a list, never appears as active.

@@ -37,8 +37,8 @@ An airfield is letters and digits. Times are in UTC, and the end may be `PERM`.
 
 ## The phrases
 Write one on each line, after `closure:`, `hazard:`, `advisory:`, `cancel:` or `cancelled:`. A line
-that begins with `#` is a comment. [examples/phrases.txt](examples/phrases.txt) is a list to start
-from.
+that begins with `#` is a comment, but a `#` anywhere else is part of the phrase.
+[examples/phrases.txt](examples/phrases.txt) is a list to start from.
 
 - Phrases match whole words, regardless of case and of how many spaces are between them.
 - Where phrases overlap, the longest decides, and a tie goes to the one listed first. That's how
@@ -86,6 +86,7 @@ Some wording goes wrong **with no warning**:
 - A denial or a promise works only if the phrase list has an advisory that overrules the
   cancellation phrase. The example list covers "not", "cannot", "n't" and "will" straight before
   "cancel" or "CNL", but "may cancel A1" removes A1.
+- Whatever is spelled like a reference is taken for one. "Work on TWY A1 cancelled" removes A1.
 - A notice with no cancellation phrase, such as "A1 withdrawn", cancels nothing and raises no doubt.
 
 A range isn't understood. "Cancels A1-A3" and "Cancels A1/A2" each name one unknown reference, and

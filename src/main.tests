@@ -392,6 +392,7 @@ test "the README's limits of the cancellation rules" with scenarios {
 
     expect effect_of("Cancels A1, A2, however, remains") == ("A1 A2", "")
     expect effect_of("may cancel A1") == ("A1", "")
+    expect effect_of("Work on TWY A1 cancelled") == ("A1", "")
     expect effect_of("A1 withdrawn") == ("", "")
 
     range = each("A1-A3", "A1/A2")
