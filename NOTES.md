@@ -1,7 +1,7 @@
 # Notes
 
 ## Open questions about the spec
-Each of these can give a wrong list with no warning and exit 0. The examples use the example phrases.
+Each of these can give a wrong list, with no warning and exit 0. They assume the example phrases.
 
 1. **Should a cancellation in the middle of a sentence raise a doubt?** "May cancel A1", "RWY CLSD
    until A1 is cancelled" and "Work on TWY A1 cancelled" each remove A1. The alternative is to warn
