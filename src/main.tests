@@ -292,6 +292,42 @@ test "a notice can't hide behind another kind of line break" with scenarios {
   })
 }
 
+test "a notice that's joined to the one before is reported, and listed as read" with scenarios {
+  body = "Fuel from the north apron onlyB1 XBRK {window} RWY 09 CLSD"
+  with_tool(() => {
+    expect classify("A1 XALD {window} {body}\n") == CommandResult {
+      exit_code: 1,
+      stdout: "XALD\n  CLOSURE   A1  {shown}  {body}\n",
+      stderr: "notices: A1 may have another notice inside its body\n",
+    }
+  })
+}
+
+test "a joined notice is reported even if it's cancelled or outside --at" with scenarios {
+  day = """
+    A1 XALD {window} Fuel onlyB1 XBRK 2027-01-07t06:00z\tperm RWY 09 CLSD
+    A2 XALD {window} Cancels A1
+
+    """
+  with_tool(() => {
+    expect run_command("-p phrases --at 2027-01-07T20:00Z", input: day) == CommandResult {
+      exit_code: 1,
+      stdout: "No active notices.\n",
+      stderr: "notices: A1 may have another notice inside its body\n",
+    }
+  })
+}
+
+test "times in a body that aren't written as a window aren't reported" with scenarios {
+  first = "RWY 09 CLSD 2027-01-07T09:00Z to 2027-01-07T12:00Z"
+  second = "crane PERM 2027-01-07T09:00Z"
+  with_tool(() => {
+    expect classify("A1 XALD {window} {first}\nA2 XALD {window} {second}\n  ") == CommandResult {
+      stdout: "XALD\n  CLOSURE   A1  {shown}  {first}\n  HAZARD    A2  {shown}  {second}\n",
+    }
+  })
+}
+
 test "nothing is listed without a good phrase list" with scenarios {
   with_tool(() => {
     expect run_command("").exit_code == 2
