@@ -18,6 +18,18 @@ const odd_words: List<Text> = [
 const references: List<Text> = ["A1", "A2", "A10", "A1B", "A1/27", "NW-A2", "ICE9"]
 const near_references: List<Text> = ["09/27", "A1/", "A2-", "-A1", "ÉA1", "A2é", "A1.5", "A2'S"]
 
+// What may stand in a body where a window's start or end could, and isn't either.
+const near_times: List<Text> = [
+  "to",
+  "PERMANENT",
+  "2027-01-07T06:00",
+  "2027-01-07T06:00Z,",
+  "2027-01-07T06:00:00Z",
+  "2027-02-30T06:00Z",
+  "2027\u{2011}01\u{2011}07T06:00Z",
+  "2027-01-07T06:00Z\u{200b}",
+]
+
 const classes: List<Text> = ["closure", "hazard", "advisory"]
 const separators: List<Text> = [",", "&", "and"]
 const marks = ",;.!():#?'’-/\"_"
@@ -108,8 +120,24 @@ fn draw_body(edit rng: random.Rng, phrases: [Phrase]) -> Text {
   draw_free_text(edit rng, words)
 }
 
+// A few times in any order, among other words that a window might be taken to have.
+fn draw_times(edit rng: random.Rng) -> Text {
+  words = List.filled_by(1 + rng.below(4), _ => match rng.below(5) {
+    0 => pick(edit rng, near_times)
+    1 => "PERM"
+    else => hour(rng.below(10))
+  })
+
+  draw_spelling(edit rng, words)
+}
+
 fn draw_notice(edit rng: random.Rng, reference: Str, phrases: [Phrase]) -> Notice {
-  body = draw_body(edit rng, phrases)
+  var parts = [draw_body(edit rng, phrases)].list()
+  while rng.below(4) == 0 {
+    parts.insert(rng.below(parts.size + 1), draw_times(edit rng))
+  }
+
+  body = parts.join(" ")
   airfield = pick(edit rng, airfields.last_items(1 + rng.below(airfields.size)))
   start = rng.below(3)
   end: Int? = if rng.below(4) == 0 { none } else { start + rng.below(3) }
@@ -266,8 +294,21 @@ fn expected_list(day: [Notice], said: [Said], at: Int?) -> Text {
   if sections.is_empty() { "No active notices.\n" } else { sections.join("\n") }
 }
 
+// This knows only the times that are drawn here.
+fn holds_window(body: Str) -> Bool {
+  starts = List.filled_by(10, number => hour(number))
+  spaced = " {body.upper_ascii().replace("\u{a0}", " ").words().list().join(" ")} "
+  starts.any(start => (starts + ["PERM"]).any(end => spaced.contains(" {start} {end} ")))
+}
+
 fn expected_warnings(day: [Notice], said: [Said]) -> Text {
   var text = ""
+  for notice in day {
+    if holds_window(notice.body) {
+      text += "notices: {notice.reference} may have another notice inside its body\n"
+    }
+  }
+
   for index, notice in day {
     for target in said[index].targets() {
       why = match day.find_where(other => other.reference == target) {
@@ -303,18 +344,19 @@ fn file_of(phrases: [Phrase]) -> Text {
   phrases.map(phrase => "{phrase.label}: {phrase.text}\n").join("")
 }
 
+fn draw_line(edit rng: random.Rng, notice: Notice) -> Text {
+  fields = [notice.reference, notice.airfield, hour(notice.start), hour(notice.end)]
+  start = fields.map(field => draw_spelling(edit rng, [field])).join(pick(edit rng, gaps + [" "]))
+  "{start} {notice.body}"
+}
+
 test "the command agrees with the model" (seed: u32) with scenarios {
   var rng = random.new(seed), names = copy references
   rng.shuffle(edit names)
   phrases = draw_phrases(edit rng)
   day = names.first_items(rng.below(7)).map(name => draw_notice(edit rng, name, phrases))
   at: Int? = if rng.below(2) == 0 { none } else { rng.below(5) }
-
-  input = day.map(notice => {
-    fields = [notice.reference, notice.airfield, hour(notice.start), hour(notice.end)]
-    start = fields.map(field => draw_spelling(edit rng, [field])).join(pick(edit rng, gaps + [" "]))
-    "{start} {notice.body}\n"
-  })
+  input = day.map(notice => "{draw_line(edit rng, notice)}\n")
 
   said = day.map(notice => said_in(notice.body, phrases))
   arguments = if at is none { "-p list" } else { "-p list --at {hour(at)}" }
@@ -323,6 +365,20 @@ test "the command agrees with the model" (seed: u32) with scenarios {
   scenarios.run(main.main, autostart: false, files: [("list", file_of(phrases))], () => {
     expect run_command(arguments, input: input.join(""))
       == CommandResult { exit_code: if stderr == "" { 0 } else { 1 }, stdout, stderr }
+  })
+}
+
+// This goes by the damage that was done, and not by the rule that finds it.
+test "no notice is swallowed in silence when a line break is lost" (seed: u32) with scenarios {
+  var rng = random.new(seed)
+  phrases = draw_phrases(edit rng)
+  lines = references.map(name => draw_line(edit rng, draw_notice(edit rng, name, phrases)))
+  lost = rng.below(lines.size - 1)
+  input = lines[..lost + 1].join("\n") + lines[lost + 1..].join("\n") + "\n"
+  scenarios.run(main.main, autostart: false, files: [("list", file_of(phrases))], () => {
+    outcome = run_command("-p list", input)
+    expect outcome.stderr.contains(": {references[lost]} may have another notice inside its body")
+    expect outcome.exit_code == 1
   })
 }
 
