@@ -35,6 +35,7 @@ Each of these can give a wrong list, with no warning and exit 0. They assume the
 6. Each airfield's notices are shown together, with the strongest class first.
 7. If a line of the input can't be read, I'm told, and never given a list that only looks complete.
 8. When a cancelling notice mentions an earlier one that stays uncancelled, I'm told.
+9. If a body holds what looks like another notice's window, I'm told. That never changes the list.
 
 ## Other rules
 - Length settles only phrases that overlap. Among the rest the strongest class decides, so "RWY CLSD
@@ -60,6 +61,8 @@ Each of these can give a wrong list, with no warning and exit 0. They assume the
 - An invisible character in a body or a phrase, such as a soft hyphen or a zero-width space, is read
   as if it weren't there. So it neither splits a word nor stands for a space.
 - In a body or a phrase, the hyphens U+2010 and U+2011 are read as `-`. A dash such as `–` isn't.
+- A window inside a body is looked for in the text as it's written, as a notice's own is read. So a
+  time with a typeset hyphen, an invisible character or punctuation attached isn't one.
 - A phrase's length is its number of characters, once its case and spacing are evened out. Accents
   count, so "ferme" doesn't match "fermé".
 - If a phrase overlaps itself, the earlier match counts. A match that has lost to a longer one can't

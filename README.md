@@ -22,7 +22,7 @@ notices that are valid at that minute.
 | Exit code | Meaning |
 |-|-|
 | 0 | The list was printed. |
-| 1 | The list was printed, but a cancellation had no effect or is in doubt. Standard error says which. |
+| 1 | The list was printed, but the notices may be damaged, or a cancellation had no effect or is in doubt. Standard error says which. |
 | 2 | An option, a file or a line was bad, and nothing was listed. Standard error says where. |
 | 3 | The list couldn't be written in full. |
 | 141 | Its reader went away, as `head` does. No warnings were printed. |
@@ -34,6 +34,14 @@ Write one on each line, **in the order of issue**: its reference, airfield, star
 
 A reference, such as `A103` or `NW-0103/27`, begins with a letter, has a digit, and is used once.
 An airfield is letters and digits. Times are in UTC, and the end may be `PERM`.
+
+### Damaged files
+The notices are read and listed as they stand, but you're warned of signs of damage. These warnings
+come before all others, and don't depend on `--at` or on whether the notice is cancelled.
+
+- "A1 may have another notice inside its body", for each notice in turn whose body has a time and
+  then a time or `PERM` as two words in a row. That's what a lost line break leaves, as when `cat`
+  joins two files. To give times in a body, write "2027-01-07T09:00Z to 2027-01-07T12:00Z".
 
 ## The phrases
 Write one on each line, after `closure:`, `hazard:`, `advisory:`, `cancel:` or `cancelled:`. A line
@@ -130,6 +138,9 @@ Each proof holds for every input, on runs that finish. None rules out a crash or
 - That the rest gives the right window and body is only tested.
 
 **The warnings**
+- There's a warning for each notice whose body has a time and then a time or `PERM` as two words in
+  a row, and every window that a notice may have is of that form. Splitting the words and reading a
+  time are only tested.
 - There's a warning for each cancellation of an unknown notice, a later one or the notice itself,
   with the right reason. There's one for a phrase with no reference, and for each mention of an
   earlier notice that nothing in the day cancels. There are no others.

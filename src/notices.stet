@@ -77,13 +77,41 @@ fn parse_time(word: Str) -> Time {
   Time.read(word) else fail Refusal { reason: "\"{word}\" isn't a time such as 2027-01-07T06:00Z" }
 }
 
+fn is_permanent(word: Str) -> Bool { word.equals_no_case_ascii("PERM") }
+
 fn parse_window(first: Str, last: Str) -> Window {
+  // So any notice's own window would be noticed if it ended up in a body.
+  claim if succeeds { has_window_form(first, last) }
+
   start = parse_time(first)
-  if last.equals_no_case_ascii("PERM") { return Window { start, end: none } }
+  if is_permanent(last) { return Window { start, end: none } }
 
   end = parse_time(last)
   if end.moment < start.moment { fail Refusal { reason: "the window ends before it starts" } }
   Window { start, end }
+}
+
+spec fn has_window_form(first: Str, last: Str) -> Bool {
+  Time.read(first) is not none
+    and (Time.read(last) is not none or last.equals_no_case_ascii("PERM"))
+}
+
+// Whether two words in a row look like a window, as they do where a line break was lost.
+pub fn holds_window(body: Str) -> Bool {
+  spec words = unicode.words(body)
+  claim result == any at in 1..words.size { has_window_form(words[at - 1], words[at]) }
+
+  var is_after_time = false
+  for next, word in unicode.words(body) {
+    invariant is_after_time == (next > 0 and Time.read(words[next - 1]) is not none)
+    invariant every at in 1..next { not has_window_form(words[at - 1], words[at]) }
+
+    is_time = Time.read(word) is not none
+    if is_after_time and (is_time or is_permanent(word)) { return true }
+    is_after_time = is_time
+  }
+
+  false
 }
 
 fn parse_notice(line: Str) -> Notice {

@@ -129,6 +129,13 @@ spec fn void_warning(day: [Entry], at: Int, target: Str) -> [u8] {
   "{source} can't cancel {target}, which is unknown".bytes
 }
 
+spec fn is_joined_warning(day: [Entry], line: [u8]) -> Bool {
+  any entry in day {
+    notices.holds_window(entry.notice.body)
+      and line == "{entry.notice.reference} may have another notice inside its body".bytes
+  }
+}
+
 spec fn is_void_warning(day: [Entry], line: [u8]) -> Bool {
   any at in 0..day.size {
     any target in day[at].cancels {
@@ -152,6 +159,14 @@ spec fn is_doubt_warning(day: [Entry], line: [u8]) -> Bool {
         and line == "{day[at].notice.reference} mentions {target}, which was not cancelled".bytes
     }
   }
+}
+
+fn joined_warnings(day: [Entry]) -> List<Text> {
+  claim every line: Text { result.has(line) == is_joined_warning(day, line.bytes) }
+
+  day
+    .filter(entry => notices.holds_window(entry.notice.body))
+    .map(entry => "{entry.notice.reference} may have another notice inside its body")
 }
 
 fn void_warnings(day: [Entry]) -> List<Text> {
@@ -192,11 +207,13 @@ fn doubt_warnings(day: [Entry]) -> List<Text> {
   })
 }
 
-// Returns a line about each cancellation that had no effect, and then about each doubt.
+// Returns a line about each sign of damage to the file, then about each cancellation that had no
+// effect, and then about each doubt.
 pub fn warnings(day: [Entry]) -> List<Text> {
   claim every line: Text {
     result.has(line)
-      == (is_void_warning(day, line.bytes)
+      == (is_joined_warning(day, line.bytes)
+        or is_void_warning(day, line.bytes)
         or is_unnamed_warning(day, line.bytes)
         or is_doubt_warning(day, line.bytes))
   }
@@ -210,5 +227,5 @@ pub fn warnings(day: [Entry]) -> List<Text> {
     }
   }
 
-  void_warnings(day) + unnamed_warnings(day) + doubt_warnings(day)
+  joined_warnings(day) + void_warnings(day) + unnamed_warnings(day) + doubt_warnings(day)
 }
