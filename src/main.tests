@@ -328,6 +328,35 @@ test "times in a body that aren't written as a window aren't reported" with scen
   })
 }
 
+test "a last notice with no line break is reported, and listed as read" with scenarios {
+  day = """
+    A1 XALD {window} RWY 09 CLSD
+    A12 XALD {window} crane erected
+    A13 XALD {window} Cancels A1
+    """
+  stdout = """
+    XALD
+      HAZARD    A12  {shown}  crane erected
+      ADVISORY  A13  {shown}  Cancels A1
+
+    """
+  stderr = "notices: A13 may be cut off, since no line break ends it\n"
+  with_tool(() => {
+    expect classify(day) == CommandResult { exit_code: 1, stdout, stderr }
+  })
+}
+
+test "a notice that's cut off is reported even if it's outside --at" with scenarios {
+  day = "A1 XALD {window} crane erected\r\nA2 XALD 2027-01-07T15:00Z PERM RWY CL"
+  with_tool(() => {
+    expect run_command("-p phrases --at 2027-01-07T12:00Z", input: day) == CommandResult {
+      exit_code: 1,
+      stdout: "XALD\n  HAZARD    A1  {shown}  crane erected\n",
+      stderr: "notices: A2 may be cut off, since no line break ends it\n",
+    }
+  })
+}
+
 test "nothing is listed without a good phrase list" with scenarios {
   with_tool(() => {
     expect run_command("").exit_code == 2
