@@ -357,6 +357,26 @@ test "a notice that's cut off is reported even if it's outside --at" with scenar
   })
 }
 
+// This goes by the damage that was done, and not by the rule that finds it.
+test "a file that's cut anywhere but just after a line break never passes for whole"
+    with scenarios {
+  day =
+    "A1 XALD {window} fermé\r\n\nA12 XALD 2027-01-07T06:00Z PERM ice \nA13 X {window} cancels A12\n"
+  with_tool(() => {
+    for size in 1..=day.size {
+      kept = day.bytes[..size]
+      outcome = run_command("-p phrases", input: kept)
+      is_told = match outcome.exit_code {
+        1 => outcome.stderr.contains("may be cut off")
+        2 => outcome.stdout.is_empty()
+        else => false
+      }
+
+      expect (size, is_told) == (size, not kept.ends_with("\n"))
+    }
+  })
+}
+
 test "nothing is listed without a good phrase list" with scenarios {
   with_tool(() => {
     expect run_command("").exit_code == 2

@@ -35,6 +35,7 @@ const separators: List<Text> = [",", "&", "and"]
 const marks = ",;.!():#?'’-/\"_"
 const hyphens: List<Text> = ["-", "\u{2010}", "\u{2011}"]
 const gaps: List<Text> = ["\t", "  ", " \t", "\u{a0}"]
+const endings: List<Text> = ["", " ", "\r", "\u{2028}", "\n", "\r\n", "\n\n", "\n \t", "\n\u{a0}\r"]
 const airfields: List<Text> = ["X10", "X9", "XALD", "XALDA"]  // in alphabetical order
 
 data Phrase { label: Text, text: Text }
@@ -301,12 +302,16 @@ fn holds_window(body: Str) -> Bool {
   starts.any(start => (starts + ["PERM"]).any(end => spaced.contains(" {start} {end} ")))
 }
 
-fn expected_warnings(day: [Notice], said: [Said]) -> Text {
+fn expected_warnings(day: [Notice], said: [Said], ending: Str) -> Text {
   var text = ""
   for notice in day {
     if holds_window(notice.body) {
       text += "notices: {notice.reference} may have another notice inside its body\n"
     }
+  }
+
+  if day.last() is some(last) and not ending.contains("\n") {
+    text += "notices: {last.reference} may be cut off, since no line break ends it\n"
   }
 
   for index, notice in day {
@@ -356,14 +361,15 @@ test "the command agrees with the model" (seed: u32) with scenarios {
   phrases = draw_phrases(edit rng)
   day = names.first_items(rng.below(7)).map(name => draw_notice(edit rng, name, phrases))
   at: Int? = if rng.below(2) == 0 { none } else { rng.below(5) }
-  input = day.map(notice => "{draw_line(edit rng, notice)}\n")
+  ending = pick(edit rng, endings)
+  input = day.map(notice => draw_line(edit rng, notice)).join("\n") + ending
 
   said = day.map(notice => said_in(notice.body, phrases))
   arguments = if at is none { "-p list" } else { "-p list --at {hour(at)}" }
   stdout = expected_list(day, said, at)
-  stderr = expected_warnings(day, said)
+  stderr = expected_warnings(day, said, ending)
   scenarios.run(main.main, autostart: false, files: [("list", file_of(phrases))], () => {
-    expect run_command(arguments, input: input.join(""))
+    expect run_command(arguments, input)
       == CommandResult { exit_code: if stderr == "" { 0 } else { 1 }, stdout, stderr }
   })
 }
