@@ -33,7 +33,7 @@ fn listed(outcome: CommandResult) -> List<Text> {
 
 // Makes a day at one airfield, whose notices are A1, A2 and so on.
 fn day_of(bodies: [Str]) -> Text {
-  List.filled_by(bodies.size, at => "A{at + 1} XALD {window} {bodies[at]}").join("\n")
+  List.filled_by(bodies.size, at => "A{at + 1} XALD {window} {bodies[at]}\n").join("")
 }
 
 test "notices are grouped by airfield, with the strongest class first" with scenarios {
@@ -43,6 +43,7 @@ test "notices are grouped by airfield, with the strongest class first" with scen
     A2 XALD {window} new fuel supplier
     A101 XALD 2027-01-07T06:00Z PERM crane erected 300 ft
     A9 xald {window} RWY 09/27 CLSD
+
     """
   stdout = """
     XALD
@@ -67,7 +68,7 @@ test "a cancelled notice is removed, and the one that cancels it is shown" with 
     expect listed(classify(day_of(["RWY CLSD", "TWY CLSD", "Cancels a1"])))
       == ["CLOSURE A2", "ADVISORY A3"]
     expect listed(classify(day_of(["RWY CLSD", "cancels A1, crane remains"]))) == ["HAZARD A2"]
-    expect listed(classify("A1 XALD {window} RWY CLSD\nB1 XBRK {window} cancels A1"))
+    expect listed(classify("A1 XALD {window} RWY CLSD\nB1 XBRK {window} cancels A1\n"))
       == ["ADVISORY B1"]
   })
 }
@@ -91,6 +92,7 @@ test "each reference of a list is judged alone" with scenarios {
     B1 XBRK {window} crane erected 300 ft
     A3 XALD {window} CANCELS a1,A9, AND b1 & A4 A3; works complete
     A4 XALD {window} Apron closed
+
     """
   with_tool(() => {
     outcome = classify(day)
@@ -166,6 +168,7 @@ test "doubts come last, once each and in order, whatever --at is" with scenarios
     Z1 XALD {window} cancels nothing in A2, a10 or a2
     C1 XALD {window} cancels C1; see B1 and D1
     D1 XALD {window} crane
+
     """
   with_tool(() => {
     outcome = run_command(each("-p phrases", "-p phrases --at 2027-01-08T00:00Z"), input: day)
@@ -216,7 +219,7 @@ test "cancelling a notice twice is no mistake" with scenarios {
 }
 
 test "--at shows the notices that are valid at that minute" with scenarios {
-  day = "A1 XALD {window} RWY CLSD\nA2 XALD 2027-01-07T18:00Z PERM crane"
+  day = "A1 XALD {window} RWY CLSD\nA2 XALD 2027-01-07T18:00Z PERM crane\n"
   with_tool(() => {
     write_file("day", day)
     expect listed(run_command("-p phrases day --at 2027-01-07T05:59Z")).is_empty()
@@ -232,7 +235,7 @@ test "--at shows the notices that are valid at that minute" with scenarios {
 }
 
 test "a cancellation holds outside its own window" with scenarios {
-  day = "A1 XALD 2027-01-07T00:00Z PERM RWY CLSD\nA2 XALD {window} cancels A1"
+  day = "A1 XALD 2027-01-07T00:00Z PERM RWY CLSD\nA2 XALD {window} cancels A1\n"
   with_tool(() => {
     expect run_command("-p phrases --at 2027-01-07T{each("05", "19")}:00Z", input: day)
       == CommandResult { stdout: "No active notices.\n" }
