@@ -11,15 +11,11 @@ Each of these can give a wrong list, with no warning and exit 0. They assume the
 3. **Should every mention of an earlier notice raise a doubt?** Only a notice with a cancellation
    phrase does, so A1 stays after "A1 withdrawn", "A1 canceled" or "Cancellation of A1". Adding
    such words to the phrase list mends each. A warning for all would also flag "see A1".
-4. **Must the notices end with a line break?** They needn't, so a file that's cut off at "RWY CL"
-   gives an advisory, and one cut from "Cancels A12" to "Cancels A1" removes A1. If `cat` joins such
-   a file to another, the second's first notice becomes part of a body. The alternatives are to
-   refuse a last line with no break, and to warn of a body that holds an airfield and two times.
-5. **Is a dash part of a reference?** It isn't, so "NW–A1 cancelled" removes A1 and leaves NW-A1. If
+4. **Is a dash part of a reference?** It isn't, so "NW–A1 cancelled" removes A1 and leaves NW-A1. If
    it were, "works done–A1 cancelled" would leave A1, with a warning.
-6. **Should a phrase match inside a reference?** It does, so "Cancels WIP12" is a hazard. Skipping
+5. **Should a phrase match inside a reference?** It does, so "Cancels WIP12" is a hazard. Skipping
    anything shaped like a reference would miss the closure in "RWY27CLSD".
-7. **May a phrase have a comment after it?** It may not, so `closure: clsd # runway` is one long
+6. **May a phrase have a comment after it?** It may not, so `closure: clsd # runway` is one long
    phrase that matches nothing, and "RWY CLSD" is an advisory. The alternative is to end a phrase at
    a `#` between spaces, or to refuse it.
 
@@ -35,7 +31,9 @@ Each of these can give a wrong list, with no warning and exit 0. They assume the
 6. Each airfield's notices are shown together, with the strongest class first.
 7. If a line of the input can't be read, I'm told, and never given a list that only looks complete.
 8. When a cancelling notice mentions an earlier one that stays uncancelled, I'm told.
-9. If a body holds what looks like another notice's window, I'm told. That never changes the list.
+9. If the last notice has no line break, or a body holds what looks like another notice's window,
+   I'm told.
+10. Those two warnings never change the list.
 
 ## Other rules
 - Length settles only phrases that overlap. Among the rest the strongest class decides, so "RWY CLSD
@@ -76,5 +74,7 @@ Each of these can give a wrong list, with no warning and exit 0. They assume the
   stray `#` can't hide one. A notice with no body is a bad line.
 - Only LF or CR LF ends a line. Any other break inside one, such as a bare CR, a form feed or
   U+2028, makes it a bad line. At either end of a line, it's trimmed like a space.
+- A file that's cut off before a notice's body, or inside a character, ends in a bad line. It's
+  refused like any other, with exit 2.
 - A tab in a body is printed as a space, and any other control character as U+FFFD.
 - An option that's given twice is refused, so there is one phrase list and at most one time.

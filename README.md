@@ -42,6 +42,11 @@ come before all others, and don't depend on `--at` or on whether the notice is c
 - "A1 may have another notice inside its body", for each notice in turn whose body has a time and
   then a time or `PERM` as two words in a row. That's what a lost line break leaves, as when `cat`
   joins two files. To give times in a body, write "2027-01-07T09:00Z to 2027-01-07T12:00Z".
+- Then "A13 may be cut off, since no line break ends it", if the last notice's line doesn't end with
+  LF. Blank text after that LF needs no line break, and nor does an empty file or the phrase list.
+
+**A file that's cut just after a line break can't be noticed.** Nor can one that's cut in a notice's
+reference and then joined to another: "A1" and "B1 XBRK …" make a good line for A1B1.
 
 ## The phrases
 Write one on each line, after `closure:`, `hazard:`, `advisory:`, `cancel:` or `cancelled:`. A line
@@ -141,6 +146,7 @@ Each proof holds for every input, on runs that finish. None rules out a crash or
 - There's a warning for each notice whose body has a time and then a time or `PERM` as two words in
   a row, and every window that a notice may have is of that form. Splitting the words and reading a
   time are only tested.
+- There's one for the last notice, unless all that follows the file's last LF is blank.
 - There's a warning for each cancellation of an unknown notice, a later one or the notice itself,
   with the right reason. There's one for a phrase with no reference, and for each mention of an
   earlier notice that nothing in the day cancels. There are no others.

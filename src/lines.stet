@@ -33,24 +33,33 @@ fn text_of(line: [u8]) -> Str {
   text
 }
 
-// Calls `read` with the number and the trimmed text of each line that isn't blank.
-pub fn each_entry(file: [u8], read: fn(Int, Str) fails Refusal) {
+// Calls `read` with the number and the trimmed text of each line that isn't blank. Returns whether
+// the file stops in such a line, with no LF after it.
+pub fn each_entry(file: [u8], read: fn(Int, Str) fails Refusal) -> Bool {
   spec all_lines = (file.strip_prefix("\u{feff}") else file).parts('\n')
   claim every line in all_lines { text_of(line) called }
+  claim if succeeds {
+    any text_of(line) returned text { line == all_lines.last() and result == not text.is_empty() }
+  }
 
-  var bad = List<BadLine>(), number = 0
+  var bad = List<BadLine>(), number = 0, is_in_entry = false
   for line in (file.strip_prefix("\u{feff}") else file).split('\n') {
     invariant number <= all_lines.size and _rest.remaining() == all_lines[number..]
     invariant every done in all_lines[..number] { text_of(done) called }
+    invariant number == 0 or not bad.is_empty() or any text_of(latest) returned text {
+      latest == all_lines[number - 1] and is_in_entry == not text.is_empty()
+    }
 
     number += 1
     {
       text = text_of(line)
-      if not text.is_empty() { read(number, text) }
+      is_in_entry = not text.is_empty()
+      if is_in_entry { read(number, text) }
     } catch refusal {
       bad.push(BadLine { number, reason: refusal.reason })
     }
   }
 
   if not bad.is_empty() { fail BadLines { lines: bad } }
+  is_in_entry
 }

@@ -43,18 +43,25 @@ fn load<T: Owned>(file: cli.File?, parse: fn([u8]) -> T fails BadLines) -> T {
   }
 }
 
-fn read_day(options: Options) -> List<Entry> {
+data Day { entries: List<Entry>, may_be_cut_off: Bool }
+
+fn read_day(options: Options) -> Day {
   // The day has an entry for each notice that was read, in the same order.
   claim if succeeds {
     any phrases.parse(_) returned list {
       any notices.parse(_) returned parsed {
-        result == parsed.map(notice => entries.interpret(notice, list))
+        result.entries == parsed.notices.map(notice => entries.interpret(notice, list))
+          and result.may_be_cut_off == parsed.may_be_cut_off
       }
     }
   }
 
   phrase_list = load(options.phrases, phrases.parse)
-  load(options.notices, notices.parse).map(notice => entries.interpret(notice, phrase_list))
+  file = load(options.notices, notices.parse)
+  Day {
+    entries: file.notices.map(notice => entries.interpret(notice, phrase_list)),
+    may_be_cut_off: file.may_be_cut_off,
+  }
 }
 
 fn main() -> u8 {
@@ -68,27 +75,30 @@ fn main() -> u8 {
 
   // Unless its output is lost, it prints the day's active notices and each warning.
   claim result == exit_output_lost or every read_day(options) returned day {
-    io.printed() == report.render(briefing.active(day, options.at)).bytes
+    io.printed() == report.render(briefing.active(day.entries, options.at)).bytes
   }
 
   claim after read_day(_) returned day {
-    result == exit_output_lost or every warning in report.warnings(day) { complain(warning) called }
+    result == exit_output_lost
+      or every warning in report.warnings(day.entries, day.may_be_cut_off) {
+        complain(warning) called
+      }
   }
 
   claim result == exit_output_lost or every read_day(_) returned day {
-    result == if report.warnings(day).is_empty() { 0 } else { 1 }
+    result == if report.warnings(day.entries, day.may_be_cut_off).is_empty() { 0 } else { 1 }
   }
 
   options = cli.read<Options>("notices", reject_repeats: true) catch e { return cli.report(e) }
   day = read_day(options) catch _ { return exit_bad_input }
 
-  list = report.render(briefing.active(day, options.at))
+  list = report.render(briefing.active(day.entries, options.at))
   io.with_stdout(print => print(list)) catch e {
     complain("the list is incomplete: {e}")
     return exit_output_lost
   }
 
-  warnings = report.warnings(day)
+  warnings = report.warnings(day.entries, day.may_be_cut_off)
   for next, warning in warnings {
     invariant every done in warnings[..next] { complain(done) called }
 

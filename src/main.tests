@@ -244,7 +244,8 @@ test "a cancellation holds outside its own window" with scenarios {
 
 test "an empty day says so" with scenarios {
   with_tool(() => {
-    expect classify("\n") == CommandResult { stdout: "No active notices.\n" }
+    expect classify(each("", "\n", " ", "\u{feff}"))
+      == CommandResult { stdout: "No active notices.\n" }
   })
 }
 
@@ -377,6 +378,24 @@ test "a file that's cut anywhere but just after a line break never passes for wh
 
       expect (size, is_told) == (size, not kept.ends_with("\n"))
     }
+  })
+}
+
+test "warnings of damage come first, and once for each notice" with scenarios {
+  day = """
+    B1 XBRK {window} cancels A9, {window} or {window}
+    A2 XALD {window} cancels nothing in B1
+    A1 XALD {window} 2027-01-07T18:00Z 2027-01-07T06:00Z
+    """
+  with_tool(() => {
+    expect classify(day).stderr.lines() == [
+      "notices: B1 may have another notice inside its body",
+      "notices: A1 may have another notice inside its body",
+      "notices: A1 may be cut off, since no line break ends it",
+      "notices: B1 can't cancel A9, which is unknown",
+      "notices: A2 has a cancellation phrase with no reference after it",
+      "notices: A2 mentions B1, which was not cancelled",
+    ]
   })
 }
 

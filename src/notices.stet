@@ -36,6 +36,11 @@ pub fn Window.covers(self, at: Time) -> Bool {
 // The reference and the airfield are in upper case, however they were written.
 pub data Notice { reference: Text, airfield: Text, window: Window, body: Text }
 
+pub data NoticeFile {
+  notices: List<Notice>,
+  may_be_cut_off: Bool,  // no LF ends the last notice's line
+}
+
 pub spec fn is_reference_byte(byte: u8) -> Bool {
   byte is 'a'..='z' | 'A'..='Z' | '0'..='9' | '/' | '-'
 }
@@ -135,29 +140,39 @@ fn parse_notice(line: Str) -> Notice {
 }
 
 // Returns the file's notices in order. No two have the same reference.
-pub fn parse(file: [u8]) -> List<Notice> {
-  // No line is passed over: each is blank or gives a notice, or else the whole file is refused.
-  claim every line in (file.strip_prefix("\u{feff}") else file).parts('\n') {
-    lines.text_of(line) called
-  }
+pub fn parse(file: [u8]) -> NoticeFile {
+  spec all_lines = (file.strip_prefix("\u{feff}") else file).parts('\n')
 
+  // No line is passed over: each is blank or gives a notice, or else the whole file is refused.
+  claim every line in all_lines { lines.text_of(line) called }
   claim if succeeds { lines.text_of never failed and parse_notice never failed }
   claim after lines.text_of(_) returned text { text.is_empty() or parse_notice(text) called }
-  claim if succeeds { result.size == parse_notice.calls.size }
+  claim if succeeds { result.notices.size == parse_notice.calls.size }
+
+  // It may be cut off unless all that follows the last LF is blank, and then it has a last notice.
+  claim if succeeds {
+    any lines.text_of(line) returned text {
+      line == all_lines.last() and result.may_be_cut_off == not text.is_empty()
+    }
+  }
+
+  claim if succeeds and result.may_be_cut_off { not result.notices.is_empty() }
 
   // The notices are kept as they were read, and in that order.
   claim if succeeds {
-    every at in 0..result.size { parse_notice.calls[at].result == result[at] }
+    every at in 0..result.notices.size { parse_notice.calls[at].result == result.notices[at] }
   }
 
   claim if succeeds {
-    every later in 0..result.size {
-      every earlier in 0..later { result[earlier].reference != result[later].reference }
+    every later in 0..result.notices.size {
+      every earlier in 0..later {
+        result.notices[earlier].reference != result.notices[later].reference
+      }
     }
   }
 
   var notices = List<Notice>(), line_of = Map<Text, Int>()
-  lines.each_entry(file, (number, line) => {
+  may_be_cut_off = lines.each_entry(file, (number, line) => {
     invariant every kept in notices { line_of.has(kept.reference) }
 
     notice = parse_notice(line)
@@ -169,5 +184,5 @@ pub fn parse(file: [u8]) -> List<Notice> {
     notices.push(notice)
   })
 
-  notices
+  NoticeFile { notices, may_be_cut_off }
 }

@@ -13,18 +13,19 @@ fn problems(file: [u8]) -> List<Text> {
 }
 
 test "a notice's fields are read, whatever their case and spacing" {
-  [notice] = parse("\u{feff}\r\n a101/27\txald  2027-01-07t06:00z perm  Crane  erected \r\n\n")
-    else panic("expected one notice")
+  [notice] = parse(
+    "\u{feff}\r\n a101/27\txald  2027-01-07t06:00z perm  Crane  erected \r\n\n"
+  ).notices else panic("expected one notice")
   expect notice.reference == "A101/27" and notice.airfield == "XALD"
   expect "{notice.window.start}" == "2027-01-07T06:00Z" and notice.window.end is none
   expect notice.body == "Crane  erected"
 }
 
-expect parse("").is_empty()
+expect parse("").notices.is_empty()
 expect problems("A1 XALD 2027-01-07T06:00Z 2027-01-07T06:00Z one minute").is_empty()
 
 test "a line of any kind of space is blank, but the notices have no comments" {
-  expect parse(" \t\n\u{a0}\u{2003}\r\n").is_empty()
+  expect parse(" \t\n\u{a0}\u{2003}\r\n").notices.is_empty()
   expect problems("#A1 XALD {window} RWY CLSD") == ["1: \"#A1\" isn't a reference such as A101"]
   expect problems("A1 XALD {window} \u{a0}")
     == ["1: expected a reference, an airfield, a start, an end and a body"]
@@ -58,7 +59,7 @@ fn draw_time(edit rng: random.Rng) -> Text {
 test "a window is printed as it was written, and covers the times between its ends" (seed: u32) {
   var rng = random.new(seed)
   [start, end] = [draw_time(edit rng), draw_time(edit rng)].sorted() else panic("there are two")
-  [notice] = parse("A1 XALD {start} {end} ice") else panic("expected one notice")
+  [notice] = parse("A1 XALD {start} {end} ice").notices else panic("expected one notice")
   expect "{notice.window.start}" == start and notice.window.end.map(time => "{time}") == end
   for text in [start, end, draw_time(edit rng)] {
     at = Time.read(text) else panic("expected a time")
@@ -96,6 +97,6 @@ test "a damaged line is read or reported, and never skipped" (position: u16, byt
   var file = copy "A1 XALD {window} one\nA2 XBRK 2027-01-07T06:00Z PERM two".bytes
   file[Int(position) % file.size] = byte
   if problems(file).is_empty() {
-    expect parse(file).size == file.split('\n').filter(line => not line.is_empty()).size
+    expect parse(file).notices.size == file.split('\n').filter(line => not line.is_empty()).size
   }
 }

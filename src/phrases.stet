@@ -61,7 +61,7 @@ fn parse_meaning(label: Str) -> Meaning? {
 
 pub fn parse(file: [u8]) -> PhraseList {
   var phrases = List<Phrase>(), needles = List<Text>(), last_line = 0
-  lines.each_entry(file, (number, line) => {
+  _ = lines.each_entry(file, (number, line) => {
     if line.starts_with("#") { return }
 
     (label, some(written)) = line.cut(':')

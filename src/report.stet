@@ -136,6 +136,11 @@ spec fn is_joined_warning(day: [Entry], line: [u8]) -> Bool {
   }
 }
 
+spec fn is_cut_warning(day: [Entry], line: [u8]) -> Bool {
+  day.last() is some(entry)
+    and line == "{entry.notice.reference} may be cut off, since no line break ends it".bytes
+}
+
 spec fn is_void_warning(day: [Entry], line: [u8]) -> Bool {
   any at in 0..day.size {
     any target in day[at].cancels {
@@ -167,6 +172,16 @@ fn joined_warnings(day: [Entry]) -> List<Text> {
   day
     .filter(entry => notices.holds_window(entry.notice.body))
     .map(entry => "{entry.notice.reference} may have another notice inside its body")
+}
+
+fn cut_warnings(day: [Entry], may_be_cut_off: Bool) -> List<Text> {
+  claim every line: Text {
+    result.has(line) == (may_be_cut_off and is_cut_warning(day, line.bytes))
+  }
+
+  if not may_be_cut_off { return [] }
+  entry = day.last() else panic("only a notice can be cut off")
+  ["{entry.notice.reference} may be cut off, since no line break ends it"]
 }
 
 fn void_warnings(day: [Entry]) -> List<Text> {
@@ -209,13 +224,19 @@ fn doubt_warnings(day: [Entry]) -> List<Text> {
 
 // Returns a line about each sign of damage to the file, then about each cancellation that had no
 // effect, and then about each doubt.
-pub fn warnings(day: [Entry]) -> List<Text> {
+pub fn warnings(day: [Entry], may_be_cut_off: Bool) -> List<Text> {
   claim every line: Text {
     result.has(line)
       == (is_joined_warning(day, line.bytes)
+        or (may_be_cut_off and is_cut_warning(day, line.bytes))
         or is_void_warning(day, line.bytes)
         or is_unnamed_warning(day, line.bytes)
         or is_doubt_warning(day, line.bytes))
+  }
+
+  // There's never silence about a file that may be damaged.
+  claim if result.is_empty() {
+    not may_be_cut_off and every entry in day { not notices.holds_window(entry.notice.body) }
   }
 
   // There's never silence while a notice that a cancelling one mentions stays in force.
@@ -227,5 +248,9 @@ pub fn warnings(day: [Entry]) -> List<Text> {
     }
   }
 
-  joined_warnings(day) + void_warnings(day) + unnamed_warnings(day) + doubt_warnings(day)
+  joined_warnings(day)
+    + cut_warnings(day, may_be_cut_off)
+    + void_warnings(day)
+    + unnamed_warnings(day)
+    + doubt_warnings(day)
 }
