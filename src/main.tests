@@ -408,6 +408,29 @@ test "nothing is listed without a good phrase list" with scenarios {
   })
 }
 
+test "a comment after a phrase is refused, and can't switch it off" with scenarios {
+  (list, number) =
+    each(("hazard: crane\nclosure: clsd # runway\n", 2), ("closure: stand #4 closed#apron\n", 1))
+  stderr = "notices: phrases, line {number}: a comment needs a line of its own\n"
+  with_tool(() => {
+    write_file("phrases", list)
+    expect classify(day_of(["RWY 09 CLSD"])) == CommandResult { exit_code: 2, stderr }
+  })
+}
+
+test "a # may begin a comment line, come before a digit, or be anywhere in a body" with scenarios {
+  stdout = """
+    XALD
+      CLOSURE   A2  {shown}  STAND #4 CLOSED
+      ADVISORY  A1  {shown}  Stand # 5 closed
+
+    """
+  with_tool(() => {
+    write_file("phrases", "# Stands # and aprons\n  # indented\nclosure: stand #4 closed\n")
+    expect classify(day_of(["Stand # 5 closed", "STAND #4 CLOSED"])) == CommandResult { stdout }
+  })
+}
+
 test "a second phrase list is refused, and can't replace the first" with scenarios {
   with_tool(() => {
     write_file("hazards", "hazard: ice")
