@@ -11,7 +11,7 @@ import ./phrases as program { PhraseList }
 const vocabulary: List<Text> = ["ice", "rwy", "fermé", "service"]
 
 const odd_words: List<Text> = [
-  "ferme", "9", "09", "rwy9", "a/c", "de-ice", "don't", "#ice", "rwy:", "a",
+  "ferme", "9", "09", "rwy9", "a/c", "de-ice", "don't", "#ice", "#9", "rwy:", "a",
 ]
 
 // Some references begin or end with another, and one has a phrase's word in it.
@@ -83,12 +83,20 @@ fn draw_free_text(edit rng: random.Rng, words: [Text]) -> Text {
   draw_spelling(edit rng, words).replace("-", pick(edit rng, hyphens))
 }
 
-fn draw_phrases(edit rng: random.Rng) -> List<Phrase> {
+fn draw_any_phrases(edit rng: random.Rng) -> List<Phrase> {
   List.filled_by(rng.below(10), _ => {
     label = pick(edit rng, classes + ["cancel", "cancelled"])
     words = List.filled_by(1 + rng.below(3), _ => draw_word(edit rng))
     Phrase { label, text: draw_free_text(edit rng, words) }
   })
+}
+
+fn has_comment(phrase: Phrase) -> Bool {
+  phrase.text.count("#") > List.filled_by(10, digit => phrase.text.count("#{digit}")).sum()
+}
+
+fn draw_phrases(edit rng: random.Rng) -> List<Phrase> {
+  draw_any_phrases(edit rng).filter(phrase => not has_comment(phrase))
 }
 
 // A list often has a mark at either end, since those decide how much of it is cancelled.
@@ -385,6 +393,24 @@ test "no notice is swallowed in silence when a line break is lost" (seed: u32) w
     outcome = run_command("-p list", input)
     expect outcome.stderr.contains(": {references[lost]} may have another notice inside its body")
     expect outcome.exit_code == 1
+  })
+}
+
+test "each phrase with a comment is refused, and no other" (seed: u32) with scenarios {
+  var rng = random.new(seed), phrases = draw_any_phrases(edit rng), stderr = ""
+  for index, edit phrase in phrases {
+    if rng.below(8) == 0 {
+      phrase.text += draw_spelling(edit rng, ["", "#", draw_word(edit rng)])
+    }
+
+    if has_comment(phrase) {
+      stderr += "notices: list, line {index + 1}: a comment needs a line of its own\n"
+    }
+  }
+
+  (exit_code, stdout) = if stderr == "" { (0, "No active notices.\n") } else { (2, "") }
+  scenarios.run(main.main, autostart: false, files: [("list", file_of(phrases))], () => {
+    expect run_command("-p list", input: "") == CommandResult { exit_code, stdout, stderr }
   })
 }
 

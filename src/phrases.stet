@@ -59,7 +59,18 @@ fn parse_meaning(label: Str) -> Meaning? {
   }
 }
 
+spec fn has_hash_only_before_digits(text: [u8]) -> Bool {
+  every at in 0..text.size {
+    if text[at] == '#' { text.get(at + 1) is some('0'..='9') }
+  }
+}
+
 pub fn parse(file: [u8]) -> PhraseList {
+  // A comment is never searched for as if it were part of a phrase.
+  claim before multi_search.compile(sought, _, _) {
+    every text in sought { has_hash_only_before_digits(text) }
+  }
+
   var phrases = List<Phrase>(), needles = List<Text>(), last_line = 0
   _ = lines.each_entry(file, (number, line) => {
     if line.starts_with("#") { return }

@@ -133,6 +133,24 @@ test "every bad line of the list is reported" {
   }
 }
 
+// An invisible character is read as if it weren't there, so what comes after it decides.
+test "a phrase may hold a # only straight before one of the digits 0 to 9" {
+  (start, end) = each(("", "4"), ("stand #4 closed", ""))
+  for code in 0..=0xffff {
+    char = Char.of(u32(code)) else continue
+    if char.is_space() and char != ' ' { continue }  // Some of these end the line.
+
+    line = "closure: {start}#{char}{end}"
+    if char is '0'..='9' or (unicode.is_default_ignorable(char) and end == "4") {
+      expect parse(line) succeeds
+    } else {
+      expect parse(line) fails BadLines {
+        lines: [BadLine { number: 1, reason: "a comment needs a line of its own" }],
+      }
+    }
+  }
+}
+
 const example_list: [u8] = embed "../examples/phrases.txt"
 
 // An advisory has to outdo each cancellation phrase that it overlaps, including any that's added.
