@@ -15,9 +15,6 @@ Each of these can give a wrong list, with no warning and exit 0. They assume the
    it were, "works done–A1 cancelled" would leave A1, with a warning.
 5. **Should a phrase match inside a reference?** It does, so "Cancels WIP12" is a hazard. Skipping
    anything shaped like a reference would miss the closure in "RWY27CLSD".
-6. **May a phrase have a comment after it?** It may not, so `closure: clsd # runway` is one long
-   phrase that matches nothing, and "RWY CLSD" is an advisory. The alternative is to end a phrase at
-   a `#` between spaces, or to refuse it.
 
 ## Rules that must always hold
 1. A notice that a later one cancels, alone or in a list, never appears as active.
@@ -34,6 +31,7 @@ Each of these can give a wrong list, with no warning and exit 0. They assume the
 9. If the last notice has no line break, or a body holds what looks like another notice's window,
    I'm told.
 10. Those two warnings never change the list.
+11. A phrase list with a `#` that is neither a comment line nor before a digit is refused.
 
 ## Other rules
 - Length settles only phrases that overlap. Among the rest the strongest class decides, so "RWY CLSD
@@ -57,7 +55,8 @@ Each of these can give a wrong list, with no warning and exit 0. They assume the
   before its "before it".
 - A letter next to a digit is a break between words, so "clsd" matches in "RWY27CLSD".
 - An invisible character in a body or a phrase, such as a soft hyphen or a zero-width space, is read
-  as if it weren't there. So it neither splits a word nor stands for a space.
+  as if it weren't there. So it neither splits a word nor stands for a space, and
+  it may come between a phrase's `#` and its digit.
 - In a body or a phrase, the hyphens U+2010 and U+2011 are read as `-`. A dash such as `–` isn't.
 - A window inside a body is looked for in the text as it's written, as a notice's own is read. So a
   time with a typeset hyphen, an invisible character or punctuation attached isn't one.

@@ -50,7 +50,9 @@ reference and then joined to another: "A1" and "B1 XBRK …" make a good line fo
 
 ## The phrases
 Write one on each line, after `closure:`, `hazard:`, `advisory:`, `cancel:` or `cancelled:`. A line
-that begins with `#` is a comment, but a `#` anywhere else is part of the phrase.
+that begins with `#` is a comment. A phrase may hold a `#` only straight before one of the digits 0
+to 9, as in `closure: stand #4 closed`. Any other makes it a bad line: "a comment needs a line of
+its own". So `closure: clsd # runway` is refused, but `closure: clsd #1 runway` is one long phrase.
 [examples/phrases.txt](examples/phrases.txt) is a list to start from.
 
 - Phrases match whole words, regardless of case and of how many spaces are between them.
@@ -112,8 +114,12 @@ Each proof holds for every input, on runs that finish. None rules out a crash or
 - No line is passed over. Each is blank or gives one notice, or else the file is refused and nothing
   is listed. The notices are kept in the order that they're read, and no two have the same
   reference.
-- Opening the files, trimming a line, reading its fields and reading the phrase list are only
-  tested. So is which lines are refused, such as one with another kind of line break inside it.
+- Opening the files, trimming a line and reading its fields are only tested. So is which lines are
+  refused, such as one with another kind of line break inside it.
+
+**Reading the phrases**
+- No phrase that's searched for has a `#` other than straight before a digit. That such a list is
+  refused, and the rest of reading it, are only tested.
 
 **Classifying a body**
 - No two matches that count overlap, and a match is only set aside for one that counts, overlaps it

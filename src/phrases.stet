@@ -65,6 +65,17 @@ spec fn has_hash_only_before_digits(text: [u8]) -> Bool {
   }
 }
 
+// Whether a `#` starts a comment, and not a number as in "stand #4".
+fn has_comment(text: [u8]) -> Bool {
+  claim result == not has_hash_only_before_digits(text)
+
+  for at, byte in text {
+    if byte == '#' and text[at + 1..] is not ['0'..='9', ..] { return true }
+  }
+
+  false
+}
+
 pub fn parse(file: [u8]) -> PhraseList {
   // A comment is never searched for as if it were part of a phrase.
   claim before multi_search.compile(sought, _, _) {
@@ -73,6 +84,8 @@ pub fn parse(file: [u8]) -> PhraseList {
 
   var phrases = List<Phrase>(), needles = List<Text>(), last_line = 0
   _ = lines.each_entry(file, (number, line) => {
+    invariant every text in needles { has_hash_only_before_digits(text.bytes) }
+
     if line.starts_with("#") { return }
 
     (label, some(written)) = line.cut(':')
@@ -83,6 +96,7 @@ pub fn parse(file: [u8]) -> PhraseList {
 
     text = fold(written)
     if text.is_empty() { fail Refusal { reason: "the phrase is empty" } }
+    if has_comment(text) { fail Refusal { reason: "a comment needs a line of its own" } }
 
     phrases.push(Phrase { meaning, length: text.char_count() })
     needles.push(text)
