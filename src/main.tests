@@ -474,6 +474,13 @@ test "the example phrases cancel a notice whose reference comes first" with scen
   })
 }
 
+test "the example phrases know the spelling \"canceled\"" with scenarios {
+  with_tool(() => {
+    write_file("phrases", example_phrases)
+    expect effect_of("A1 canceled") == ("A1", "")
+  })
+}
+
 test "the example phrases know a denied or promised cancellation" with scenarios {
   with_tool(() => {
     write_file("phrases", example_phrases)
