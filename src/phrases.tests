@@ -120,6 +120,8 @@ test "any body can be read" (body: Text, phrase: Text) {
   _ = list.read("{body}{phrase} {phrase}{body}")
 }
 
+expect parse("canceled: canceled") fails BadLines { .. }
+
 test "every bad line of the list is reported" {
   expect parse("# a comment\nclsd\n\ndanger: ice\nhazard: \nhazard: 10:00") fails BadLines {
     lines: [
@@ -167,6 +169,20 @@ test "no form of \"cancel\" in the example list survives a denial or a promise" 
   for form in forms {
     expect list.read(form).cancels == ["A1"]
     expect (form, list.read("{before} {form}")) == (form, list.read(""))
+  }
+}
+
+test "each of the example list's phrases means the same with \"canceled\" as with \"cancelled\"" {
+  list = parse(example_list)
+  forms = example_list.utf8_lossy()
+    .lines()
+    .filter(line => not line.starts_with("#"))
+    .filter_map(line => line.cut(':').1)
+    .filter(form => form.contains("cancelled"))
+  expect not forms.is_empty()
+  for form in forms {
+    body = "A1 {form} A2"
+    expect (body, list.read(body.replace("cancelled", "canceled"))) == (body, list.read(body))
   }
 }
 
