@@ -9,7 +9,7 @@ Each of these can give a wrong list, with no warning and exit 0. They assume the
 2. **Should a list that ends at a comma be cancelled whole?** It is, so "Cancels A1, A2, however,
    remains" removes A2. The alternative is to keep A2 and warn, also in "Cancels A1, A2, RWY open".
 3. **Should every mention of an earlier notice raise a doubt?** Only a notice with a cancellation
-   phrase does, so A1 stays after "A1 withdrawn", "A1 canceled" or "Cancellation of A1". Adding
+   phrase does, so A1 stays after "A1 withdrawn" or "Cancellation of A1". Adding
    such words to the phrase list mends each. A warning for all would also flag "see A1".
 4. **Is a dash part of a reference?** It isn't, so "NW–A1 cancelled" removes A1 and leaves NW-A1. If
    it were, "works done–A1 cancelled" would leave A1, with a warning.
@@ -45,6 +45,7 @@ Each of these can give a wrong list, with no warning and exit 0. They assume the
   A combining accent or vowel sign counts as a letter, there and next to a reference.
 - A notice that cancels another is itself listed, with the class that its other phrases give it.
 - A cancellation reaches a notice at any airfield.
+- The example list has "canceled" wherever it has "cancelled". The label is always `cancelled:`.
 - Cancelling a cancellation brings nothing back. Cancelling a notice twice isn't reported.
 - Spaces, `:`, `#` and `(` may stand between a `cancel:` phrase and its first reference. That has to
   be a whole word, apart from closing punctuation, so "cancels A1's limit" leaves A1 alone. A space,

@@ -18,6 +18,7 @@ advisory: no longer closed
 advisory: no longer clsd
 advisory: crane removed
 advisory: not cancelled
+advisory: not canceled
 
 # A denial or a promise needs a line for each form of "cancel" below that can follow it. The lines
 # that begin with 't match the end of don't, can't, won't and the like.
@@ -48,3 +49,6 @@ cancel: cnl
 cancelled: cancelled
 cancelled: is cancelled
 cancelled: are cancelled
+cancelled: canceled
+cancelled: is canceled
+cancelled: are canceled
