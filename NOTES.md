@@ -1,20 +1,7 @@
 # Notes
 
 ## Open questions about the spec
-Each of these can give a wrong list, with no warning and exit 0. They assume the example phrases.
-
-1. **Should a cancellation in the middle of a sentence raise a doubt?** "May cancel A1", "RWY CLSD
-   until A1 is cancelled" and "Work on TWY A1 cancelled" each remove A1. The alternative is to warn
-   unless the cancellation is a clause of its own, which would also warn of some true ones.
-2. **Should a list that ends at a comma be cancelled whole?** It is, so "Cancels A1, A2, however,
-   remains" removes A2. The alternative is to keep A2 and warn, also in "Cancels A1, A2, RWY open".
-3. **Should every mention of an earlier notice raise a doubt?** Only a notice with a cancellation
-   phrase does, so A1 stays after "A1 withdrawn" or "Cancellation of A1". Adding
-   such words to the phrase list mends each. A warning for all would also flag "see A1".
-4. **Is a dash part of a reference?** It isn't, so "NW–A1 cancelled" removes A1 and leaves NW-A1. If
-   it were, "works done–A1 cancelled" would leave A1, with a warning.
-5. **Should a phrase match inside a reference?** It does, so "Cancels WIP12" is a hazard. Skipping
-   anything shaped like a reference would miss the closure in "RWY27CLSD".
+None.
 
 ## Rules that must always hold
 1. A notice that a later one cancels, alone or in a list, never appears as active.
@@ -46,6 +33,10 @@ Each of these can give a wrong list, with no warning and exit 0. They assume the
 - A notice that cancels another is itself listed, with the class that its other phrases give it.
 - A cancellation reaches a notice at any airfield.
 - The example list has "canceled" wherever it has "cancelled". The label is always `cancelled:`.
+- A cancellation counts in the middle of a sentence too, with no warning, as in "May cancel A1".
+- A list that ends at a comma is cancelled whole, whatever follows the comma.
+- Only a notice with a cancellation phrase raises a doubt, so "see A1" and "A1 withdrawn" raise
+  none. The example list leaves out "withdrawn", which is mostly said of equipment.
 - Cancelling a cancellation brings nothing back. Cancelling a notice twice isn't reported.
 - Spaces, `:`, `#` and `(` may stand between a `cancel:` phrase and its first reference. That has to
   be a whole word, apart from closing punctuation, so "cancels A1's limit" leaves A1 alone. A space,
@@ -54,11 +45,13 @@ Each of these can give a wrong list, with no warning and exit 0. They assume the
   digits, `/` and `-`. "A2's" and "A2.5" aren't references, so a list ends before them.
 - Warnings of a missing reference are in the order of issue, with a notice's "after it" straight
   before its "before it".
-- A letter next to a digit is a break between words, so "clsd" matches in "RWY27CLSD".
+- A letter next to a digit is a break between words, so "clsd" matches in "RWY27CLSD". A phrase
+  matches inside a reference too.
 - An invisible character in a body or a phrase, such as a soft hyphen or a zero-width space, is read
   as if it weren't there. So it neither splits a word nor stands for a space, and
   it may come between a phrase's `#` and its digit.
-- In a body or a phrase, the hyphens U+2010 and U+2011 are read as `-`. A dash such as `–` isn't.
+- In a body or a phrase, the hyphens U+2010 and U+2011 are read as `-`. A dash such as `–` isn't,
+  so it's no part of a reference.
 - A window inside a body is looked for in the text as it's written, as a notice's own is read. So a
   time with a typeset hyphen, an invisible character or punctuation attached isn't one.
 - A phrase's length is its number of characters, once its case and spacing are evened out. Accents

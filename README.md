@@ -100,9 +100,12 @@ Some wording goes wrong **with no warning**:
   removes A2.
 - A denial or a promise works only if the phrase list has an advisory that overrules the
   cancellation phrase. The example list covers "not", "cannot", "n't" and "will" straight before
-  "cancel" or "CNL", but "may cancel A1" removes A1.
+  "cancel" or "CNL", but "may cancel A1" removes A1. So does "RWY CLSD until A1 is cancelled".
 - Whatever is spelled like a reference is taken for one. "Work on TWY A1 cancelled" removes A1.
-- A notice with no cancellation phrase, such as "A1 withdrawn", cancels nothing and raises no doubt.
+- A notice with no cancellation phrase, such as "A1 withdrawn" or "Cancellation of A1", cancels
+  nothing and raises no doubt.
+- A dash isn't part of a reference. "NW–A1 cancelled", with an en dash, removes A1 and leaves NW-A1.
+- A phrase matches inside a reference. "Cancels WIP12" removes WIP12, but is itself a hazard.
 
 A range isn't understood. "Cancels A1-A3" and "Cancels A1/A2" each name one unknown reference, and
 are reported as that.
@@ -162,5 +165,6 @@ Each proof holds for every input, on runs that finish. None rules out a crash or
 
 The tests compare the whole command with a slow model on random days, and compare the reading of
 single bodies with it too. It works a character at a time, and draws odd references, marks, spacing
-and words that touch. Its only letter outside ASCII is "é". Scripts run the built program on 200,000
-notices, and on a full disk.
+and words that touch. Its only letter outside ASCII is "é". Other tests cut a file at every byte,
+and lose a line break between random notices. Scripts run the built program on 200,000 notices, and
+on a full disk.

@@ -530,7 +530,15 @@ test "the README's limits of the cancellation rules" with scenarios {
     expect effect_of("Cancels A1, A2, however, remains") == ("A1 A2", "")
     expect effect_of("may cancel A1") == ("A1", "")
     expect effect_of("Work on TWY A1 cancelled") == ("A1", "")
+    expect effect_of("RWY CLSD until A1 is cancelled") == ("A1", "")
     expect effect_of("A1 withdrawn") == ("", "")
+    expect effect_of("Cancellation of A1") == ("", "")
+
+    start = "A1 X {window} CLSD\nNW-A1 X {window} CLSD\nWIP12 X {window} CLSD\nB1 X {window}"
+    dash = classify("{start} NW–A1 cancelled\n")
+    expect listed(dash) == ["CLOSURE NW-A1", "CLOSURE WIP12", "ADVISORY B1"] and dash.exit_code == 0
+    inside = classify("{start} Cancels WIP12\n")
+    expect listed(inside) == ["CLOSURE A1", "CLOSURE NW-A1", "HAZARD B1"] and inside.exit_code == 0
 
     range = each("A1-A3", "A1/A2")
     expect effect_of("Cancels {range}") == ("", "")
