@@ -51,3 +51,11 @@ code=0
 [ "$code" = 1 ]
 [ "$(grep -c '^  CLOSURE ' out)" = 199999 ]
 [ "$(grep -c 'which was not cancelled$' err)" = 199999 ]
+
+# 200,000 notices in pairs that have lost the line break between them, and no last one either.
+awk '{ printf "%s%s", (NR > 1 && NR % 2 == 1 ? "\n" : ""), $0 }' many > damaged
+code=0
+"$PROGRAM" -p phrases damaged > out 2> err || code=$?
+[ "$code" = 1 ]
+[ "$(grep -c 'may have another notice inside its body$' err)" = 100000 ]
+[ "$(sed -n 100001p err)" = 'notices: A199998 may be cut off, since no line break ends it' ]
