@@ -17,10 +17,10 @@ pub Time is Shown, FromText {
   }
 
   fn read(text: Str) -> Time? {
+    if text.size != "2027-01-07T06:00Z".size { return none }
     upper = text.upper_ascii()
     (date, after_date) = (try upper.strip_suffix("Z")).cut('T')
     clock = try after_date
-    if clock.size != "06:00".size { return none }
     Time { moment: (try time.Date.parse(date)).at(try time.TimeOfDay.parse(clock)) }
   }
 }
