@@ -5,27 +5,32 @@ None.
 
 ## Rules that must always hold
 1. A notice that a later one cancels, alone or in a list, never appears as active.
-2. No other notice goes missing: each is shown once, unless `--at` is outside its window. One that
-   matches no phrase is shown as an advisory.
+2. No other notice goes missing from the list: each is shown once, unless `--at` is outside its
+   window. One that matches no phrase is shown as an advisory, there and in a briefing.
 3. A cancellation that names an unknown reference, or a notice issued after it, is reported and has
    no effect.
 4. Phrases match regardless of case. Where they overlap, the longest decides, and a tie goes to the
    one listed first.
 5. A closure is never played down because the notice also mentions something milder elsewhere.
-6. Each airfield's notices are shown together, with the strongest class first.
+6. Each airfield's active notices are shown together, with the strongest class first. In a briefing,
+   so are each stop's.
 7. If a line of the input can't be read, I'm told, and never given a list that only looks complete.
 8. When a cancelling notice mentions an earlier one that stays uncancelled, I'm told.
 9. If the last notice has no line break, or a body holds what looks like another notice's window,
    I'm told.
-10. Those two warnings never change the list.
+10. Those two warnings never change the list or a briefing.
 11. A phrase list with a `#` that is neither a comment line nor before a digit is refused.
+12. In a briefing, every notice that touches a stop is shown under it exactly once, as removed if
+    it's cancelled and as active if it isn't. No other notice is listed there, except after "by".
+13. A flight's heading is never milder than one of its active notices.
+14. No stop goes missing: each is in the briefing, or I'm told that its line is bad.
 
 ## Other rules
 - Length settles only phrases that overlap. Among the rest the strongest class decides, so "RWY CLSD
   due to bird activity" is a closure.
 - The order of the file is the order of issue. References and validity windows play no part in it.
-- A validity window decides what's active only with `--at`. Without it, the whole day's notices are
-  shown, and the clock is never read.
+- A validity window decides what's shown only with `--at` or `--flights`. Without them, the whole
+  day's notices are shown. The clock is never read.
 - A cancellation doesn't wait for its own window. One that's valid from 18:00 also removes its
   target at 12:00.
 - A phrase doesn't match inside a word, so "ice" isn't found in "service", nor "crane" in "cranes".
@@ -60,14 +65,19 @@ None.
   overrule a third.
 - A phrase may be listed twice, and then the first line counts. The list may be empty.
 - References and airfields are compared regardless of case, and printed in capitals.
-- Airfields are in alphabetical order, and notices of one class are in the order of issue. An
-  airfield with no active notice is left out, and an empty list prints "No active notices."
+- The list's airfields are in alphabetical order, and notices of one class are in the order of
+  issue. An airfield with no active notice is left out, and an empty list prints "No active notices."
 - A window includes its first and its last minute. One that ends before it starts is a bad line.
-- Both files are UTF-8, and their blank lines are skipped. The notices have no comments, so that a
-  stray `#` can't hide one. A notice with no body is a bad line.
+- All the files are UTF-8, and their blank lines are skipped. The notices and the flights have no
+  comments, so that a stray `#` can't hide one. A notice with no body is a bad line.
 - Only LF or CR LF ends a line. Any other break inside one, such as a bare CR, a form feed or
   U+2028, makes it a bad line. At either end of a line, it's trimmed like a space.
 - A file that's cut off before a notice's body, or inside a character, ends in a bad line. It's
   refused like any other, with exit 2.
 - A tab in a body is printed as a space, and any other control character as U+FFFD.
-- An option that's given twice is refused, so there is one phrase list and at most one time.
+- An option that's given twice is refused, so there is one phrase list, and at most one time or one
+  file of flights.
+- A flight's stops needn't be in order of time, and a line that's repeated is a second stop.
+- A notice names an airfield only in its airfield field. A mention in a body doesn't count.
+- Bad lines among the flights are reported even if the phrases or the notices are bad too, after
+  theirs.
