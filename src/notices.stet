@@ -78,7 +78,15 @@ fn next_word(edit rest: Str) -> Text {
   word
 }
 
-fn parse_time(word: Str) -> Time {
+// Returns the name of an airfield or a flight in upper case. `kind` says which, for a refusal.
+pub fn parse_name(word: Str, kind: Str) -> Text {
+  if not word.bytes.all(is_letter_or_digit) { fail Refusal { reason: "\"{word}\" isn't {kind}" } }
+  word.upper_ascii()
+}
+
+pub fn parse_airfield(word: Str) -> Text { parse_name(word, "an airfield such as XALD") }
+
+pub fn parse_time(word: Str) -> Time {
   Time.read(word) else fail Refusal { reason: "\"{word}\" isn't a time such as 2027-01-07T06:00Z" }
 }
 
@@ -131,12 +139,12 @@ fn parse_notice(line: Str) -> Notice {
 
   reference = parse_reference(name)
     else fail Refusal { reason: "\"{name}\" isn't a reference such as A101" }
-  if not airfield.bytes.all(is_letter_or_digit) {
-    fail Refusal { reason: "\"{airfield}\" isn't an airfield such as XALD" }
+  Notice {
+    reference,
+    airfield: parse_airfield(airfield),
+    window: parse_window(start, end),
+    body: rest,
   }
-
-  window = parse_window(start, end)
-  Notice { reference, airfield: airfield.upper_ascii(), window, body: rest }
 }
 
 // Returns the file's notices in order. No two have the same reference.

@@ -1,0 +1,39 @@
+// The flights and their file, which has one stop on each line:
+//
+//     XY101 XBRK destination 2027-01-07T12:00Z 2027-01-07T13:00Z
+import unicode
+import ./lines { Refusal }
+import ./notices { Time, Window }
+
+pub type Role = departure | destination | alternate
+
+// The flight and the airfield are in upper case, however they were written.
+pub data Stop { flight: Text, airfield: Text, role: Role, start: Time, end: Time }
+
+fn parse_stop(line: Str) -> Stop {
+  [flight, airfield, role, start, end] = unicode.words(line)
+    else fail Refusal { reason: "expected a flight, an airfield, a role, a start and an end" }
+
+  stop = Stop {
+    flight: notices.parse_name(flight, "a flight such as XY101"),
+    airfield: notices.parse_airfield(airfield),
+    role: Role.from_name(role.lower_ascii())
+      else fail Refusal { reason: "\"{role}\" isn't departure, destination or alternate" },
+    start: notices.parse_time(start),
+    end: notices.parse_time(end),
+  }
+
+  if stop.end.moment < stop.start.moment {
+    fail Refusal { reason: "the stop ends before it starts" }
+  }
+
+  stop
+}
+
+// Returns the file's stops in order.
+pub fn parse(file: [u8]) -> List<Stop> {
+  // A line that's cut short is bad, so a last line with no line break needs no warning.
+  var stops = List<Stop>()
+  _ = lines.each_entry(file, (_, line) => stops.push(parse_stop(line)))
+  stops
+}
