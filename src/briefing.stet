@@ -70,7 +70,7 @@ pub fn active(day: [Entry], at: Time?) -> List<Entry> {
     }
   }
 
-  cancelled = cancellations.find_cancelled(day)
+  cancellers = cancellations.find_cancellers(day)
   var shown = List<Entry>()
   for index, entry in day {
     invariant every kept in shown {
@@ -88,7 +88,7 @@ pub fn active(day: [Entry], at: Time?) -> List<Entry> {
 
     invariant if has_distinct_references(day) { has_distinct_references(shown) }
 
-    if cancelled[index] { continue }
+    if cancellers[index] is not none { continue }
     if at is some(time) and not entry.notice.window.covers(time) { continue }
     shown.push(entry)
   }

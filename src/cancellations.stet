@@ -7,22 +7,44 @@ pub spec fn is_cancelled(day: [Entry], at: Int) -> Bool {
   any later in at + 1..day.size { day[later].cancels.has(day[at].notice.reference) }
 }
 
-// Says for each entry whether it's cancelled.
-pub fn find_cancelled(day: [Entry]) -> List<Bool> {
+// Whether `day[first]` is the first entry from `start` on that says it cancels the reference.
+pub spec fn is_first_to_cancel(day: [Entry], start: Int, reference: Str, first: Int) -> Bool {
+  0 <= start <= first < day.size
+    and day[first].cancels.has(reference)
+    and every other in start..first { not day[other].cancels.has(reference) }
+}
+
+// Gives for each entry the position of the first that cancels it, or none if it isn't cancelled.
+pub fn find_cancellers(day: [Entry]) -> List<Int?> {
   claim result.size == day.size
-  claim every at in 0..day.size { result[at] == is_cancelled(day, at) }
-
-  var cancelled = List.filled(day.size, false), named_later = Set<Text>()
-  for at, entry in reverse day {
-    invariant every name: Text {
-      named_later.has(name) == any later in at..day.size { day[later].cancels.has(name) }
+  claim every at in 0..day.size { (result[at] is not none) == is_cancelled(day, at) }
+  claim every at in 0..day.size {
+    if result[at] is some(first) {
+      is_first_to_cancel(day, at + 1, day[at].notice.reference, first)
     }
-
-    cancelled[at] = named_later.has(entry.notice.reference)
-    named_later.extend(entry.cancels)
   }
 
-  cancelled
+  var cancellers: List<Int?> = List.filled(day.size, none), next_to_name = Map<Text, Int>()
+  for at, entry in reverse day {
+    invariant every name: Text {
+      next_to_name.has(name) == any later in at..day.size { day[later].cancels.has(name) }
+    }
+
+    invariant every name, first in next_to_name { is_first_to_cancel(day, at, name, first) }
+
+    cancellers[at] = next_to_name.get(entry.notice.reference)
+    spec before = next_to_name
+    for next, target in entry.cancels {
+      invariant every name: Text {
+        next_to_name.get(name)
+          == if entry.cancels[..next].has(name) { some(at) } else { before.get(name) }
+      }
+
+      next_to_name[target] = at
+    }
+  }
+
+  cancellers
 }
 
 pub type Fault = unknown | issued_later | itself
@@ -128,7 +150,7 @@ pub fn find_doubts(day: [Entry]) -> List<Doubt> {
   claim every doubt in result { is_founded(day, doubt) }
   claim raises_all(day, day.size, result)
 
-  cancelled = find_cancelled(day)
+  cancellers = find_cancellers(day)
   var doubts = List<Doubt>(), standing = Set<Text>()
   for at, entry in day {
     invariant every name: Text { standing.has(name) == stands_before(day, at, name) }
@@ -141,7 +163,7 @@ pub fn find_doubts(day: [Entry]) -> List<Doubt> {
       if standing.has(target) { doubts.push(Doubt { source, target }) }
     }
 
-    if not cancelled[at] { standing.add(source) }
+    if cancellers[at] is none { standing.add(source) }
   }
 
   doubts
