@@ -3,7 +3,7 @@
 //     XY101 XBRK destination 2027-01-07T12:00Z 2027-01-07T13:00Z
 import unicode
 import ./lines { Refusal }
-import ./notices { Time, Window }
+import ./notices { Time }
 
 pub type Role = departure | destination | alternate
 

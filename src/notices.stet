@@ -33,6 +33,12 @@ pub fn Window.covers(self, at: Time) -> Bool {
   @start.moment <= at.moment and (if @end is some(end) { at.moment <= end.moment } else { true })
 }
 
+// Whether the window shares a minute with the span, which includes both of its ends too.
+pub fn Window.overlaps(self, start: Time, end: Time) -> Bool {
+  first_shared = if @start.moment < start.moment { start } else { @start }
+  @covers(first_shared) and first_shared.moment <= end.moment
+}
+
 // The reference and the airfield are in upper case, however they were written.
 pub data Notice { reference: Text, airfield: Text, window: Window, body: Text }
 
