@@ -4,6 +4,8 @@ import io
 import system
 import ./briefing
 import ./entries { Entry }
+import ./flight_briefing
+import ./flights { Stop }
 import ./lines { BadLines }
 import ./notices
 import ./phrases
@@ -13,11 +15,15 @@ import ./report
 data Options {
   phrases: cli.File,   // the list of phrases, with lines such as "closure: RWY CLSD"
   at: notices.Time?,   // show only the notices that are valid then, as in 2027-01-07T06:00Z
+  flights: cli.File?,  // print a briefing for each flight, from a file with a stop on each line
   notices: cli.File?,  // the day's notices, in the order of issue (default: standard input)
-}
+} where at is none or flights is none, "--flights can't be used with --at"
 
 Options is cli.Cli {
-  phrases as "-p --phrases FILE", at as "--at TIME", notices as "NOTICES"
+  phrases as "-p --phrases FILE",
+  at as "--at TIME",
+  flights as "--flights FILE",
+  notices as "NOTICES"
 }
 
 const exit_warnings = 1
@@ -64,35 +70,57 @@ fn read_day(options: Options) -> Day {
   }
 }
 
+// Returns none if no briefing was asked for.
+fn read_stops(options: Options) -> List<Stop>? {
+  if options.flights is none { none } else { load(options.flights, flights.parse) }
+}
+
+fn output_for(day: [Entry], stops: List<Stop>?, at: notices.Time?) -> Text {
+  match stops {
+    none => report.render(briefing.active(day, at))
+    some(all) => report.render_flights(flight_briefing.brief(day, all))
+  }
+}
+
 fn main() -> u8 {
   claim cli.read<Options>(_, _, _, _, _) called
-  claim after cli.read<Options>(_, _, _, _, _) returned options { read_day(options) called }
+  claim after cli.read<Options>(_, _, _, _, _) returned options {
+    read_day(options) called and read_stops(options) called
+  }
 
-  // Nothing is listed unless both files were read in full.
-  claim before io.with_stdout(_) { read_day returned _ }
-  claim if read_day failed _ { result == exit_bad_input }
+  // Nothing is listed unless all the files were read in full.
+  claim before io.with_stdout(_) { read_day returned _ and read_stops returned _ }
+  claim if read_day failed _ or read_stops failed _ { result == exit_bad_input }
   claim (result == exit_output_lost) == (io.with_stdout failed _)
 
-  // Unless its output is lost, it prints the day's active notices and each warning.
+  // Unless its output is lost, it prints the day's active notices or the briefing, and each
+  // warning.
   claim result == exit_output_lost or every read_day(options) returned day {
-    io.printed() == report.render(briefing.active(day.entries, options.at)).bytes
+    every read_stops(_) returned stops {
+      io.printed() == output_for(day.entries, stops, options.at).bytes
+    }
   }
 
   claim after read_day(_) returned day {
     result == exit_output_lost
+      or read_stops failed _
       or every warning in report.warnings(day.entries, day.may_be_cut_off) {
         complain(warning) called
       }
   }
 
-  claim result == exit_output_lost or every read_day(_) returned day {
+  claim result == exit_output_lost or read_stops failed _ or every read_day(_) returned day {
     result == if report.warnings(day.entries, day.may_be_cut_off).is_empty() { 0 } else { 1 }
   }
 
   options = cli.read<Options>("notices", reject_repeats: true) catch e { return cli.report(e) }
-  day = read_day(options) catch _ { return exit_bad_input }
 
-  list = report.render(briefing.active(day.entries, options.at))
+  // The flights are read even if the day is bad, so that their bad lines are always reported.
+  good_day: Day? = read_day(options) catch _ { none }
+  stops = read_stops(options) catch _ { return exit_bad_input }
+  day = good_day else return exit_bad_input
+
+  list = output_for(day.entries, stops, options.at)
   io.with_stdout(print => print(list)) catch e {
     complain("the list is incomplete: {e}")
     return exit_output_lost

@@ -1,7 +1,8 @@
-// The list and the warnings that the dispatcher reads.
+// The list, the flights' briefing and the warnings that the dispatcher reads.
 import printf
 import ./cancellations { Fault }
 import ./entries { Entry }
+import ./flight_briefing { FlightBriefing, Removal, StopBriefing }
 import ./notices { Window }
 import ./phrases { Class }
 
@@ -103,6 +104,36 @@ pub fn render(entries: [Entry]) -> Text {
 
   if entries.is_empty() { return "No active notices.\n" }
   entries.chunks_by(entry => entry.notice.airfield).map(airfield_section).join("\n")
+}
+
+fn stop_rows(briefed: StopBriefing) -> Text {
+  if not briefed.is_airfield_named { return "  No notice names this airfield.\n" }
+
+  reference_width = briefed.active.map(entry => entry.notice.reference.size).max()
+    else return "  No active notices.\n"
+  briefed.active.map(entry => row(entry, reference_width)).join("")
+}
+
+fn removal_lines(removal: Removal) -> Text {
+  Removal { notice, canceller } = removal
+  "  Removed {notice.reference}: {body_text(notice.body)}\n"
+    + "    by {canceller.reference}, valid from {canceller.window.start}: {body_text(canceller.body)}\n"
+}
+
+fn stop_section(briefed: StopBriefing) -> Text {
+  stop = briefed.stop
+  heading = "{stop.airfield} {stop.role.name}, {stop.start} to {stop.end}"
+  "{heading}\n{stop_rows(briefed)}{briefed.removed.map(removal_lines).join("")}"
+}
+
+fn flight_section(briefed: FlightBriefing) -> Text {
+  summary = briefed.strongest.map(class => class.name.upper_ascii()) else "no active notices"
+  "Flight {briefed.flight}: {summary}\n{briefed.stops.map(stop_section).join("")}"
+}
+
+pub fn render_flights(flights: [FlightBriefing]) -> Text {
+  if flights.is_empty() { return "No flights.\n" }
+  flights.map(flight_section).join("\n")
 }
 
 table explanation(fault: Fault) -> Str {
