@@ -37,9 +37,12 @@ const hyphens: List<Text> = ["-", "\u{2010}", "\u{2011}"]
 const gaps: List<Text> = ["\t", "  ", " \t", "\u{a0}"]
 const endings: List<Text> = ["", " ", "\r", "\u{2028}", "\n", "\r\n", "\n\n", "\n \t", "\n\u{a0}\r"]
 const airfields: List<Text> = ["X10", "X9", "XALD", "XALDA"]  // in alphabetical order
+const flight_names: List<Text> = ["ZZ9", "AB1", "AB12", "7"]
+const roles: List<Text> = ["departure", "destination", "alternate"]
 
 data Phrase { label: Text, text: Text }
 data Notice { reference: Text, airfield: Text, start: Int, end: Int?, body: Text }
+data Stop { flight: Text, airfield: Text, role: Text, start: Int, end: Int }
 data Found { label: Text, start: Int, end: Int }
 
 // What a body says. `after` and `before` have a "" for each phrase with no reference on that side.
@@ -151,6 +154,13 @@ fn draw_notice(edit rng: random.Rng, reference: Str, phrases: [Phrase]) -> Notic
   start = rng.below(3)
   end: Int? = if rng.below(4) == 0 { none } else { start + rng.below(3) }
   Notice { reference, airfield, start, end, body }
+}
+
+fn draw_stop(edit rng: random.Rng) -> Stop {
+  flight = pick(edit rng, flight_names)
+  airfield = pick(edit rng, airfields.last_items(1 + rng.below(airfields.size)))
+  start = rng.below(5)
+  Stop { flight, airfield, role: pick(edit rng, roles), start, end: start + rng.below(3) }
 }
 
 // Evens out case, spacing and hyphens, for the characters that are drawn here.
@@ -276,31 +286,100 @@ fn hour(number: Int?) -> Text {
   if number is some(n) { "2027-01-07T0{n}:00Z" } else { "PERM" }
 }
 
+fn expected_rows(shown: [(Text, Notice)]) -> Text {
+  var rows = "", width = 0
+  for (_, notice) in shown { width = max(width, notice.reference.size) }
+  for (class, notice) in shown {
+    rows += "  {class.upper_ascii().pad_end(8)}  {notice.reference.pad_end(width)}"
+    rows += "  {hour(notice.start)} to {hour(notice.end).pad_end(17)}"
+    rows += "  {notice.body.replace("\t", " ")}\n"
+  }
+
+  rows
+}
+
 fn expected_list(day: [Notice], said: [Said], at: Int?) -> Text {
   var sections = List<Text>()
   for airfield in airfields {
-    var shown = List<(Text, Notice)>(), width = 0
+    var shown = List<(Text, Notice)>()
     for class in classes {
       for index, notice in day {
         if notice.airfield != airfield or said[index].class != class { continue }
         if is_cancelled(day, said, index) { continue }
         if at is some(now) and (now < notice.start or now > (notice.end else now)) { continue }
         shown.push((class, notice))
-        width = max(width, notice.reference.size)
       }
     }
 
-    var rows = ""
-    for (class, notice) in shown {
-      rows += "  {class.upper_ascii().pad_end(8)}  {notice.reference.pad_end(width)}"
-      rows += "  {hour(notice.start)} to {hour(notice.end).pad_end(17)}"
-      rows += "  {notice.body.replace("\t", " ")}\n"
-    }
-
-    if rows != "" { sections.push("{airfield}\n{rows}") }
+    if not shown.is_empty() { sections.push("{airfield}\n{expected_rows(shown)}") }
   }
 
   if sections.is_empty() { "No active notices.\n" } else { sections.join("\n") }
+}
+
+fn touches(notice: Notice, stop: Stop) -> Bool {
+  for now in stop.start..=stop.end {
+    if notice.airfield == stop.airfield and notice.start <= now <= (notice.end else now) {
+      return true
+    }
+  }
+
+  false
+}
+
+fn shown_at(stop: Stop, day: [Notice], said: [Said]) -> List<(Text, Notice)> {
+  var shown = List<(Text, Notice)>()
+  for class in classes {
+    for index, notice in day {
+      if said[index].class == class
+          and touches(notice, stop)
+          and not is_cancelled(day, said, index) {
+        shown.push((class, notice))
+      }
+    }
+  }
+
+  shown
+}
+
+fn expected_stop(stop: Stop, day: [Notice], said: [Said]) -> Text {
+  var text = "{stop.airfield} {stop.role}, {hour(stop.start)} to {hour(stop.end)}\n"
+  shown = shown_at(stop, day, said)
+  text += expected_rows(shown)
+  if shown.is_empty() {
+    is_named = day.any(notice => notice.airfield == stop.airfield)
+    text += if is_named { "  No active notices.\n" } else { "  No notice names this airfield.\n" }
+  }
+
+  for index, notice in day {
+    for later in index + 1..day.size {
+      if not touches(notice, stop) or not said[later].targets().has(notice.reference) { continue }
+      text += "  Removed {notice.reference}: {notice.body}\n".replace("\t", " ")
+      text += "    by {day[later].reference}, valid from {hour(day[later].start)}: "
+      text += "{day[later].body}\n".replace("\t", " ")
+      break
+    }
+  }
+
+  text
+}
+
+fn expected_briefing(stops: [Stop], day: [Notice], said: [Said]) -> Text {
+  var sections = List<Text>()
+  for index, first in stops {
+    if stops[..index].any(earlier => earlier.flight == first.flight) { continue }
+
+    route = stops.filter(stop => stop.flight == first.flight)
+    shown = route.flat_map(stop => shown_at(stop, day, said))
+    strongest = classes.first_where(class => shown.any(row => row.0 == class))
+    heading = if strongest is some(class) { class.upper_ascii() } else { "no active notices" }
+    sections.push(
+      "Flight {first.flight}: {heading}\n"
+        + route.map(stop => expected_stop(stop, day, said)).join("")
+    )
+  }
+
+  if sections.is_empty() { "No flights.\n" } else { sections.join("\n") }
 }
 
 // This knows only the times that are drawn here.
@@ -357,10 +436,18 @@ fn file_of(phrases: [Phrase]) -> Text {
   phrases.map(phrase => "{phrase.label}: {phrase.text}\n").join("")
 }
 
+fn draw_fields(edit rng: random.Rng, fields: [Text]) -> Text {
+  fields.map(field => draw_spelling(edit rng, [field])).join(pick(edit rng, gaps + [" "]))
+}
+
 fn draw_line(edit rng: random.Rng, notice: Notice) -> Text {
   fields = [notice.reference, notice.airfield, hour(notice.start), hour(notice.end)]
-  start = fields.map(field => draw_spelling(edit rng, [field])).join(pick(edit rng, gaps + [" "]))
-  "{start} {notice.body}"
+  "{draw_fields(edit rng, fields)} {notice.body}"
+}
+
+fn draw_stop_line(edit rng: random.Rng, stop: Stop) -> Text {
+  fields = [stop.flight, stop.airfield, stop.role, hour(stop.start), hour(stop.end)]
+  draw_fields(edit rng, fields) + pick(edit rng, endings)
 }
 
 test "the command agrees with the model" (seed: u32) with scenarios {
@@ -380,6 +467,38 @@ test "the command agrees with the model" (seed: u32) with scenarios {
     expect run_command(arguments, input)
       == CommandResult { exit_code: if stderr == "" { 0 } else { 1 }, stdout, stderr }
   })
+}
+
+test "a briefing agrees with the model" (seed: u32) with scenarios {
+  var rng = random.new(seed), names = copy references
+  rng.shuffle(edit names)
+
+  // With a phrase that's sure to cancel, several notices often name the same one.
+  phrases = draw_phrases(edit rng) + [Phrase { label: "cancel", text: "cnl" }]
+  var day = names.first_items(rng.below(8)).map(name => draw_notice(edit rng, name, phrases))
+  for edit notice in day {
+    if rng.below(2) == 0 {
+      notice.body += "; cnl {pick(edit rng, names.first_items(3))}"
+    }
+  }
+
+  stops = List.filled_by(rng.below(8), _ => draw_stop(edit rng))
+  ending = pick(edit rng, endings)
+  input = day.map(notice => draw_line(edit rng, notice)).join("\n") + ending
+  flights = stops.map(stop => draw_stop_line(edit rng, stop)).join("\n")
+
+  said = day.map(notice => said_in(notice.body, phrases))
+  stdout = expected_briefing(stops, day, said)
+  stderr = expected_warnings(day, said, ending)
+  scenarios.run(
+    main.main,
+    autostart: false,
+    files: [("list", file_of(phrases)), ("flights", flights)],
+    () => {
+      expect run_command("-p list --flights flights", input)
+        == CommandResult { exit_code: if stderr == "" { 0 } else { 1 }, stdout, stderr }
+    },
+  )
 }
 
 // This goes by the damage that was done, and not by the rule that finds it.
