@@ -16,6 +16,21 @@ for class in CLOSURE HAZARD ADVISORY; do
   [ "$(grep -c "^  $class " out)" = 50000 ] || { echo "expected 50000 of $class"; exit 1; }
 done
 
+# 100,000 stops of 30,000 flights on that day. The first 500 touch all their airfield's notices, and
+# the rest end a minute too early for any.
+awk 'BEGIN {
+  for (i = 0; i < 100000; i++) {
+    end = i < 500 ? "06:00Z" : "05:59Z"
+    print "F" (i % 30000), "X" (i % 500), "alternate 2027-01-07T05:00Z 2027-01-07T" end
+  }
+}' > stops
+"$PROGRAM" -p phrases --flights stops many > out
+[ "$(grep -c '^Flight ' out)" = 30000 ]
+[ "$(grep -c ' alternate, ' out)" = 100000 ]
+for start in CLOSURE HAZARD ADVISORY Removed '  by'; do
+  [ "$(grep -c "^  $start " out)" = 50000 ] || { echo "expected 50000 of $start"; exit 1; }
+done
+
 # One body with 200,000 overlaps, whose only hazard is its last word.
 awk 'BEGIN {
   printf "A1 XALD 2027-01-07T06:00Z PERM"
