@@ -2,7 +2,7 @@
 
 Reads a day's free-text aviation notices, and classifies each as a closure, a hazard or an advisory
 by a list of phrases. It removes the cancelled ones, and prints the rest for each airfield, with the
-strongest class first.
+strongest class first. It can also print [a briefing for each flight](#a-briefing-for-each-flight).
 
 Build it with `stet build`, and run it:
 
@@ -21,7 +21,7 @@ notices that are valid at that minute.
 
 | Exit code | Meaning |
 |-|-|
-| 0 | The list was printed. |
+| 0 | The list, or the briefing in its place, was printed. |
 | 1 | The list was printed, but the notices may be damaged, or a cancellation had no effect or is in doubt. Standard error says which. |
 | 2 | An option, a file or a line was bad, and nothing was listed. Standard error says where. |
 | 3 | The list couldn't be written in full. |
@@ -109,6 +109,52 @@ Some wording goes wrong **with no warning**:
 
 A range isn't understood. "Cancels A1-A3" and "Cancels A1/A2" each name one unknown reference, and
 are reported as that.
+
+## A briefing for each flight
+`--flights FILE` prints a briefing in place of the list. It can't be used with `--at`.
+
+    $ tmp/main --phrases examples/phrases.txt --flights examples/flights.txt examples/day.txt
+    Flight XY101: CLOSURE
+    XALD departure, 2027-01-07T08:00Z to 2027-01-07T09:00Z
+      CLOSURE   A103  2027-01-07T09:00Z to 2027-01-07T12:00Z  RWY 09/27 CLSD
+      HAZARD    A102  2027-01-07T06:00Z to PERM               crane erected 300 ft
+      ADVISORY  A101  2027-01-07T06:00Z to 2027-01-07T18:00Z  Fuel from the north apron only
+    XBRK destination, 2027-01-07T11:00Z to 2027-01-07T12:00Z
+      ADVISORY  B203  2027-01-07T08:00Z to 2027-01-07T23:59Z  Cancels B201, TWY B no longer closed
+      Removed B201: TWY B closed
+        by B203, valid from 2027-01-07T08:00Z: Cancels B201, TWY B no longer closed
+
+    Flight XY102: no active notices
+    XBRK departure, 2027-01-07T05:00Z to 2027-01-07T06:00Z
+      No active notices.
+      Removed B201: TWY B closed
+        by B203, valid from 2027-01-07T08:00Z: Cancels B201, TWY B no longer closed
+    XCOL destination, 2027-01-07T08:00Z to 2027-01-07T09:00Z
+      No notice names this airfield.
+
+Write one stop on each line of the file, in five words: flight, airfield, role, start and end.
+
+    XY101 XBRK destination 2027-01-07T11:00Z 2027-01-07T12:00Z
+
+A flight is letters and digits, and the role is `departure`, `destination` or `alternate`. Case
+doesn't matter. The end may equal the start, but can't precede it or be `PERM`. Blank lines are
+skipped, there are no comments, and the last line needs no line break. Anything else is a bad line.
+
+- Flights are in the order that they first appear, and each one's stops keep their order. With no
+  stops, it prints "No flights."
+- A notice touches a stop if it's at that airfield and its window shares a minute with the stop's
+  span. Both include their first and last minute.
+- A stop lists the uncancelled notices that touch it, in the list's order. With none, it says "No
+  active notices.", or "No notice names this airfield." if the day has none there at all, cancelled
+  or not. **That may be a mistyped name**, but it isn't a warning.
+- Then comes each cancelled notice that touches the stop, in the order of issue, with the first
+  notice that cancelled it. That one may be elsewhere, not yet valid or itself cancelled. **Read
+  these lines**, since "may cancel A1" removes A1 too.
+- The heading has the strongest class among the active notices at all the flight's stops, alternates
+  included, or says "no active notices". Removed notices don't count.
+
+The exit codes and warnings are the list's. Each of the day's warnings is given once, whichever
+airfields the flights use. A file of flights that's cut just after a line break can't be noticed.
 
 ## What's proved, and what's tested
 Each proof holds for every input, on runs that finish. None rules out a crash or limits the time.

@@ -222,3 +222,24 @@ test "--flights is refused twice, with --at, or if its file is missing" with sce
     expect outcome.exit_code == 2 and outcome.stdout.is_empty() and outcome.stderr.contains(reason)
   })
 }
+
+const readme: [u8] = embed "../README.md"
+const example_phrases: [u8] = embed "../examples/phrases.txt"
+const example_flights: [u8] = embed "../examples/flights.txt"
+const example_day: [u8] = embed "../examples/day.txt"
+
+test "the README's briefing runs as shown" with scenarios {
+  arguments = "--phrases examples/phrases.txt --flights examples/flights.txt examples/day.txt"
+  files = [
+    ("examples/phrases.txt", example_phrases),
+    ("examples/flights.txt", example_flights),
+    ("examples/day.txt", example_day),
+  ]
+  scenarios.run(main.main, autostart: false, files: files, () => {
+    outcome = run_command(arguments)
+    indented =
+      outcome.stdout.lines().map(line => if line.is_empty() { "\n" } else { "    {line}\n" })
+    expect outcome.exit_code == 0
+    expect readme.contains("$ tmp/main {arguments}\n{indented.join("")}\nWrite one stop")
+  })
+}
