@@ -32,8 +32,25 @@ fn parse_stop(line: Str) -> Stop {
 
 // Returns the file's stops in order.
 pub fn parse(file: [u8]) -> List<Stop> {
+  spec all_lines = (file.strip_prefix("\u{feff}") else file).parts('\n')
+
+  // No line is passed over: each is blank or gives a stop, or else the whole file is refused.
+  claim every line in all_lines { lines.text_of(line) called }
+  claim if succeeds { lines.text_of never failed and parse_stop never failed }
+  claim after lines.text_of(_) returned text { text.is_empty() or parse_stop(text) called }
+
+  // The stops are kept as they were read, and in that order.
+  claim if succeeds { result.size == parse_stop.calls.size }
+  claim if succeeds {
+    every at in 0..result.size { parse_stop.calls[at].result == result[at] }
+  }
+
   // A line that's cut short is bad, so a last line with no line break needs no warning.
   var stops = List<Stop>()
-  _ = lines.each_entry(file, (_, line) => stops.push(parse_stop(line)))
+  _ = lines.each_entry(file, (_, line) => {
+    stop = parse_stop(line)
+    stops.push(stop)
+  })
+
   stops
 }

@@ -72,6 +72,11 @@ fn read_day(options: Options) -> Day {
 
 // Returns none if no briefing was asked for.
 fn read_stops(options: Options) -> List<Stop>? {
+  claim if succeeds { (result is none) == (options.flights is none) }
+  claim if succeeds and result is some(stops) {
+    any flights.parse(_) returned parsed { stops == parsed }
+  }
+
   if options.flights is none { none } else { load(options.flights, flights.parse) }
 }
 
