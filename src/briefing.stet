@@ -3,7 +3,7 @@ import ./cancellations
 import ./entries { Entry }
 import ./notices { Time, Window }
 
-spec fn is_valid_at(window: Window, at: Time?) -> Bool {
+pub spec fn is_valid_at(window: Window, at: Time?) -> Bool {
   time = at else return true
   not (time.moment < window.start.moment or (window.end is some(end) and end.moment < time.moment))
 }

@@ -14,6 +14,15 @@ pub spec fn is_first_to_cancel(day: [Entry], start: Int, reference: Str, first: 
     and every other in start..first { not day[other].cancels.has(reference) }
 }
 
+pub spec fn are_cancellers(cancellers: [Int?], day: [Entry]) -> Bool {
+  cancellers.size == day.size and every at in 0..day.size {
+    match cancellers[at] {
+      none => not is_cancelled(day, at)
+      some(first) => is_first_to_cancel(day, at + 1, day[at].notice.reference, first)
+    }
+  }
+}
+
 // Gives for each entry the position of the first that cancels it, or none if it isn't cancelled.
 pub fn find_cancellers(day: [Entry]) -> List<Int?> {
   claim result.size == day.size

@@ -1,8 +1,9 @@
 // Works out which notices the dispatcher sees at each stop of each flight.
+import ./briefing
 import ./cancellations
 import ./entries { Entry }
 import ./flights { Stop }
-import ./notices { Notice }
+import ./notices { Notice, Time }
 import ./phrases { Class }
 
 // A notice can be under any number of stops, so these borrow it from the day.
@@ -17,19 +18,146 @@ pub data StopBriefing {
 
 pub data FlightBriefing { flight: Text, strongest: Class?, stops: List<StopBriefing> }
 
+spec fn touches(notice: Notice, stop: Stop) -> Bool {
+  notice.airfield == stop.airfield and any time: Time {
+    stop.start.moment <= time.moment <= stop.end.moment
+      and briefing.is_valid_at(notice.window, time)
+  }
+}
+
+// The positions of the day's notices at the airfield, among the first `count`.
+spec fn positions_at(day: [Entry], count: Int, airfield: Str) -> List<Int> {
+  range_list(0, min(count, day.size)).filter(at => day[at].notice.airfield == airfield)
+}
+
+// The same for the notices that touch the stop, and that either are or aren't cancelled.
+spec fn touching(day: [Entry], count: Int, stop: Stop, is_cancelled: Bool) -> List<Int> {
+  range_list(0, min(count, day.size)).filter(at => {
+    touches(day[at].notice, stop) and cancellations.is_cancelled(day, at) == is_cancelled
+  })
+}
+
+// Whether `at` is one of those, given that it's at the stop's airfield.
+spec fn is_picked(day: [Entry], at: Int, stop: Stop, is_cancelled: Bool) -> Bool {
+  0 <= at < day.size
+    and touches(day[at].notice, stop)
+    and cancellations.is_cancelled(day, at) == is_cancelled
+}
+
+// Searching only the stop's airfield misses nothing.
+proof fn airfield_is_enough(day: [Entry], count: Int, stop: Stop, is_cancelled: Bool) {
+  require count <= day.size
+  claim touching(day, count, stop, is_cancelled)
+    == positions_at(day, count, stop.airfield).filter(at => is_picked(day, at, stop, is_cancelled))
+
+  if count > 0 { airfield_is_enough(day, count - 1, stop, is_cancelled) }
+}
+
+spec fn is_removal_of(removal: Removal, day: [Entry], at: Int) -> Bool {
+  0 <= at < day.size and removal.notice == day[at].notice and any first in 0..day.size {
+    cancellations.is_first_to_cancel(day, at + 1, removal.notice.reference, first)
+      and removal.canceller == day[first].notice
+  }
+}
+
+spec fn has_each_active(briefed: StopBriefing, day: [Entry]) -> Bool {
+  is_permutation(briefed.active, touching(day, day.size, briefed.stop, false).map(at => day[at]))
+}
+
+spec fn are_removals_of(removed: [Removal], day: [Entry], positions: [Int]) -> Bool {
+  removed.size == positions.size
+    and every at in 0..positions.size { is_removal_of(removed[at], day, positions[at]) }
+}
+
+spec fn is_as_strong(class: Class, other: Class) -> Bool {
+  class is :closure or other is :advisory or class == other
+}
+
+spec fn is_in_order(briefed: StopBriefing, day: [Entry]) -> Bool {
+  rows = briefed.active
+  every below in 0..rows.size {
+    every above in 0..below {
+      is_as_strong(rows[above].class, rows[below].class)
+        and (rows[above].class != rows[below].class
+          or appears_before(day, rows[above], rows[below]))
+    }
+  }
+}
+
+spec fn is_complete(briefed: StopBriefing, day: [Entry]) -> Bool {
+  has_each_active(briefed, day)
+    and is_in_order(briefed, day)
+    and are_removals_of(briefed.removed, day, touching(day, day.size, briefed.stop, true))
+    and briefed.is_airfield_named
+      == any entry in day { entry.notice.airfield == briefed.stop.airfield }
+}
+
+// Whether each notice that touches the stop is active there, unless some notice names it as
+// cancelled.
+spec fn loses_none(briefed: StopBriefing, day: [Entry]) -> Bool {
+  every entry in day {
+    if touches(entry.notice, briefed.stop) and not briefed.active.has(entry) {
+      any other in day { other.cancels.has(entry.notice.reference) }
+    }
+  }
+}
+
+// Whether the class is the strongest among the stops' active notices, or none if they have none.
+spec fn is_strongest(strongest: Class?, stops: [StopBriefing]) -> Bool {
+  class = strongest else return every stop in stops { stop.active.is_empty() }
+  (any stop in stops {
+    any entry in stop.active { entry.class == class }
+  })
+    and every stop in stops {
+      every entry in stop.active { is_as_strong(class, entry.class) }
+    }
+}
+
 // Returns the positions of each airfield's notices, so that a stop needn't search the whole day.
 fn index_airfields(day: [Entry]) -> Map<Text, List<Int>> {
+  claim every airfield: Text {
+    (result.get(airfield) else []) == positions_at(day, day.size, airfield)
+  }
+
   var positions = Map<Text, List<Int>>()
-  for at, entry in day { positions.get_or_insert(entry.notice.airfield, []).push(at) }
+  for at, entry in day {
+    invariant every airfield: Text {
+      (positions.get(airfield) else []) == positions_at(day, at, airfield)
+    }
+
+    positions.get_or_insert(entry.notice.airfield, []).push(at)
+  }
+
   positions
 }
 
 // `positions` are those of the notices at the stop's airfield.
 fn brief_stop(stop: Stop, day: [Entry], cancellers: [Int?], positions: [Int]) -> StopBriefing {
   from day
+  proved require cancellations.are_cancellers(cancellers, day)
+  proved require positions == positions_at(day, day.size, stop.airfield)
+  claim result.stop == stop and is_complete(result, day) and loses_none(result, day)
 
   var active = List<read Entry>(), removed = List<Removal>()
-  for at in positions {
+  for next, at in positions {
+    invariant active
+      == positions[..next].filter(done => is_picked(day, done, stop, false)).map(done => day[done])
+    invariant are_removals_of(
+      removed,
+      day,
+      positions[..next].filter(done => is_picked(day, done, stop, true)),
+    )
+    invariant every kept in active {
+      any done in 0..next { kept == day[positions[done]] }
+    }
+
+    invariant every below in 0..active.size {
+      every above in 0..below { appears_before(day, active[above], active[below]) }
+    }
+
+    prove 0 <= at < day.size and day[at].notice.airfield == stop.airfield
+    prove every done in 0..next { 0 <= positions[done] < at }
+    prove day[at].notice.window.overlaps(stop.start, stop.end) == touches(day[at].notice, stop)
     if not day[at].notice.window.overlaps(stop.start, stop.end) { continue }
     match cancellers[at] {
       none => active.push(day[at])
@@ -37,23 +165,71 @@ fn brief_stop(stop: Stop, day: [Entry], cancellers: [Int?], positions: [Int]) ->
     }
   }
 
+  proof airfield_is_enough(day, day.size, stop, false)
+  proof airfield_is_enough(day, day.size, stop, true)
+  prove active == touching(day, day.size, stop, false).map(at => day[at])
   active.sort_by(entry => entry.class.rank)
   StopBriefing { stop, is_airfield_named: not positions.is_empty(), active, removed }
 }
 
 fn strongest_class(stops: [StopBriefing]) -> Class? {
-  stops.flat_map(stop => stop.active.map(entry => entry.class)).min_by(class => class.rank)
+  claim is_strongest(result, stops)
+
+  Class.all
+    .filter(class => stops.any(stop => stop.active.any(entry => entry.class == class)))
+    .min_by(class => class.rank)
 }
 
 // Returns a briefing for each flight, in the order that they first appear among the stops.
 pub fn brief(day: [Entry], stops: [Stop]) -> List<FlightBriefing> {
   from day
 
+  // Each stop is under its own flight, in order, and no flight comes twice.
+  claim every stop in stops {
+    any flight in result { flight.flight == stop.flight }
+  }
+
+  claim every flight in result {
+    not flight.stops.is_empty()
+      and flight.stops.map(briefed => briefed.stop)
+        == stops.filter(stop => stop.flight == flight.flight)
+  }
+
+  claim every later in 0..result.size {
+    every earlier in 0..later { result[earlier].flight != result[later].flight }
+  }
+
+  claim every flight in result {
+    every briefed in flight.stops { is_complete(briefed, day) and loses_none(briefed, day) }
+  }
+
+  claim every flight in result { is_strongest(flight.strongest, flight.stops) }
+
   cancellers = cancellations.find_cancellers(day)
   positions = index_airfields(day)
-  stops.group_by(stop => stop.flight).map((flight, route) => {
-    briefed =
-      route.map(stop => brief_stop(stop, day, cancellers, positions.get(stop.airfield) else []))
-    FlightBriefing { flight, strongest: strongest_class(briefed), stops: briefed }
-  })
+  routes = stops.group_by(stop => stop.flight).entry_list()
+  var briefings = List<FlightBriefing>()
+  for next, route in routes {
+    invariant briefings.size == next
+    invariant every done in 0..next {
+      briefings[done].flight == routes[done].key
+        and briefings[done].stops.map(briefed => briefed.stop) == routes[done].value
+    }
+
+    var briefed = List<StopBriefing>()
+    for at, stop in route.value {
+      invariant briefed.map(done => done.stop) == route.value[..at]
+      invariant every done in briefed { is_complete(done, day) and loses_none(done, day) }
+
+      briefed.push(brief_stop(stop, day, cancellers, positions.get(stop.airfield) else []))
+    }
+
+    briefings.push(FlightBriefing {
+      flight: route.key,
+      strongest: strongest_class(briefed),
+      stops: briefed,
+    })
+  }
+
+  briefings
 }
