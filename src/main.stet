@@ -81,6 +81,11 @@ fn read_stops(options: Options) -> List<Stop>? {
 }
 
 fn output_for(day: [Entry], stops: List<Stop>?, at: notices.Time?) -> Text {
+  claim if stops is none { result == report.render(briefing.active(day, at)) }
+  claim if stops is some(all) {
+    result == report.render_flights(flight_briefing.brief(day, all))
+  }
+
   match stops {
     none => report.render(briefing.active(day, at))
     some(all) => report.render_flights(flight_briefing.brief(day, all))
