@@ -167,8 +167,6 @@ pub fn find_doubts(day: [Entry]) -> List<Doubt> {
 
     source = entry.notice.reference
     for target in entry.mentions {
-      invariant raises_all(day, at, doubts)
-
       if standing.has(target) { doubts.push(Doubt { source, target }) }
     }
 

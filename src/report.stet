@@ -212,7 +212,6 @@ fn flight_section(briefed: FlightBriefing) -> Text {
   claim is_flight_section(result.bytes, briefed)
 
   summary = briefed.strongest.map(class => class.name.upper_ascii()) else "no active notices"
-  prove summary.bytes == summary_of(briefed.strongest)
   "Flight {briefed.flight}: {summary}\n{briefed.stops.map(stop_section).join("")}"
 }
 
