@@ -30,18 +30,16 @@ spec fn positions_at(day: [Entry], count: Int, airfield: Str) -> List<Int> {
   range_list(0, min(count, day.size)).filter(at => day[at].notice.airfield == airfield)
 }
 
-// The same for the notices that touch the stop, and that either are or aren't cancelled.
-spec fn touching(day: [Entry], count: Int, stop: Stop, is_cancelled: Bool) -> List<Int> {
-  range_list(0, min(count, day.size)).filter(at => {
-    touches(day[at].notice, stop) and cancellations.is_cancelled(day, at) == is_cancelled
-  })
-}
-
-// Whether `at` is one of those, given that it's at the stop's airfield.
+// Whether `day[at]` touches the stop, and either is or isn't cancelled.
 spec fn is_picked(day: [Entry], at: Int, stop: Stop, is_cancelled: Bool) -> Bool {
   0 <= at < day.size
     and touches(day[at].notice, stop)
     and cancellations.is_cancelled(day, at) == is_cancelled
+}
+
+// The positions of such notices, among the first `count`.
+spec fn touching(day: [Entry], count: Int, stop: Stop, is_cancelled: Bool) -> List<Int> {
+  range_list(0, min(count, day.size)).filter(at => is_picked(day, at, stop, is_cancelled))
 }
 
 // Searching only the stop's airfield misses nothing.
@@ -168,7 +166,11 @@ fn brief_stop(stop: Stop, day: [Entry], cancellers: [Int?], positions: [Int]) ->
   proof airfield_is_enough(day, day.size, stop, false)
   proof airfield_is_enough(day, day.size, stop, true)
   prove active == touching(day, day.size, stop, false).map(at => day[at])
+  prove are_removals_of(removed, day, touching(day, day.size, stop, true))
   active.sort_by(entry => entry.class.rank)
+
+  // Sorting loses nothing.
+  prove is_permutation(active, touching(day, day.size, stop, false).map(at => day[at]))
   StopBriefing { stop, is_airfield_named: not positions.is_empty(), active, removed }
 }
 
