@@ -66,7 +66,8 @@ None.
 - A phrase may be listed twice, and then the first line counts. The list may be empty.
 - References and airfields are compared regardless of case, and printed in capitals.
 - The list's airfields are in alphabetical order, and notices of one class are in the order of
-  issue. An airfield with no active notice is left out, and an empty list prints "No active notices."
+  issue. An airfield with no active notice is left out, and an empty list prints "No active
+  notices."
 - A window includes its first and its last minute. One that ends before it starts is a bad line.
 - All the files are UTF-8, and their blank lines are skipped. The notices and the flights have no
   comments, so that a stray `#` can't hide one. A notice with no body is a bad line.

@@ -197,6 +197,21 @@ Each proof holds for every input, on runs that finish. None rules out a crash or
   own class and reference. The rest of the row is on the same line, with no ASCII control character.
 - That the rest gives the right window and body is only tested.
 
+**A briefing**
+- No line of the flights is passed over. Each is blank or gives one stop, or else nothing is
+  printed. Reading a stop's fields, which lines are refused and reporting them are only tested.
+- Each flight comes once, with all of its stops in the order that they were read. The order of the
+  flights is only tested.
+- A stop has each notice that touches it exactly once, and no other: as removed if a later notice
+  cancels it, and as active if none does. The active ones are in order of class and then of issue.
+  The removed ones are in order of issue, each with the first later notice that cancels it.
+- A stop with no active notice says that no notice names its airfield exactly if none is there.
+- A flight's heading is the strongest class among its stops' active notices, so it's never milder
+  than one. It says "no active notices" exactly if there are none.
+- What's printed has each flight's heading, each stop's heading, each row and each removal's two
+  lines in turn, with the right classes and references. No body can add a line or an ASCII control
+  character. That the times, bodies and padding are right is only tested.
+
 **The warnings**
 - There's a warning for each notice whose body has a time and then a time or `PERM` as two words in
   a row, and every window that a notice may have is of that form. Splitting the words and reading a
@@ -205,12 +220,12 @@ Each proof holds for every input, on runs that finish. None rules out a crash or
 - There's a warning for each cancellation of an unknown notice, a later one or the notice itself,
   with the right reason. There's one for a phrase with no reference, and for each mention of an
   earlier notice that nothing in the day cancels. There are no others.
-- Unless the list can't be written, each is passed on to be printed, and the exit code is 1 if there
-  are any and 0 if not.
+- Unless the list or the briefing can't be written, each is passed on to be printed, and the exit
+  code is 1 if there are any and 0 if not.
 - Their order, that none is repeated, and writing them to standard error are only tested.
 
-The tests compare the whole command with a slow model on random days, and compare the reading of
-single bodies with it too. It works a character at a time, and draws odd references, marks, spacing
-and words that touch. Its only letter outside ASCII is "é". Other tests cut a file at every byte,
-and lose a line break between random notices. Scripts run the built program on 200,000 notices, and
-on a full disk.
+The tests compare the whole command with a slow model on random days and flights, and compare the
+reading of single bodies with it too. It works a character at a time, and draws odd references,
+marks, spacing and words that touch. Its only letter outside ASCII is "é". Other tests cut a file at
+every byte, and lose a line break between random notices. Scripts run the built program on 200,000
+notices, on 100,000 stops and on a full disk.
