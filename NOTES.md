@@ -24,6 +24,9 @@ None.
     it's cancelled and as active if it isn't. No other notice is listed there, except after "by".
 13. A flight's heading is never milder than one of its active notices.
 14. No stop goes missing: each is in the briefing, or I'm told that its line is bad.
+15. No word of a wrapped body is lost: all of it is classified and printed, or I'm told that a line
+    is bad.
+16. A wrapped body has the same class, and cancels the same notices, as its words on one line.
 
 ## Other rules
 - Length settles only phrases that overlap. Among the rest the strongest class decides, so "RWY CLSD
@@ -69,8 +72,13 @@ None.
   issue. An airfield with no active notice is left out, and an empty list prints "No active
   notices."
 - A window includes its first and its last minute. One that ends before it starts is a bad line.
-- All the files are UTF-8, and their blank lines are skipped. The notices and the flights have no
-  comments, so that a stray `#` can't hide one. A notice with no body is a bad line.
+- All the files are UTF-8, and their blank lines are skipped, though one ends a notice. The notices
+  and the flights have no comments, so that a stray `#` can't hide one. A notice with no body on its
+  first line is a bad line.
+- Only a space or a tab makes a continuation. A line that begins with other whitespace, such as a
+  no-break space, is trimmed and read as a notice's first line. A line of any whitespace is blank.
+- A continuation isn't reported merely because the line above it is bad. So of several in a row with
+  nothing to continue, only the first is. One that isn't UTF-8, or has a break inside it, always is.
 - Only LF or CR LF ends a line. Any other break inside one, such as a bare CR, a form feed or
   U+2028, makes it a bad line. At either end of a line, it's trimmed like a space.
 - A file that's cut off before a notice's body, or inside a character, ends in a bad line. It's
