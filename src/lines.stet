@@ -1,4 +1,4 @@
-// Reads a file that has one entry on each line.
+// Reads a file line by line.
 import unicode
 
 // Why a line was refused. The caller of `each_entry` fails with this.
@@ -8,6 +8,12 @@ pub data BadLine { number: Int, reason: Text }
 
 // Every line of a file that was refused, so that they can all be mended at once.
 pub data BadLines { lines: List<BadLine> }
+
+// Whether a line begins with a space or a tab, and if so, what's straight above it.
+pub type Indent =
+  | flush
+  | under_text     // even if that line is bad
+  | under_nothing  // a blank line, or the top of the file
 
 // The characters besides LF that start a new line, in Unicode's rules.
 table name_of_break(char: Char) -> Str? {
@@ -33,9 +39,14 @@ fn text_of(line: [u8]) -> Str {
   text
 }
 
-// Calls `read` with the number and the trimmed text of each line that isn't blank. Returns whether
-// the file stops in such a line, with no LF after it.
-pub fn each_entry(file: [u8], read: fn(Int, Str) fails Refusal) -> Bool {
+fn indent_of(line: [u8], is_under_text: Bool) -> Indent {
+  if line is not [' ' | '\t', ..] { return :flush }
+  if is_under_text { :under_text } else { :under_nothing }
+}
+
+// Calls `read` with the number, the trimmed text and the indent of each line that isn't blank.
+// Returns whether the file stops in such a line, with no LF after it.
+pub fn each_entry(file: [u8], read: fn(Int, Str, Indent) fails Refusal) -> Bool {
   spec all_lines = (file.strip_prefix("\u{feff}") else file).parts('\n')
   claim every line in all_lines { text_of(line) called }
   claim if succeeds {
@@ -51,11 +62,13 @@ pub fn each_entry(file: [u8], read: fn(Int, Str) fails Refusal) -> Bool {
     }
 
     number += 1
+    indent = indent_of(line, is_in_entry)
     {
       text = text_of(line)
       is_in_entry = not text.is_empty()
-      if is_in_entry { read(number, text) }
+      if is_in_entry { read(number, text, indent) }
     } catch refusal {
+      is_in_entry = true  // A line that isn't UTF-8 isn't blank either.
       bad.push(BadLine { number, reason: refusal.reason })
     }
   }

@@ -3,7 +3,7 @@ import unicode
 // Returns the entries that were read, or none if the file was refused.
 fn entries_of(file: Str) -> List<Text>? {
   var entries = List<Text>()
-  _ = each_entry(file, (_, text) => entries.push(text)) catch _ { return none }
+  _ = each_entry(file, (_, text, _) => entries.push(text)) catch _ { return none }
   entries
 }
 

@@ -1,6 +1,8 @@
-// The notices and their file, which has one on each line, in the order of issue:
+// The notices and their file, which has them in the order of issue. Each begins a line, and its
+// body may go on over indented ones:
 //
-//     A101 XALD 2027-01-07T06:00Z 2027-01-07T18:00Z RWY 09/27 CLSD
+//     A101 XALD 2027-01-07T06:00Z 2027-01-07T18:00Z Resurfacing, RWY 09/27
+//         CLSD to all traffic
 import time
 import unicode
 import ./lines { Refusal }
@@ -44,7 +46,7 @@ pub data Notice { reference: Text, airfield: Text, window: Window, body: Text }
 
 pub data NoticeFile {
   notices: List<Notice>,
-  may_be_cut_off: Bool,  // no LF ends the last notice's line
+  may_be_cut_off: Bool,  // no LF ends the last notice's last line
 }
 
 pub spec fn is_reference_byte(byte: u8) -> Bool {
@@ -186,16 +188,24 @@ pub fn parse(file: [u8]) -> NoticeFile {
   }
 
   var notices = List<Notice>(), line_of = Map<Text, Int>()
-  may_be_cut_off = lines.each_entry(file, (number, line) => {
+  may_be_cut_off = lines.each_entry(file, (number, line, indent) => {
     invariant every kept in notices { line_of.has(kept.reference) }
 
-    notice = parse_notice(line)
-    if line_of.get(notice.reference) is some(first) {
-      fail Refusal { reason: "{notice.reference} is already used on line {first}" }
-    }
+    match indent {
+      :flush => {
+        notice = parse_notice(line)
+        if line_of.get(notice.reference) is some(first) {
+          fail Refusal { reason: "{notice.reference} is already used on line {first}" }
+        }
 
-    line_of[notice.reference] = number
-    notices.push(notice)
+        line_of[notice.reference] = number
+        notices.push(notice)
+      }
+
+      // Below a bad line this finds an earlier notice or none, but then the whole file is refused.
+      :under_text => if edit notices.last() is some(notice) { notice.body.add(" {line}") }
+      :under_nothing => fail Refusal { reason: "an indented line has no notice to continue" }
+    }
   })
 
   NoticeFile { notices, may_be_cut_off }

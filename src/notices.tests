@@ -2,6 +2,8 @@ import random
 import ./lines { BadLines }
 
 const window = "2027-01-07T06:00Z 2027-01-07T18:00Z"
+const no_body = "expected a reference, an airfield, a start, an end and a body"
+const nothing_to_continue = "an indented line has no notice to continue"
 
 // Returns what's wrong with the file, as "LINE: REASON" for each bad line.
 fn problems(file: [u8]) -> List<Text> {
@@ -14,7 +16,7 @@ fn problems(file: [u8]) -> List<Text> {
 
 test "a notice's fields are read, whatever their case and spacing" {
   [notice] = parse(
-    "\u{feff}\r\n a101/27\txald  2027-01-07t06:00z perm  Crane  erected \r\n\n"
+    "\u{feff}\r\n\u{a0}a101/27\txald  2027-01-07t06:00z perm  Crane  erected \r\n\n"
   ).notices else panic("expected one notice")
   expect notice.reference == "A101/27" and notice.airfield == "XALD"
   expect "{notice.window.start}" == "2027-01-07T06:00Z" and notice.window.end is none
@@ -91,6 +93,52 @@ test "every bad line is reported" {
     "10: lines must end with LF or CR LF, not a bare CR",
   ]
   expect problems(['\n', 0xff]) == ["2: the line isn't UTF-8"]
+}
+
+fn bodies(file: Str) -> List<Text> { parse(file).notices.map(notice => notice.body) }
+
+test "a body's lines are trimmed, and joined with one space" {
+  indent = each(" ", "\t", " \t\u{a0}")
+  end = each("\n", "\r\n", " \t\u{a0}\n")
+  file = "A1 X {window} one{end}{indent}two  2{end}{indent}#three{end}A2 X {window} four{end}"
+  expect bodies(file) == ["one two  2 #three", "four"]
+}
+
+test "only a space or a tab makes a continuation" {
+  start = "A1 X {window} one\n{each("\u{a0}", "\u{2003}", "\u{c}", "\r")} "
+  expect bodies("{start}A2 X {window} two") == ["one", "two"]
+  expect problems("{start}two") == ["2: {no_body}"]
+}
+
+test "a continuation at the top of the file or after a blank line is bad" {
+  expect problems("{each("", "\u{feff}")} A1 X {window} one") == ["1: {nothing_to_continue}"]
+
+  blank = each("", "\r", " \t", "\u{a0}", "\u{c}")
+  expect problems("A1 X {window} one\n two\n{blank}\n three\n four") == ["4: {nothing_to_continue}"]
+}
+
+test "a body has to begin on its notice's first line" {
+  expect problems("A1 X {window}{each("", " ")}\n  RWY CLSD") == ["1: {no_body}"]
+  expect problems("A1 X\n  {window} RWY CLSD") == ["1: {no_body}"]
+}
+
+test "a continuation is reported only for a fault of its own, by the file's line numbers" {
+  file = concat([
+    "RWY\n CLSD\n",
+    "A1 X {window} one\n two\n three\rfour\n five\n",
+    "A1 X {window} six\n seven\n\n",
+    [0xff],
+    "\n eight\n ",
+    [0xff],
+    "\n nine\n",
+  ])
+  expect problems(file) == [
+    "1: {no_body}",
+    "5: lines must end with LF or CR LF, not a bare CR",
+    "7: A1 is already used on line 3",
+    "10: the line isn't UTF-8",
+    "12: the line isn't UTF-8",
+  ]
 }
 
 test "a damaged line is read or reported, and never skipped" (position: u16, byte: u8) {
