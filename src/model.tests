@@ -3,7 +3,9 @@
 import random
 import unicode
 import server/scenarios { CommandResult, run_command }
+import ./lines { BadLines }
 import ./main
+import ./notices
 import ./phrases as program { PhraseList }
 
 // There are few words, so phrases often overlap and tie. Some are parts of others, and some have a
@@ -36,6 +38,8 @@ const marks = ",;.!():#?'’-/\"_"
 const hyphens: List<Text> = ["-", "\u{2010}", "\u{2011}"]
 const gaps: List<Text> = ["\t", "  ", " \t", "\u{a0}"]
 const endings: List<Text> = ["", " ", "\r", "\u{2028}", "\n", "\r\n", "\n\n", "\n \t", "\n\u{a0}\r"]
+const line_ends: List<Text> = ["\n", "\r\n", " \n", "\t\u{a0}\r\n"]
+const indents: List<Text> = [" ", "\t", "    ", " \t\u{a0}"]
 const airfields: List<Text> = ["X10", "X9", "XALD", "XALDA"]  // in alphabetical order
 const flight_names: List<Text> = ["ZZ9", "AB1", "AB12", "7"]
 const roles: List<Text> = ["departure", "destination", "alternate"]
@@ -440,9 +444,27 @@ fn draw_fields(edit rng: random.Rng, fields: [Text]) -> Text {
   fields.map(field => draw_spelling(edit rng, [field])).join(pick(edit rng, gaps + [" "]))
 }
 
-fn draw_line(edit rng: random.Rng, notice: Notice) -> Text {
+// Breaks the body at none, some or all of the places where one space stands alone. The rest of the
+// model only sees the body on one line.
+fn draw_wrapping(edit rng: random.Rng, body: Str) -> Text {
+  chars = body.char_list()
+  breaks_in_three = rng.below(4)
+  var text = ""
+  for at, char in chars {
+    may_break = char == ' ' and not chars[at - 1].is_space() and not chars[at + 1].is_space()
+    if may_break and rng.below(3) < breaks_in_three {
+      text += pick(edit rng, line_ends) + pick(edit rng, indents)
+    } else {
+      text.push_char(char)
+    }
+  }
+
+  text
+}
+
+fn draw_notice_lines(edit rng: random.Rng, notice: Notice) -> Text {
   fields = [notice.reference, notice.airfield, hour(notice.start), hour(notice.end)]
-  "{draw_fields(edit rng, fields)} {notice.body}"
+  "{draw_fields(edit rng, fields)} {draw_wrapping(edit rng, notice.body)}"
 }
 
 fn draw_stop_line(edit rng: random.Rng, stop: Stop) -> Text {
@@ -457,7 +479,7 @@ test "the command agrees with the model" (seed: u32) with scenarios {
   day = names.first_items(rng.below(7)).map(name => draw_notice(edit rng, name, phrases))
   at: Int? = if rng.below(2) == 0 { none } else { rng.below(5) }
   ending = pick(edit rng, endings)
-  input = day.map(notice => draw_line(edit rng, notice)).join("\n") + ending
+  input = day.map(notice => draw_notice_lines(edit rng, notice)).join("\n") + ending
 
   said = day.map(notice => said_in(notice.body, phrases))
   arguments = if at is none { "-p list" } else { "-p list --at {hour(at)}" }
@@ -484,7 +506,7 @@ test "a briefing agrees with the model" (seed: u32) with scenarios {
 
   stops = List.filled_by(rng.below(8), _ => draw_stop(edit rng))
   ending = pick(edit rng, endings)
-  input = day.map(notice => draw_line(edit rng, notice)).join("\n") + ending
+  input = day.map(notice => draw_notice_lines(edit rng, notice)).join("\n") + ending
   flights = stops.map(stop => draw_stop_line(edit rng, stop)).join("\n")
 
   said = day.map(notice => said_in(notice.body, phrases))
@@ -505,14 +527,61 @@ test "a briefing agrees with the model" (seed: u32) with scenarios {
 test "no notice is swallowed in silence when a line break is lost" (seed: u32) with scenarios {
   var rng = random.new(seed)
   phrases = draw_phrases(edit rng)
-  lines = references.map(name => draw_line(edit rng, draw_notice(edit rng, name, phrases)))
-  lost = rng.below(lines.size - 1)
-  input = lines[..lost + 1].join("\n") + lines[lost + 1..].join("\n") + "\n"
+  day = references.map(name => draw_notice_lines(edit rng, draw_notice(edit rng, name, phrases)))
+  lost = rng.below(day.size - 1)
+  input = day[..lost + 1].join("\n") + day[lost + 1..].join("\n") + "\n"
   scenarios.run(main.main, autostart: false, files: [("list", file_of(phrases))], () => {
     outcome = run_command("-p list", input)
     expect outcome.stderr.contains(": {references[lost]} may have another notice inside its body")
     expect outcome.exit_code == 1
   })
+}
+
+type LineKind = notice | no_body | garbled | continuation | garbled_continuation | blank
+
+// Each line's last word has its number, so that no two are alike.
+fn line_of(kind: LineKind, number: Int) -> List<u8> {
+  match kind {
+    :notice => concat(["A{number} XALD {hour(0)} PERM w{number}"])
+    :no_body => concat(["A{number} XALD {hour(0)} PERM"])
+    :garbled => [0xff]
+    :continuation => concat([" w{number}"])
+    :garbled_continuation => [' ', 0xff]
+    :blank => [' ']
+  }
+}
+
+// Returns the bodies, or else the numbers of the bad lines.
+fn expected_reading(kinds: [LineKind]) -> (List<Text>, List<Int>) {
+  var bodies = List<Text>(), bad = List<Int>()
+  for at, kind in kinds {
+    match kind {
+      :notice => {
+        end = at + 1 + kinds[at + 1..].split_where(below => below != :continuation)[0].size
+        bodies.push(List.filled_by(end - at, line => "w{at + 1 + line}").join(" "))
+      }
+
+      :continuation => if at == 0 or kinds[at - 1] == :blank { bad.push(at + 1) }
+      :no_body | :garbled | :garbled_continuation => bad.push(at + 1)
+      :blank => {}
+    }
+  }
+
+  if bad.is_empty() { (bodies, []) } else { ([], bad) }
+}
+
+fn actual_reading(kinds: [LineKind]) -> (List<Text>, List<Int>) {
+  file = List.filled_by(kinds.size, at => line_of(kinds[at], at + 1)).join("\n")
+  day = notices.parse(file) catch BadLines(bad) { return ([], bad.lines.map(line => line.number)) }
+  (day.notices.map(notice => notice.body), [])
+}
+
+test "five lines of any kinds give the model's bodies, or its bad lines" {
+  count = LineKind.all.size
+  for choice in 0..count.pow(5) {
+    kinds = List.filled_by(5, at => LineKind.all[choice / count.pow(at) % count])
+    expect (kinds, actual_reading(kinds)) == (kinds, expected_reading(kinds))
+  }
 }
 
 test "each phrase with a comment is refused, and no other" (seed: u32) with scenarios {
