@@ -74,3 +74,15 @@ code=0
 [ "$code" = 1 ]
 [ "$(grep -c 'may have another notice inside its body$' err)" = 100000 ]
 [ "$(sed -n 100001p err)" = 'notices: A199998 may be cut off, since no line break ends it' ]
+
+# The first day again, with each body's later words on lines of their own.
+awk '{ print $1, $2, $3, $4, $5; for (i = 6; i <= NF; i++) print "\t" $i }' many > wrapped
+"$PROGRAM" -p phrases many > expected
+"$PROGRAM" -p phrases wrapped > out
+cmp expected out
+
+# One body of 400,001 lines, with a break inside each phrase.
+awk '{ print $1, $2, $3, $4, $5; for (i = 6; i <= NF; i++) print "  " $i }' long > wrapped
+"$PROGRAM" -p phrases long > expected
+"$PROGRAM" -p phrases wrapped > out
+cmp expected out
