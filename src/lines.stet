@@ -39,6 +39,13 @@ fn text_of(line: [u8]) -> Str {
   text
 }
 
+// The line's text, unless it can't be read.
+pub spec fn trimmed(line: [u8]) -> Str? {
+  if text_of(line) returns text { text } else { none }
+}
+
+pub spec fn is_blank(line: [u8]) -> Bool { trimmed(line) is some(text) and text.is_empty() }
+
 fn indent_of(line: [u8], is_under_text: Bool) -> Indent {
   if line is not [' ' | '\t', ..] { return :flush }
   if is_under_text { :under_text } else { :under_nothing }
@@ -56,6 +63,7 @@ pub fn each_entry(file: [u8], read: fn(Int, Str, Indent) fails Refusal) -> Bool 
   var bad = List<BadLine>(), number = 0, is_in_entry = false
   for line in (file.strip_prefix("\u{feff}") else file).split('\n') {
     invariant number <= all_lines.size and _rest.remaining() == all_lines[number..]
+    invariant is_in_entry == (number > 0 and not is_blank(all_lines[number - 1]))
     invariant every done in all_lines[..number] { text_of(done) called }
     invariant number == 0 or not bad.is_empty() or any text_of(latest) returned text {
       latest == all_lines[number - 1] and is_in_entry == not text.is_empty()

@@ -155,15 +155,65 @@ fn parse_notice(line: Str) -> Notice {
   }
 }
 
+spec fn is_indented(line: [u8]) -> Bool { line.size > 0 and (line[0] == ' ' or line[0] == '\t') }
+
+// The notice on a first line, and what the indented lines below it add to its body.
+spec data Wrapped { first: Notice, more: [u8] }
+
+// This leaves out the lines that can't be read, which `parse` separately claims to refuse.
+spec fn notices_in(file_lines: [[u8]]) -> [Wrapped] {
+  line = file_lines.last() else return []
+  above = notices_in(file_lines[..file_lines.size - 1])
+  text = lines.trimmed(line) else return above
+  if text.is_empty() { return above }
+  if not is_indented(line) {
+    return if parse_notice(text) returns first {
+      above + [Wrapped { first, more: [] }]
+    } else {
+      above
+    }
+  }
+
+  last = above.last() else return above
+  above[..above.size - 1] + [Wrapped { first: last.first, more: last.more + " " + text.bytes }]
+}
+
+spec fn is_joined(notice: Notice, wrapped: Wrapped) -> Bool {
+  notice.reference == wrapped.first.reference
+    and notice.airfield == wrapped.first.airfield
+    and notice.window == wrapped.first.window
+    and notice.body.bytes == wrapped.first.body.bytes + wrapped.more
+}
+
+spec fn are_joined(notices: [Notice], written: [Wrapped]) -> Bool {
+  notices.size == written.size
+    and every at in 0..notices.size { is_joined(notices[at], written[at]) }
+}
+
+spec fn has_no_stray_continuation(file_lines: [[u8]]) -> Bool {
+  every at in 0..file_lines.size {
+    if is_indented(file_lines[at])
+        and lines.trimmed(file_lines[at]) is some(text)
+        and not text.is_empty() {
+      at > 0 and not lines.is_blank(file_lines[at - 1])
+    }
+  }
+}
+
 // Returns the file's notices in order. No two have the same reference.
 pub fn parse(file: [u8]) -> NoticeFile {
   spec all_lines = (file.strip_prefix("\u{feff}") else file).parts('\n')
 
-  // No line is passed over: each is blank or gives a notice, or else the whole file is refused.
+  // No line is passed over: each is blank, begins a notice or continues one, or else the whole file
+  // is refused.
   claim every line in all_lines { lines.text_of(line) called }
   claim if succeeds { lines.text_of never failed and parse_notice never failed }
-  claim after lines.text_of(_) returned text { text.is_empty() or parse_notice(text) called }
+  claim after lines.text_of(line) returned text {
+    text.is_empty() or is_indented(line) or parse_notice(text) called
+  }
+
   claim if succeeds { result.notices.size == parse_notice.calls.size }
+  claim if succeeds { has_no_stray_continuation(all_lines) }
 
   // It may be cut off unless all that follows the last LF is blank, and then it has a last notice.
   claim if succeeds {
@@ -174,10 +224,8 @@ pub fn parse(file: [u8]) -> NoticeFile {
 
   claim if succeeds and result.may_be_cut_off { not result.notices.is_empty() }
 
-  // The notices are kept as they were read, and in that order.
-  claim if succeeds {
-    every at in 0..result.notices.size { parse_notice.calls[at].result == result.notices[at] }
-  }
+  // The notices are kept as they were read, and in that order, each with all of its body.
+  claim if succeeds { are_joined(result.notices, notices_in(all_lines)) }
 
   claim if succeeds {
     every later in 0..result.notices.size {
@@ -188,13 +236,22 @@ pub fn parse(file: [u8]) -> NoticeFile {
   }
 
   var notices = List<Notice>(), line_of = Map<Text, Int>()
+  spec var is_refused = false
   may_be_cut_off = lines.each_entry(file, (number, line, indent) => {
     invariant every kept in notices { line_of.has(kept.reference) }
+    invariant every later in 0..notices.size {
+      every earlier in 0..later { notices[earlier].reference != notices[later].reference }
+    }
+
+    invariant 1 <= number <= all_lines.size + 1
+    invariant is_refused or are_joined(notices, notices_in(all_lines[..number - 1]))
+    invariant is_refused or has_no_stray_continuation(all_lines[..number - 1])
 
     match indent {
       :flush => {
         notice = parse_notice(line)
         if line_of.get(notice.reference) is some(first) {
+          spec is_refused = true
           fail Refusal { reason: "{notice.reference} is already used on line {first}" }
         }
 
@@ -204,9 +261,15 @@ pub fn parse(file: [u8]) -> NoticeFile {
 
       // Below a bad line this finds an earlier notice or none, but then the whole file is refused.
       :under_text => if edit notices.last() is some(notice) { notice.body.add(" {line}") }
-      :under_nothing => fail Refusal { reason: "an indented line has no notice to continue" }
+      :under_nothing => {
+        spec is_refused = true
+        fail Refusal { reason: "an indented line has no notice to continue" }
+      }
     }
   })
 
+  prove not is_refused
+  prove all_lines[..all_lines.size] == all_lines
+  prove are_joined(notices, notices_in(all_lines[..all_lines.size]))
   NoticeFile { notices, may_be_cut_off }
 }
