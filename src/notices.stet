@@ -3,6 +3,8 @@
 //
 //     A101 XALD 2027-01-07T06:00Z 2027-01-07T18:00Z Resurfacing, RWY 09/27
 //         CLSD to all traffic
+part proofs/notices
+
 import time
 import unicode
 import ./lines { Refusal }
@@ -190,14 +192,18 @@ spec fn are_joined(notices: [Notice], written: [Wrapped]) -> Bool {
     and every at in 0..notices.size { is_joined(notices[at], written[at]) }
 }
 
+spec fn is_continuation(line: [u8]) -> Bool {
+  is_indented(line) and lines.trimmed(line) is some(text) and not text.is_empty()
+}
+
 spec fn has_no_stray_continuation(file_lines: [[u8]]) -> Bool {
   every at in 0..file_lines.size {
-    if is_indented(file_lines[at])
-        and lines.trimmed(file_lines[at]) is some(text)
-        and not text.is_empty() {
-      at > 0 and not lines.is_blank(file_lines[at - 1])
-    }
+    if is_continuation(file_lines[at]) { at > 0 and not lines.is_blank(file_lines[at - 1]) }
   }
+}
+
+spec fn holds_text_of(body: [u8], line: [u8]) -> Bool {
+  lines.trimmed(line) is some(text) and body.contains(text.bytes)
 }
 
 // Returns the file's notices in order. No two have the same reference.
@@ -226,6 +232,15 @@ pub fn parse(file: [u8]) -> NoticeFile {
 
   // The notices are kept as they were read, and in that order, each with all of its body.
   claim if succeeds { are_joined(result.notices, notices_in(all_lines)) }
+
+  // No word of a wrapped body is lost.
+  claim if succeeds {
+    every line in all_lines {
+      if is_continuation(line) {
+        any notice in result.notices { holds_text_of(notice.body.bytes, line) }
+      }
+    }
+  }
 
   claim if succeeds {
     every later in 0..result.notices.size {
@@ -271,5 +286,7 @@ pub fn parse(file: [u8]) -> NoticeFile {
   prove not is_refused
   prove all_lines[..all_lines.size] == all_lines
   prove are_joined(notices, notices_in(all_lines[..all_lines.size]))
+  prove every line in all_lines { is_readable(line) }
+  proof bodies_hold_continuations(notices, all_lines)
   NoticeFile { notices, may_be_cut_off }
 }
