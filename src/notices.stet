@@ -251,7 +251,7 @@ pub fn parse(file: [u8]) -> NoticeFile {
   }
 
   var notices = List<Notice>(), line_of = Map<Text, Int>()
-  spec var is_refused = false
+  spec var is_refused = false  // for a line that can be read, but not where it stands
   may_be_cut_off = lines.each_entry(file, (number, line, indent) => {
     invariant every kept in notices { line_of.has(kept.reference) }
     invariant every later in 0..notices.size {
@@ -286,7 +286,6 @@ pub fn parse(file: [u8]) -> NoticeFile {
   prove not is_refused
   prove all_lines[..all_lines.size] == all_lines
   prove are_joined(notices, notices_in(all_lines[..all_lines.size]))
-  prove every line in all_lines { is_readable(line) }
   proof bodies_hold_continuations(notices, all_lines)
   NoticeFile { notices, may_be_cut_off }
 }

@@ -6,18 +6,6 @@ spec fn is_readable(line: [u8]) -> Bool {
     and (text.is_empty() or is_indented(line) or parse_notice(text) returns _)
 }
 
-proof fn contained_when_joined(left: [u8], right: [u8], part: [u8]) {
-  claim if left.contains(part) or right.contains(part) { (left + right).contains(part) }
-
-  prove every at in 0..left.size + 1 {
-    if appears_at(left, part, at) { appears_at(left + right, part, at) }
-  }
-
-  prove every at in 0..right.size + 1 {
-    if appears_at(right, part, at) { appears_at(left + right, part, left.size + at) }
-  }
-}
-
 // So a continuation that came next would have a notice to join.
 proof fn has_notice_above(file_lines: [[u8]]) {
   require has_no_stray_continuation(file_lines), every line in file_lines { is_readable(line) }
@@ -40,22 +28,8 @@ proof fn continuation_is_kept(file_lines: [[u8]], at: Int) {
     if at == earlier.size {
       has_notice_above(earlier)
       prove appears_at(whole[above.size - 1].more, text.bytes, above[above.size - 1].more.size + 1)
-      prove holds_text_of(whole[above.size - 1].more, file_lines[at])
     } else {
       continuation_is_kept(earlier, at)
-      prove every index in 0..above.size {
-        index < whole.size and above[index].more.is_prefix_of(whole[index].more)
-      }
-
-      prove every index in 0..above.size {
-        if above[index].more.contains(text.bytes) { whole[index].more.contains(text.bytes) }
-      } by {
-        contained_when_joined(
-          above[index].more,
-          whole[index].more[above[index].more.size..],
-          text.bytes,
-        )
-      }
     }
   }
 }
@@ -69,21 +43,11 @@ proof fn bodies_hold_continuations(notices: [Notice], file_lines: [[u8]]) {
     }
   }
 
-  written = notices_in(file_lines)
   prove every at in 0..file_lines.size {
     if is_continuation(file_lines[at]) {
       any notice in notices { holds_text_of(notice.body.bytes, file_lines[at]) }
     }
   } by {
-    if is_continuation(file_lines[at]) and lines.trimmed(file_lines[at]) is some(text) {
-      continuation_is_kept(file_lines, at)
-      prove every index in 0..written.size {
-        if written[index].more.contains(text.bytes) {
-          notices[index].body.bytes.contains(text.bytes)
-        }
-      } by {
-        contained_when_joined(written[index].first.body.bytes, written[index].more, text.bytes)
-      }
-    }
+    if is_continuation(file_lines[at]) { continuation_is_kept(file_lines, at) }
   }
 }
