@@ -28,12 +28,34 @@ notices that are valid at that minute.
 | 141 | Its reader went away, as `head` does. No warnings were printed. |
 
 ## The notices
-Write one on each line, **in the order of issue**: its reference, airfield, start, end and body.
+Begin each on a new line, **in the order of issue**: its reference, airfield, start, end and body.
 
     A103 XALD 2027-01-07T09:00Z 2027-01-07T12:00Z RWY 09/27 CLSD
 
 A reference, such as `A103` or `NW-0103/27`, begins with a letter, has a digit, and is used once.
 An airfield is letters and digits. Times are in UTC, and the end may be `PERM`.
+
+### Wrapping a long body
+A line that begins with a space or a tab, and isn't blank, continues the body above it.
+
+    A103 XALD 2027-01-07T09:00Z 2027-01-07T12:00Z Resurfacing, RWY 09/27
+        CLSD to all traffic
+
+That's one notice, and it's listed on one line:
+
+    XALD
+      CLOSURE   A103  2027-01-07T09:00Z to 2027-01-07T12:00Z  Resurfacing, RWY 09/27 CLSD to all traffic
+
+- A body may have any number of lines. Each is trimmed, and they're joined with one space, so a
+  phrase or a list of references may run over a break. Break between words: "NW-" and then "A1" is
+  read as "NW- A1".
+- The body has to begin on the notice's first line.
+- A blank line ends a notice. An indented line straight after one, or at the top of the file, is a
+  bad line. Messages give the file's own line numbers.
+- **Don't indent a notice's first line.** Straight below another notice it becomes part of that
+  one's body, and you get the first of the warnings below.
+
+Indenting means nothing in the phrases or the flights.
 
 ### Damaged files
 The notices are read and listed as they stand, but you're warned of signs of damage. These warnings
@@ -42,11 +64,13 @@ come before all others, and don't depend on `--at` or on whether the notice is c
 - "A1 may have another notice inside its body", for each notice in turn whose body has a time and
   then a time or `PERM` as two words in a row. That's what a lost line break leaves, as when `cat`
   joins two files. To give times in a body, write "2027-01-07T09:00Z to 2027-01-07T12:00Z".
-- Then "A13 may be cut off, since no line break ends it", if the last notice's line doesn't end with
-  LF. Blank text after that LF needs no line break, and nor does an empty file or the phrase list.
+- Then "A13 may be cut off, since no line break ends it", if the last notice's last line doesn't end
+  with LF. Blank text after that LF needs no line break, and nor does an empty file or the phrase
+  list.
 
-**A file that's cut just after a line break can't be noticed.** Nor can one that's cut in a notice's
-reference and then joined to another: "A1" and "B1 XBRK …" make a good line for A1B1.
+**A file that's cut just after a line break, or in the indent after one, can't be noticed,** even in
+the middle of a wrapped body. Nor can one that's cut in a notice's reference and then joined to
+another: "A1" and "B1 XBRK …" make a good line for A1B1.
 
 ## The phrases
 Write one on each line, after `closure:`, `hazard:`, `advisory:`, `cancel:` or `cancelled:`. A line
@@ -160,11 +184,15 @@ airfields the flights use. A file of flights that's cut just after a line break 
 Each proof holds for every input, on runs that finish. None rules out a crash or limits the time.
 
 **Reading the notices**
-- No line is passed over. Each is blank or gives one notice, or else the file is refused and nothing
-  is listed. The notices are kept in the order that they're read, and no two have the same
-  reference.
-- Opening the files, trimming a line and reading its fields are only tested. So is which lines are
-  refused, such as one with another kind of line break inside it.
+- No line is passed over. Each is blank, begins one notice or continues one, or else the file is
+  refused and nothing is listed. The notices are kept in the order that they're read, and no two
+  have the same reference.
+- A notice's body is the one on its first line, and then each of its continuations in turn, after
+  one space. So no continuation's text is missing from the bodies that are classified.
+- A file is refused if a continuation is at its top or straight after a blank line.
+- Opening the files, trimming a line and reading its fields are only tested. So is which other lines
+  are refused, such as one with another kind of line break inside it, and how they're reported. That
+  a wrapped notice gives the same list and warnings as it would on one line is only tested too.
 
 **Reading the phrases**
 - No phrase that's searched for has a `#` other than straight before a digit. That such a list is
@@ -226,6 +254,8 @@ Each proof holds for every input, on runs that finish. None rules out a crash or
 
 The tests compare the whole command with a slow model on random days and flights, and compare the
 reading of single bodies with it too. It works a character at a time, and draws odd references,
-marks, spacing and words that touch. Its only letter outside ASCII is "é". Other tests cut a file at
-every byte, and lose a line break between random notices. Scripts run the built program on 200,000
-notices, on 100,000 stops and on a full disk.
+marks, spacing and words that touch. Its only letter outside ASCII is "é". The command is given the
+bodies wrapped at random, while the model reads them on one line. Other tests try every mix of five
+good, bad, indented and blank lines, cut a file at every byte, and lose a line break between random
+notices. Scripts run the built program on 200,000 notices, on a body of 400,001 lines, on 100,000
+stops and on a full disk.

@@ -169,3 +169,16 @@ test "a wrapped body that's cut anywhere but before a line's text never passes f
     }
   })
 }
+
+const readme: [u8] = embed "../README.md"
+
+fn as_example(text: Str) -> Text { text.lines().map(line => "    {line}\n").join("") }
+
+test "the README's wrapped notice is listed as shown" with scenarios {
+  day = "A103 XALD {window} Resurfacing, RWY 09/27\n    CLSD to all traffic\n"
+  with_tool(() => {
+    outcome = run_command("-p phrases", input: day)
+    expect outcome.exit_code == 0 and readme.contains(as_example(day))
+    expect readme.contains("listed on one line:\n\n{as_example(outcome.stdout)}\n")
+  })
+}
