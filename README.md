@@ -53,7 +53,7 @@ That's one notice, and it's listed on one line:
 - A blank line ends a notice. An indented line straight after one, or at the top of the file, is a
   bad line. Messages give the file's own line numbers.
 - **Don't indent a notice's first line.** Straight below another notice it becomes part of that
-  one's body, and you get the first of the warnings below.
+  one's body. You get the first of the warnings below, but **none if its window is mistyped too**.
 
 Indenting means nothing in the phrases or the flights.
 
@@ -183,6 +183,12 @@ airfields the flights use. A file of flights that's cut just after a line break 
 ## What's proved, and what's tested
 Each proof holds for every input, on runs that finish. None rules out a crash or limits the time.
 
+The proofs start from what was read and found. These steps are only tested, so a slip in one could
+still give a notice the wrong class, or remove the wrong one:
+- Reading the options and the files, trimming a line, and reading its fields and times.
+- Evening out the text: its case, spacing, hyphens and invisible characters.
+- Finding the phrases in a body as whole words, and measuring them.
+
 **Reading the notices**
 - No line is passed over. Each is blank, begins one notice or continues one, or else the file is
   refused and nothing is listed. The notices are kept in the order that they're read, and no two
@@ -190,32 +196,33 @@ Each proof holds for every input, on runs that finish. None rules out a crash or
 - A notice's body is the one on its first line, and then each of its continuations in turn, after
   one space. So no continuation's text is missing from the bodies that are classified.
 - A file is refused if a continuation is at its top or straight after a blank line.
-- Opening the files, trimming a line and reading its fields are only tested. So is which other lines
-  are refused, such as one with another kind of line break inside it, and how they're reported. That
-  a wrapped notice gives the same list and warnings as it would on one line is only tested too.
+- Which other lines are refused, and how they're reported, are only tested. So is that a wrapped
+  notice gives the same list and warnings as it would on one line.
 
 **Reading the phrases**
 - No phrase that's searched for has a `#` other than straight before a digit. That such a list is
   refused, and the rest of reading it, are only tested.
 
 **Classifying a body**
-- No two matches that count overlap, and a match is only set aside for one that counts, overlaps it
-  and is longer, or is as long and isn't listed later.
+- Of two matches that overlap, at most one counts. A match is only overruled by an overlapping one
+  that counts and is longer, or is as long and isn't listed later.
 - The class is the strongest among the matches that count, or advisory if there are none. Only a
   match that overlaps a closure, and is at least as long, can play it down.
-- These start from the matches that were found. Evening out the text (its case, spacing, hyphens and
-  invisible characters), finding the phrases as whole words and measuring them are only tested.
 
-**Finding references**, in a body that has been evened out
-- A notice cancels all that its cancellation phrases name, if they count, and nothing else.
-- A phrase names only references that are written on its side of the body, and never part of a
-  longer word there, such as the A1 in "A12".
-- It always names a whole reference straight next to it. After a `cancel:` phrase, that means one
-  whose word ends at a space, `,`, `;`, `&` or the end of the body, apart from any of `. : ) !`.
-- A notice with a cancellation phrase that counts has its mentions read, and no other notice does.
-  Each mention is written in the body, and each whole reference there is a mention.
-- How far a list goes, and whether it's set off, are only tested. So is whether a reference is
-  whole when it touches a character outside ASCII, such as "é".
+**Finding references**
+- A notice cancels just the references that its cancellation phrases name. An overruled phrase
+  names none.
+- If a whole reference is straight next to the phrase, on the side that it reads, the phrase names
+  it. After a `cancel:` phrase, the reference may have any of `. : ) !` attached, and then has to
+  be followed by a space, `,`, `;`, `&` or the end of the body.
+- Whatever a phrase names is written somewhere on that side, and isn't cut from a longer reference,
+  as A1 would be from "A12" or "NW-A1".
+- **That it names no more than it should is only tested.** That covers how far a list goes, whether
+  it's set off, and that "cancels A1's limit" and "may cancel. A1 applies" leave A1 alone.
+- If a notice has a cancellation phrase that counts, each whole reference in its body is a mention,
+  and each mention is written there. No other notice has mentions.
+- Whether a reference is whole when it touches a character outside ASCII, such as "é", is only
+  tested.
 
 **The list**
 - It has exactly the notices that no later notice cancels and, with `--at`, whose window covers that
@@ -227,7 +234,7 @@ Each proof holds for every input, on runs that finish. None rules out a crash or
 
 **A briefing**
 - No line of the flights is passed over. Each is blank or gives one stop, or else nothing is
-  printed. Reading a stop's fields, which lines are refused and reporting them are only tested.
+  printed. Which lines are refused, and how they're reported, are only tested.
 - Each flight comes once, with all of its stops in the order that they were read. The order of the
   flights is only tested.
 - A stop has each notice that touches it exactly once, and no other: as removed if a later notice
@@ -242,14 +249,15 @@ Each proof holds for every input, on runs that finish. None rules out a crash or
 
 **The warnings**
 - There's a warning for each notice whose body has a time and then a time or `PERM` as two words in
-  a row, and every window that a notice may have is of that form. Splitting the words and reading a
-  time are only tested.
-- There's one for the last notice, unless all that follows the file's last LF is blank.
+  a row. Every valid window has that form, but a mistyped one may not. Splitting the body into words
+  is only tested.
+- There's a warning that the last notice may be cut off, unless all that follows the file's last LF
+  is blank.
 - There's a warning for each cancellation of an unknown notice, a later one or the notice itself,
   with the right reason. There's one for a phrase with no reference, and for each mention of an
   earlier notice that nothing in the day cancels. There are no others.
-- Unless the list or the briefing can't be written, each is passed on to be printed, and the exit
-  code is 1 if there are any and 0 if not.
+- Once the list or the briefing is written, every warning is passed on to be printed. The exit code
+  is then 1 if there are any, and 0 if not.
 - Their order, that none is repeated, and writing them to standard error are only tested.
 
 The tests compare the whole command with a slow model on random days and flights, and compare the
