@@ -58,3 +58,57 @@ The claims bear out README.md, apart from these, which it now says:
   longer word" was too wide.
 - Finding the phrases is only tested, and the proofs about cancelling rest on that as much as those
   about classes. Reading the options is only tested too.
+
+## 2027-01-07, at 894f648
+**No bug found.** The program wasn't changed. This review looked where the one above didn't.
+
+### What was tried
+- Every Unicode character that a line may hold, on each side of a phrase. Each assigned one beside
+  a reference, and 15,000 letters in other cases and with their accents typed separately.
+- 576,000 start times from the year 1 to 9999, printed back and chosen by `--at`.
+- About 40 odd command lines, and about 100 more bodies and phrase lists.
+- Terminals, slow and non-blocking pipes, named pipes, signals while reading and writing, a limit on
+  the output's size, a full or closed standard error, UTF-16, and files with a block of zeros.
+- 300,000 notices outside ASCII (1.9 s), a chain of 300,000 cancellations (0.9 s), a flight of
+  300,000 stops (1.6 s), and a briefing of 4.5 million rows (2.6 s and 800 MB).
+- Only a body that no one would write was slow. With "a1cnl " 10,000 times it took 3 s, and with
+  40,000 it took 51 s.
+
+### More gaps for the owner to decide
+These also follow the written rules, and the worst are first. Each was seen with exit 0, no warning
+and examples/phrases.txt, unless it says otherwise.
+
+10. **Two wrapped lines that are separate sentences are read as one.** This removes the closure A1:
+
+        A2 XALD 2027-01-07T06:00Z PERM Still in force: A1
+            Cancelled: none
+
+    So do "Nothing to cancel" above "A1 remains in force", and an indented "# to do: cancel A1 at
+    noon". "Caution crane" above "Removed markings on TWY B" is an advisory, and not a hazard. The
+    ticket's rule 3 calls for this. Should a cancellation that runs over a break be warned of?
+11. **A cancellation that's limited removes its target for good.** "Cancels A1 for one hour", valid
+    from 12:00 to 13:00, still leaves "No active notices." with `--at` 15:00. A briefing gives the
+    cancellation's start but not its end, so it doesn't show that it has run out. "Cancels A1 only
+    for TWY B" removes all of A1. Should a briefing give the whole window?
+12. **A mistyped reference can remove another airfield's closure.** At XBRK, "Cancels A101" for A110
+    removes XALD's closure A101, and XALD leaves the list. A slip that names a notice which is
+    already cancelled is silent too. Should a cancellation from another airfield be warned of?
+13. **A block of zeros, as a crash can leave, swallows the notices under it.** With the second 4,096
+    bytes of a file zeroed, 46 of its 200 closures were gone. Of 2,000 places for that block, 1,214
+    gave exit 0. The only sign is a run of U+FFFD in one body, which a briefing for another airfield
+    doesn't show. Should a line with a NUL be a bad line?
+14. **Some lists leave a notice active and raise no doubt.** Each of these removes A1 alone:
+    "Cancels A1, 2 and 3", "Cancels A1 and A2/A3 from noon" and "Cancels A1 and A2- works done". So
+    does "Cancels A1 and A22 from noon", where the unknown A22 isn't reported, though it is without
+    "from noon". "Cancels A1 to A3" warns of A3 but not of A2. Should a cancelling notice's other
+    references be reported when they're unknown?
+15. **A briefing misses a closure that names a second airfield, or has the wrong year.** A stop at
+    XBRK doesn't show XALD's "RWY CLSD here and at XBRK". A closure that's dated 2026-01-07 by
+    mistake leaves its stop with "No active notices."
+16. **A phrase is missed in a language that has no spaces.** `closure: 关闭` leaves "跑道关闭" an
+    advisory, and Japanese and Thai do the same. Capitals that drop their accents are missed too, as
+    "PISTE FERMEE" is by `closure: fermée`.
+17. **Standard input can be named twice.** `--flights /dev/stdin` with no file of notices leaves the
+    flights empty, and prints "No flights." `--phrases /dev/stdin` leaves the notices empty.
+18. **Leaving a long list early drops its warnings.** With 30,000 notices and a last one that's cut
+    off, `| head` shows no warning. The exit code is 141, as README.md says.
