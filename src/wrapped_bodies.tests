@@ -4,6 +4,7 @@ import ./main
 
 const window = "2027-01-07T09:00Z 2027-01-07T12:00Z"
 const shown = "2027-01-07T09:00Z to 2027-01-07T12:00Z"
+const like_a_notice = "an indented line looks like a new notice"
 
 const phrase_list = """
   closure: clsd
@@ -141,13 +142,25 @@ test "a last continuation with no line break is reported, and listed as read" wi
   })
 }
 
-test "a notice that's indented by mistake is reported, and listed as read" with scenarios {
-  gap = each(" ", "\n  ")
-  day = "A1 XALD {window} Fuel only\n B1 XBRK 2027-01-07T09:00Z{gap}PERM RWY CLSD\n"
-  expect_list(day, CommandResult {
-    exit_code: 1,
-    stdout: "XALD\n  CLOSURE   A1  {shown}  Fuel only B1 XBRK 2027-01-07T09:00Z PERM RWY CLSD\n",
-    stderr: "notices: A1 may have another notice inside its body\n",
+test "a notice that's indented by mistake is refused, even if it's mistyped too" with scenarios {
+  rest = each("2027-01-07T06:00Z PERM", "2027-01-07T6:00Z PERM", "2027-01-07T09:00Z\n  PERM")
+  expect_bad_line("A1 XALD {window} Fuel only\n B1 XBRK {rest} RWY 09 CLSD\n", 2, like_a_notice)
+}
+
+test "an indented notice can't leave a briefing along with the one above it" with scenarios {
+  day = """
+    A1 XALD {window} Fuel from the
+      north apron only
+    \tb1 xbrk 2027-1-07T6:00Z PERM RWY 09 CLSD
+    A2 XALD {window} Cancels A1
+
+    """
+  with_tool(() => {
+    write_file("flights", "XY101 XBRK destination 2027-01-07T11:00Z 2027-01-07T12:00Z\n")
+    expect run_command("-p phrases --flights flights", input: day) == CommandResult {
+      exit_code: 2,
+      stderr: "notices: standard input, line 3: {like_a_notice}\n",
+    }
   })
 }
 
