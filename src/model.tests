@@ -436,6 +436,32 @@ fn expected_warnings(day: [Notice], said: [Said], ending: Str) -> Text {
   text
 }
 
+fn begins_like_notice(line: Str) -> Bool {
+  words = line.upper_ascii().replace("\u{a0}", " ").words().map(word => word.char_list())
+  [name, airfield, start, ..] = words else return false
+  shape = text_of(start.map(char => if is_digit(char) { '9' } else { char }))
+  is_reference(name)
+    and airfield.all(char => char is 'A'..='Z' | '0'..='9')
+    and (shape.starts_with("9999-9-") or shape.starts_with("9999-99-"))
+}
+
+// A day that's drawn here has no other kind of bad line.
+fn expected_refusal(input: Str) -> CommandResult? {
+  var stderr = ""
+  for at, line in input.split('\n').list() {
+    if (line.starts_with(" ") or line.starts_with("\t")) and begins_like_notice(line) {
+      stderr += "notices: standard input, line {at + 1}: an indented line looks like a new notice\n"
+    }
+  }
+
+  if stderr == "" { none } else { CommandResult { exit_code: 2, stderr } }
+}
+
+fn expected_outcome(input: Str, stdout: Str, stderr: Str) -> CommandResult {
+  expected_refusal(input)
+    else CommandResult { exit_code: if stderr == "" { 0 } else { 1 }, stdout, stderr }
+}
+
 fn file_of(phrases: [Phrase]) -> Text {
   phrases.map(phrase => "{phrase.label}: {phrase.text}\n").join("")
 }
@@ -486,8 +512,7 @@ test "the command agrees with the model" (seed: u32) with scenarios {
   stdout = expected_list(day, said, at)
   stderr = expected_warnings(day, said, ending)
   scenarios.run(main.main, autostart: false, files: [("list", file_of(phrases))], () => {
-    expect run_command(arguments, input)
-      == CommandResult { exit_code: if stderr == "" { 0 } else { 1 }, stdout, stderr }
+    expect run_command(arguments, input) == expected_outcome(input, stdout, stderr)
   })
 }
 
@@ -518,7 +543,7 @@ test "a briefing agrees with the model" (seed: u32) with scenarios {
     files: [("list", file_of(phrases)), ("flights", flights)],
     () => {
       expect run_command("-p list --flights flights", input)
-        == CommandResult { exit_code: if stderr == "" { 0 } else { 1 }, stdout, stderr }
+        == expected_outcome(input, stdout, stderr)
     },
   )
 }
@@ -532,12 +557,55 @@ test "no notice is swallowed in silence when a line break is lost" (seed: u32) w
   input = day[..lost + 1].join("\n") + day[lost + 1..].join("\n") + "\n"
   scenarios.run(main.main, autostart: false, files: [("list", file_of(phrases))], () => {
     outcome = run_command("-p list", input)
-    expect outcome.stderr.contains(": {references[lost]} may have another notice inside its body")
-    expect outcome.exit_code == 1
+    if expected_refusal(input) is some(refusal) {
+      expect outcome == refusal
+    } else {
+      expect outcome.stderr.contains(": {references[lost]} may have another notice inside its body")
+      expect outcome.exit_code == 1
+    }
   })
 }
 
-type LineKind = notice | no_body | garbled | continuation | garbled_continuation | blank
+// This goes by the damage that was done too.
+test "no notice is swallowed when it's indented, whatever follows its month" (seed: u32)
+    with scenarios {
+  var rng = random.new(seed)
+  phrases = draw_phrases(edit rng)
+  var day =
+    references.map(name => draw_notice_lines(edit rng, draw_notice(edit rng, name, phrases)))
+  slipped = rng.below(day.size)
+  (start, some(rest)) = day[slipped].cut_text("2027-01-") else panic("a notice has a start")
+  month = pick(edit rng, ["2027-01-", "2027-1-", "0000-13-"])
+  mistyped = text_of(rest.char_list().filter(char => char.is_space() or rng.below(8) > 0))
+  day[slipped] = "{pick(edit rng, indents)}{start}{month}{mistyped}"
+  number = 1 + day[..slipped].sum(notice => 1 + notice.count("\n"))
+  scenarios.run(main.main, autostart: false, files: [("list", file_of(phrases))], () => {
+    outcome = run_command("-p list", input: day.join("\n") + "\n")
+    expect outcome.stderr.contains("line {number}: an indented line looks like a new notice\n")
+    expect outcome.exit_code == 2 and outcome.stdout.is_empty()
+  })
+}
+
+test "any character, put anywhere in an indented line, is judged as the model judges it" {
+  line = each("B1 X9 2027-01-07", "nw-1/2 x 2027-1-", "B1 X 202-01-", "B1 X 2027--", "B X 2027-1-")
+  for char in List.filled_by(95, code => Char(u8(32 + code))) + "\t\u{a0}é٣\u{2011}".char_list() {
+    for at in 0..=line.size {
+      changed = " {line[..at]}{char}{line[at..]}"
+      file = "A1 XALD {hour(0)} PERM ice\n{changed}\n"
+      bodies = notices.parse(file).notices.size catch _ { 0 }
+      expect (changed, bodies) == (changed, if begins_like_notice(changed) { 0 } else { 1 })
+    }
+  }
+}
+
+type LineKind =
+  | notice
+  | no_body
+  | garbled
+  | indented_notice
+  | continuation
+  | garbled_continuation
+  | blank
 
 // Each line's last word has its number, so that no two are alike.
 fn line_of(kind: LineKind, number: Int) -> List<u8> {
@@ -545,6 +613,7 @@ fn line_of(kind: LineKind, number: Int) -> List<u8> {
     :notice => concat(["A{number} XALD {hour(0)} PERM w{number}"])
     :no_body => concat(["A{number} XALD {hour(0)} PERM"])
     :garbled => [0xff]
+    :indented_notice => concat([" A{number} XALD {hour(0)} PERM w{number}"])
     :continuation => concat([" w{number}"])
     :garbled_continuation => [' ', 0xff]
     :blank => [' ']
@@ -562,7 +631,7 @@ fn expected_reading(kinds: [LineKind]) -> (List<Text>, List<Int>) {
       }
 
       :continuation => if at == 0 or kinds[at - 1] == :blank { bad.push(at + 1) }
-      :no_body | :garbled | :garbled_continuation => bad.push(at + 1)
+      :no_body | :garbled | :indented_notice | :garbled_continuation => bad.push(at + 1)
       :blank => {}
     }
   }
