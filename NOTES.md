@@ -26,7 +26,9 @@ None.
 14. No stop goes missing: each is in the briefing, or I'm told that its line is bad.
 15. No word of a wrapped body is lost: all of it is classified and printed, or I'm told that a line
     is bad.
-16. A wrapped body has the same class, and cancels the same notices, as its words on one line.
+16. A wrapped body has the same class, and cancels the same notices, as its words on one line,
+    unless I'm told that a line is bad.
+17. An indented line that begins like a notice never becomes part of another's body.
 
 ## Other rules
 - Length settles only phrases that overlap. Among the rest the strongest class decides, so "RWY CLSD
@@ -78,7 +80,12 @@ None.
 - Only a space or a tab makes a continuation. A line that begins with other whitespace, such as a
   no-break space, is trimmed and read as a notice's first line. A line of any whitespace is blank.
 - A continuation isn't reported merely because the line above it is bad. So of several in a row with
-  nothing to continue, only the first is. One that isn't UTF-8, or has a break inside it, always is.
+  nothing to continue, only the first is. One that isn't UTF-8, has a break inside it or begins like
+  a notice always is.
+- A bad line is given one reason. One that isn't UTF-8 or has a break inside it is reported as that,
+  whatever it begins with. "Looks like a new notice" comes before "has no notice to continue".
+- The start of an indented line is judged as it's written, as a notice's own fields are read. So its
+  date has only the digits 0 to 9 and `-`, and no invisible character.
 - Only LF or CR LF ends a line. Any other break inside one, such as a bare CR, a form feed or
   U+2028, makes it a bad line. At either end of a line, it's trimmed like a space.
 - A file that's cut off before a notice's body, or inside a character, ends in a bad line. It's

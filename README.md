@@ -52,8 +52,17 @@ That's one notice, and it's listed on one line:
 - The body has to begin on the notice's first line.
 - A blank line ends a notice. An indented line straight after one, or at the top of the file, is a
   bad line. Messages give the file's own line numbers.
-- **Don't indent a notice's first line.** Straight below another notice it becomes part of that
-  one's body. You get the first of the warnings below, but **none if its window is mistyped too**.
+- **Don't indent a notice's first line.** An indented line is a bad line if it begins with a
+  reference, an airfield and a word that starts like a date: four digits, `-`, one or two digits and
+  `-`. You're told "an indented line looks like a new notice".
+
+That rule goes by the form of a line's first three words, so it has two limits:
+- It refuses a continuation such as "RWY09 CLSD 2027-01-08 only". Break the line somewhere else.
+  "RWY09 CLSD 0600-1800" and "RWY09 CLSD from 2027-01-08" do continue a body.
+- It misses an indented notice whose reference, airfield, year or month is missing or has the wrong
+  form, as in "B1 XBRK 27-01-07T06:00Z" or "B1 XBRK 2027/01/07T06:00Z", or whose start is on its
+  next line. That becomes part of the body above. You get the first of the warnings below if its
+  window is well formed, and **otherwise no warning**.
 
 Indenting means nothing in the phrases or the flights.
 

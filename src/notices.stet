@@ -88,9 +88,11 @@ fn next_word(edit rest: Str) -> Text {
   word
 }
 
+fn is_name(word: Str) -> Bool { word.bytes.all(is_letter_or_digit) }
+
 // Returns the name of an airfield or a flight in upper case. `kind` says which, for a refusal.
 pub fn parse_name(word: Str, kind: Str) -> Text {
-  if not word.bytes.all(is_letter_or_digit) { fail Refusal { reason: "\"{word}\" isn't {kind}" } }
+  if not is_name(word) { fail Refusal { reason: "\"{word}\" isn't {kind}" } }
   word.upper_ascii()
 }
 
@@ -157,6 +159,17 @@ fn parse_notice(line: Str) -> Notice {
   }
 }
 
+fn starts_like_date(word: [u8]) -> Bool {
+  [year, month, _, ..] = word.split('-').list() else return false
+  year.size == 4 and 1 <= month.size <= 2 and (year + month).all(byte => byte.is_digit())
+}
+
+// This looks no further than the month, so that it also knows a notice whose window is mistyped.
+fn begins_like_notice(line: Str) -> Bool {
+  [name, airfield, start, ..] = unicode.words(line) else return false
+  parse_reference(name) is not none and is_name(airfield) and starts_like_date(start.bytes)
+}
+
 spec fn is_indented(line: [u8]) -> Bool { line.size > 0 and (line[0] == ' ' or line[0] == '\t') }
 
 // The notice on a first line, and what the indented lines below it add to its body.
@@ -221,6 +234,12 @@ pub fn parse(file: [u8]) -> NoticeFile {
   claim if succeeds { result.notices.size == parse_notice.calls.size }
   claim if succeeds { has_no_stray_continuation(all_lines) }
 
+  // An indented line that begins like a notice never becomes part of another's body.
+  claim if succeeds { begins_like_notice never returned true }
+  claim after lines.text_of(line) returned text {
+    text.is_empty() or not is_indented(line) or begins_like_notice(text) called
+  }
+
   // It may be cut off unless all that follows the last LF is blank, and then it has a last notice.
   claim if succeeds {
     any lines.text_of(line) returned text {
@@ -261,6 +280,11 @@ pub fn parse(file: [u8]) -> NoticeFile {
     invariant 1 <= number <= all_lines.size + 1
     invariant is_refused or are_joined(notices, notices_in(all_lines[..number - 1]))
     invariant is_refused or has_no_stray_continuation(all_lines[..number - 1])
+
+    if indent is not :flush and begins_like_notice(line) {
+      spec is_refused = true
+      fail Refusal { reason: "an indented line looks like a new notice" }
+    }
 
     match indent {
       :flush => {

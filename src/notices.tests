@@ -4,6 +4,7 @@ import ./lines { BadLines }
 const window = "2027-01-07T06:00Z 2027-01-07T18:00Z"
 const no_body = "expected a reference, an airfield, a start, an end and a body"
 const nothing_to_continue = "an indented line has no notice to continue"
+const like_a_notice = "an indented line looks like a new notice"
 
 // Returns what's wrong with the file, as "LINE: REASON" for each bad line.
 fn problems(file: [u8]) -> List<Text> {
@@ -111,10 +112,33 @@ test "only a space or a tab makes a continuation" {
 }
 
 test "a continuation at the top of the file or after a blank line is bad" {
-  expect problems("{each("", "\u{feff}")} A1 X {window} one") == ["1: {nothing_to_continue}"]
+  expect problems("{each("", "\u{feff}")} RWY CLSD") == ["1: {nothing_to_continue}"]
 
   blank = each("", "\r", " \t", "\u{a0}", "\u{c}")
   expect problems("A1 X {window} one\n two\n{blank}\n three\n four") == ["4: {nothing_to_continue}"]
+}
+
+test "an indented line that begins like a notice is reported as that, whatever is above it" {
+  line = " B1 X {window} one\n"
+  expect problems("{each("", "\u{feff}")}{line}") == ["1: {like_a_notice}"]
+  expect problems("A1 X {window} one\n\n{line}") == ["3: {like_a_notice}"]
+  expect problems("RWY\n{line}{line} two\n")
+    == ["1: {no_body}", "2: {like_a_notice}", "3: {like_a_notice}"]
+}
+
+test "the README's limits of the rule for an indented notice" {
+  start = "A1 X {window} one\n "
+  expect problems("{start}RWY09 CLSD 2027-01-08 only") == ["2: {like_a_notice}"]
+
+  line = each(
+    "RWY09 CLSD 0600-1800",
+    "RWY09 CLSD from 2027-01-08",
+    "B1 XBRK 27-01-07T06:00Z PERM RWY CLSD",
+    "B1 XBRK 2027/01/07T06:00Z PERM RWY CLSD",
+    "B1 2027-01-07T6:00Z PERM RWY CLSD",
+    "101 XBRK 2027-01-07T6:00Z PERM RWY CLSD",
+  )
+  expect bodies("{start}{line}") == ["one {line}"]
 }
 
 test "a body has to begin on its notice's first line" {

@@ -164,6 +164,17 @@ test "an indented notice can't leave a briefing along with the one above it" wit
   })
 }
 
+test "an indented notice that doesn't begin like one is reported for its window" with scenarios {
+  start = each("101 XBRK", "B1", "B1 XBRK\n ")
+  day = "A1 XALD {window} Fuel only\n {start} 2027-01-07T09:00Z{each(" ", "\n  ")}PERM RWY CLSD\n"
+  body = "Fuel only {start.trim()} 2027-01-07T09:00Z PERM RWY CLSD"
+  expect_list(day, CommandResult {
+    exit_code: 1,
+    stdout: "XALD\n  CLOSURE   A1  {shown}  {body}\n",
+    stderr: "notices: A1 may have another notice inside its body\n",
+  })
+}
+
 // This goes by the damage that was done, and not by the rule that finds it.
 test "a wrapped body that's cut anywhere but before a line's text never passes for whole"
     with scenarios {
