@@ -242,6 +242,38 @@ test "a cancellation holds outside its own window" with scenarios {
   })
 }
 
+test "--at warns of a notice that's removed before its cancellation starts" with scenarios {
+  day = "A1 XALD 2027-01-07T06:00Z PERM RWY 09 CLSD\nA2 XALD 2027-01-07T18:00Z PERM Cancels A1\n"
+  with_tool(() => {
+    expect run_command("-p phrases --at 2027-01-07T{each("06:00", "12:00", "17:59")}Z", input: day)
+      == CommandResult {
+        exit_code: 1,
+        stdout: "No active notices.\n",
+        stderr: "notices: A2 cancels A1, but isn't valid until 2027-01-07T18:00Z\n",
+      }
+
+    expect classify(day).exit_code == 0
+  })
+}
+
+test "a cancellation isn't early once it starts, or if its target isn't valid" with scenarios {
+  day = """
+    A1 XALD 2027-01-07T06:00Z PERM Resurfacing,
+      RWY09 CLSD 0600-1800 daily
+      starting on 2027-01-07
+    A2 XALD 2027-01-07T06:00Z PERM crane erected
+    A3 XALD 2027-01-07T12:01Z PERM TWY B closed
+    A4 XALD 2027-01-07T12:00Z PERM Cancels A2
+    A5 XALD 2027-01-07T06:00Z 2027-01-07T11:59Z TWY C closed
+    A6 XALD 2027-01-07T18:00Z PERM Cancels A3 and A5
+
+    """
+  with_tool(() => {
+    outcome = run_command("-p phrases --at 2027-01-07T12:00Z", input: day)
+    expect listed(outcome) == ["CLOSURE A1", "ADVISORY A4"] and outcome.exit_code == 0
+  })
+}
+
 test "an empty day says so" with scenarios {
   with_tool(() => {
     expect classify(each("", "\n", " ", "\u{feff}"))
