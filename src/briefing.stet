@@ -14,6 +14,19 @@ spec fn is_active(day: [Entry], index: Int, at: Time?) -> Bool {
     and is_valid_at(day[index].notice.window, at)
 }
 
+// Whether each notice that's valid at that minute is shown, or was removed by a cancellation that
+// has started.
+pub spec fn is_whole_at(shown: [Entry], day: [Entry], time: Time) -> Bool {
+  every index in 0..day.size {
+    if is_valid_at(day[index].notice.window, time) and not shown.has(day[index]) {
+      any later in index + 1..day.size {
+        day[later].cancels.has(day[index].notice.reference)
+          and day[later].notice.window.start.moment <= time.moment
+      }
+    }
+  }
+}
+
 // Whether `above` may be listed anywhere before `below`.
 spec fn may_precede(above: Entry, below: Entry) -> Bool {
   if above.notice.airfield == below.notice.airfield {

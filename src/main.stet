@@ -123,6 +123,13 @@ fn main() -> u8 {
     result == if report.warnings(day.entries, day.may_be_cut_off).is_empty() { 0 } else { 1 }
   }
 
+  // With --at, no all-clear comes early without a warning.
+  claim result != 0 or every read_day(options) returned day {
+    if options.at is some(time) {
+      briefing.is_whole_at(briefing.active(day.entries, time), day.entries, time)
+    }
+  }
+
   options = cli.read<Options>("notices", reject_repeats: true) catch e { return cli.report(e) }
 
   // The flights are read even if the day is bad, so that their bad lines are always reported.

@@ -393,7 +393,7 @@ fn holds_window(body: Str) -> Bool {
   starts.any(start => (starts + ["PERM"]).any(end => spaced.contains(" {start} {end} ")))
 }
 
-fn expected_warnings(day: [Notice], said: [Said], ending: Str) -> Text {
+fn expected_warnings(day: [Notice], said: [Said], ending: Str, at: Int?) -> Text {
   var text = ""
   for notice in day {
     if holds_window(notice.body) {
@@ -429,6 +429,16 @@ fn expected_warnings(day: [Notice], said: [Said], ending: Str) -> Text {
       earlier = day[..index].find_where(other => other.reference == name) else continue
       if not is_cancelled(day, said, earlier) {
         text += "notices: {notice.reference} mentions {name}, which was not cancelled\n"
+      }
+    }
+  }
+
+  for index, notice in day {
+    for name in said[index].targets() {
+      target = day[..index].first_where(other => other.reference == name) else continue
+      if at is some(now) and now < notice.start and target.start <= now <= (target.end else now) {
+        text += "notices: {notice.reference} cancels {name}, "
+        text += "but isn't valid until {hour(notice.start)}\n"
       }
     }
   }
@@ -510,25 +520,45 @@ test "the command agrees with the model" (seed: u32) with scenarios {
   said = day.map(notice => said_in(notice.body, phrases))
   arguments = if at is none { "-p list" } else { "-p list --at {hour(at)}" }
   stdout = expected_list(day, said, at)
-  stderr = expected_warnings(day, said, ending)
+  stderr = expected_warnings(day, said, ending, at)
   scenarios.run(main.main, autostart: false, files: [("list", file_of(phrases))], () => {
     expect run_command(arguments, input) == expected_outcome(input, stdout, stderr)
   })
 }
 
-test "a briefing agrees with the model" (seed: u32) with scenarios {
-  var rng = random.new(seed), names = copy references
+// With a phrase that's sure to cancel, several notices often name the same one.
+fn draw_cancelling_day(edit rng: random.Rng) -> (List<Phrase>, List<Notice>) {
+  var names = copy references
   rng.shuffle(edit names)
-
-  // With a phrase that's sure to cancel, several notices often name the same one.
   phrases = draw_phrases(edit rng) + [Phrase { label: "cancel", text: "cnl" }]
   var day = names.first_items(rng.below(8)).map(name => draw_notice(edit rng, name, phrases))
   for edit notice in day {
-    if rng.below(2) == 0 {
+    while rng.below(2) == 0 {
       notice.body += "; cnl {pick(edit rng, names.first_items(3))}"
     }
   }
 
+  (phrases, day)
+}
+
+test "a day of many cancellations agrees with the model at each hour" (seed: u32) with scenarios {
+  var rng = random.new(seed)
+  (phrases, day) = draw_cancelling_day(edit rng)
+  input = day.map(notice => draw_notice_lines(edit rng, notice) + "\n").join("")
+
+  said = day.map(notice => said_in(notice.body, phrases))
+  scenarios.run(main.main, autostart: false, files: [("list", file_of(phrases))], () => {
+    for at in 0..3 {
+      stderr = expected_warnings(day, said, "\n", at)
+      expect run_command("-p list --at {hour(at)}", input)
+        == expected_outcome(input, expected_list(day, said, at), stderr)
+    }
+  })
+}
+
+test "a briefing agrees with the model" (seed: u32) with scenarios {
+  var rng = random.new(seed)
+  (phrases, day) = draw_cancelling_day(edit rng)
   stops = List.filled_by(rng.below(8), _ => draw_stop(edit rng))
   ending = pick(edit rng, endings)
   input = day.map(notice => draw_notice_lines(edit rng, notice)).join("\n") + ending
@@ -536,7 +566,7 @@ test "a briefing agrees with the model" (seed: u32) with scenarios {
 
   said = day.map(notice => said_in(notice.body, phrases))
   stdout = expected_briefing(stops, day, said)
-  stderr = expected_warnings(day, said, ending)
+  stderr = expected_warnings(day, said, ending, none)
   scenarios.run(
     main.main,
     autostart: false,
