@@ -18,7 +18,7 @@ None.
 8. When a cancelling notice mentions an earlier one that stays uncancelled, I'm told.
 9. If the last notice has no line break, or a body holds what looks like another notice's window,
    I'm told.
-10. Those two warnings never change the list or a briefing.
+10. A warning never changes the list or a briefing.
 11. A phrase list with a `#` that is neither a comment line nor before a digit is refused.
 12. In a briefing, every notice that touches a stop is shown under it exactly once, as removed if
     it's cancelled and as active if it isn't. No other notice is listed there, except after "by".
@@ -29,6 +29,8 @@ None.
 16. A wrapped body has the same class, and cancels the same notices, as its words on one line,
     unless I'm told that a line is bad.
 17. An indented line that begins like a notice never becomes part of another's body.
+18. With `--at`, a notice that's valid at that minute is listed, or a cancellation that has started
+    removed it, or I'm told.
 
 ## Other rules
 - Length settles only phrases that overlap. Among the rest the strongest class decides, so "RWY CLSD
@@ -37,7 +39,7 @@ None.
 - A validity window decides what's shown only with `--at` or `--flights`. Without them, the whole
   day's notices are shown. The clock is never read.
 - A cancellation doesn't wait for its own window. One that's valid from 18:00 also removes its
-  target at 12:00.
+  target at 12:00, with a warning. One whose window has ended still removes it, with none.
 - A phrase doesn't match inside a word, so "ice" isn't found in "service", nor "crane" in "cranes".
   A combining accent or vowel sign counts as a letter, there and next to a reference.
 - A notice that cancels another is itself listed, with the class that its other phrases give it.

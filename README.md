@@ -112,8 +112,11 @@ has no effect. The others in its list still take effect.
 If a notice has a cancellation phrase that isn't overruled, and mentions an earlier notice that
 nothing in the day cancels, you're told: "A3 mentions A2, which was not cancelled". A mention is a
 whole run of letters, digits, `/` and `-` that equals the reference, regardless of case. These
-warnings come last, by order of issue and then by the mentioned reference's text. No warning depends
-on `--at`.
+warnings come next, by order of issue and then by the mentioned reference's text.
+
+A cancellation doesn't wait for its own window. So with `--at`, you're then warned of each one whose
+notice starts after that minute, if its target's window covers that minute: "A2 cancels A1, but
+isn't valid until 2027-01-07T18:00Z". A1 stays removed. No other warning depends on `--at`.
 
 ### The limits of these rules
 They go by punctuation and not by meaning, so read the warnings. With the example phrases:

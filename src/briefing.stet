@@ -1,6 +1,6 @@
 // Works out which notices the dispatcher sees, and in what order.
 import ./cancellations
-import ./entries { Entry }
+import ./entries { Entry, has_distinct_references }
 import ./notices { Time, Window }
 
 pub spec fn is_valid_at(window: Window, at: Time?) -> Bool {
@@ -33,14 +33,6 @@ spec fn may_precede(above: Entry, below: Entry) -> Bool {
     above.class is :closure or below.class is :advisory or above.class == below.class
   } else {
     above.notice.airfield < below.notice.airfield
-  }
-}
-
-pub spec fn has_distinct_references(entries: [Entry]) -> Bool {
-  every later in 0..entries.size {
-    every earlier in 0..later {
-      entries[earlier].notice.reference != entries[later].notice.reference
-    }
   }
 }
 

@@ -1,5 +1,6 @@
 // What a day's cancellations do. A day's entries are always in the order of issue.
-import ./entries { Entry }
+import ./entries { Entry, has_distinct_references }
+import ./notices { Notice }
 
 // Whether a notice that was issued after `day[at]` cancels it. That notice may be cancelled in its
 // turn, which brings nothing back.
@@ -54,6 +55,70 @@ pub fn find_cancellers(day: [Entry]) -> List<Int?> {
   }
 
   cancellers
+}
+
+// Whether `day[source]` cancels `day[target]`, though another notice may have done so first.
+pub spec fn is_effective(day: [Entry], source: Int, target: Int) -> Bool {
+  0 <= target < source < day.size and day[source].cancels.has(day[target].notice.reference)
+}
+
+// The notice `source` cancels `target`, which was issued before it.
+pub data Effective { source: read Notice, target: read Notice }
+
+spec fn is_in_day(day: [Entry], pair: Effective) -> Bool {
+  any source in 0..day.size {
+    any target in 0..source {
+      is_effective(day, source, target)
+        and pair.source == day[source].notice
+        and pair.target == day[target].notice
+    }
+  }
+}
+
+spec fn has_pair(pairs: [Effective], source: Notice, target: Notice) -> Bool {
+  any pair in pairs { pair.source == source and pair.target == target }
+}
+
+// Whether the pairs have each effective cancellation in the first `count` entries.
+spec fn has_all_pairs(day: [Entry], count: Int, pairs: [Effective]) -> Bool {
+  every source in 0..count {
+    every target in 0..source {
+      if is_effective(day, source, target) {
+        has_pair(pairs, day[source].notice, day[target].notice)
+      }
+    }
+  }
+}
+
+pub spec fn are_effective(pairs: [Effective], day: [Entry]) -> Bool {
+  (every pair in pairs { is_in_day(day, pair) }) and has_all_pairs(day, day.size, pairs)
+}
+
+// Returns the cancellations that name an earlier notice, by order of issue and then by target.
+pub fn find_effective(day: [Entry]) -> List<Effective> {
+  from day
+  proved require has_distinct_references(day)
+  claim are_effective(result, day)
+
+  var pairs = List<Effective>(), issued = Map<Text, Int>()
+  for at, entry in day {
+    invariant every earlier in 0..at { issued.get(day[earlier].notice.reference) == earlier }
+    invariant every name, earlier in issued {
+      0 <= earlier < at and day[earlier].notice.reference == name
+    }
+
+    invariant every pair in pairs { is_in_day(day, pair) }
+    invariant has_all_pairs(day, at, pairs)
+
+    for target in entry.cancels {
+      earlier = issued.get(target) else continue
+      pairs.push(Effective { source: entry.notice, target: day[earlier].notice })
+    }
+
+    issued[entry.notice.reference] = at
+  }
+
+  pairs
 }
 
 pub type Fault = unknown | issued_later | itself

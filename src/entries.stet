@@ -11,6 +11,14 @@ pub data Entry {
   lacks_reference_before: Bool,  // it has a `cancelled:` phrase with no reference before it
 }
 
+pub spec fn has_distinct_references(entries: [Entry]) -> Bool {
+  every later in 0..entries.size {
+    every earlier in 0..later {
+      entries[earlier].notice.reference != entries[later].notice.reference
+    }
+  }
+}
+
 pub fn interpret(notice: Notice, phrases: PhraseList) -> Entry {
   spec reading = phrases.read(notice.body)
   claim result.notice == notice and result.class == reading.class

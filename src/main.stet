@@ -62,6 +62,8 @@ fn read_day(options: Options) -> Day {
     }
   }
 
+  claim if succeeds { entries.has_distinct_references(result.entries) }
+
   phrase_list = load(options.phrases, phrases.parse)
   file = load(options.notices, notices.parse)
   Day {
@@ -111,16 +113,17 @@ fn main() -> u8 {
     }
   }
 
-  claim after read_day(_) returned day {
+  claim after read_day(options) returned day {
     result == exit_output_lost
       or read_stops failed _
-      or every warning in report.warnings(day.entries, day.may_be_cut_off) {
+      or every warning in report.warnings(day.entries, day.may_be_cut_off, options.at) {
         complain(warning) called
       }
   }
 
-  claim result == exit_output_lost or read_stops failed _ or every read_day(_) returned day {
-    result == if report.warnings(day.entries, day.may_be_cut_off).is_empty() { 0 } else { 1 }
+  claim result == exit_output_lost or read_stops failed _ or every read_day(options) returned day {
+    result
+      == if report.warnings(day.entries, day.may_be_cut_off, options.at).is_empty() { 0 } else { 1 }
   }
 
   // With --at, no all-clear comes early without a warning.
@@ -143,7 +146,7 @@ fn main() -> u8 {
     return exit_output_lost
   }
 
-  warnings = report.warnings(day.entries, day.may_be_cut_off)
+  warnings = report.warnings(day.entries, day.may_be_cut_off, options.at)
   for next, warning in warnings {
     invariant every done in warnings[..next] { complain(done) called }
 

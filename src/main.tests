@@ -236,9 +236,12 @@ test "--at shows the notices that are valid at that minute" with scenarios {
 
 test "a cancellation holds outside its own window" with scenarios {
   day = "A1 XALD 2027-01-07T00:00Z PERM RWY CLSD\nA2 XALD {window} cancels A1\n"
+  stdout = "No active notices.\n"
+  stderr = "notices: A2 cancels A1, but isn't valid until 2027-01-07T06:00Z\n"
   with_tool(() => {
-    expect run_command("-p phrases --at 2027-01-07T{each("05", "19")}:00Z", input: day)
-      == CommandResult { stdout: "No active notices.\n" }
+    expect run_command("-p phrases --at 2027-01-07T05:00Z", input: day)
+      == CommandResult { exit_code: 1, stdout, stderr }
+    expect run_command("-p phrases --at 2027-01-07T19:00Z", input: day) == CommandResult { stdout }
   })
 }
 

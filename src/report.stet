@@ -1,9 +1,10 @@
 // The list, the flights' briefing and the warnings that the dispatcher reads.
 import printf
-import ./cancellations { Fault }
-import ./entries { Entry }
+import ./briefing
+import ./cancellations { Effective, Fault }
+import ./entries { Entry, has_distinct_references }
 import ./flight_briefing { FlightBriefing, Removal, StopBriefing }
-import ./notices { Window }
+import ./notices { Time, Window }
 import ./phrases { Class }
 
 const class_width = "ADVISORY".size
@@ -283,6 +284,21 @@ spec fn is_doubt_warning(day: [Entry], line: [u8]) -> Bool {
   }
 }
 
+spec fn is_early_warning(day: [Entry], at: Time?, line: [u8]) -> Bool {
+  time = at else return false
+  any later in 0..day.size {
+    any earlier in 0..later {
+      (source, target) = (day[later].notice, day[earlier].notice)
+      cancellations.is_effective(day, later, earlier)
+        and time.moment < source.window.start.moment
+        and briefing.is_valid_at(target.window, time)
+        and line
+          == "{source.reference} cancels {target.reference}, ".bytes
+            + "but isn't valid until {source.window.start}".bytes
+    }
+  }
+}
+
 fn joined_warnings(day: [Entry]) -> List<Text> {
   claim every line: Text { result.has(line) == is_joined_warning(day, line.bytes) }
 
@@ -339,16 +355,36 @@ fn doubt_warnings(day: [Entry]) -> List<Text> {
   })
 }
 
+fn early_warnings(day: [Entry], at: Time?) -> List<Text> {
+  proved require has_distinct_references(day)
+  claim every line in result { is_early_warning(day, at, line.bytes) }
+  claim every line: Text {
+    if is_early_warning(day, at, line.bytes) { result.has(line) }
+  }
+
+  time = at else return []
+  cancellations.find_effective(day)
+    .filter(
+      pair => time.moment < pair.source.window.start.moment and pair.target.window.covers(time)
+    )
+    .map(pair => {
+      Effective { source, target } = pair
+      "{source.reference} cancels {target.reference}, but isn't valid until {source.window.start}"
+    })
+}
+
 // Returns a line about each sign of damage to the file, then about each cancellation that had no
-// effect, and then about each doubt.
-pub fn warnings(day: [Entry], may_be_cut_off: Bool) -> List<Text> {
+// effect, then about each doubt, and then about each cancellation that's early for `at`.
+pub fn warnings(day: [Entry], may_be_cut_off: Bool, at: Time?) -> List<Text> {
+  proved require has_distinct_references(day)
   claim every line: Text {
     result.has(line)
       == (is_joined_warning(day, line.bytes)
         or (may_be_cut_off and is_cut_warning(day, line.bytes))
         or is_void_warning(day, line.bytes)
         or is_unnamed_warning(day, line.bytes)
-        or is_doubt_warning(day, line.bytes))
+        or is_doubt_warning(day, line.bytes)
+        or is_early_warning(day, at, line.bytes))
   }
 
   // There's never silence about a file that may be damaged.
@@ -357,12 +393,17 @@ pub fn warnings(day: [Entry], may_be_cut_off: Bool) -> List<Text> {
   }
 
   // There's never silence while a notice that a cancelling one mentions stays in force.
-  claim every at in 0..day.size {
-    every earlier in 0..at {
-      if result.is_empty() and day[at].mentions.has(day[earlier].notice.reference) {
+  claim every later in 0..day.size {
+    every earlier in 0..later {
+      if result.is_empty() and day[later].mentions.has(day[earlier].notice.reference) {
         cancellations.is_cancelled(day, earlier)
       }
     }
+  }
+
+  // There's never silence about a valid notice that's left out before a cancellation of it starts.
+  claim if result.is_empty() and at is some(time) {
+    briefing.is_whole_at(briefing.active(day, time), day, time)
   }
 
   joined_warnings(day)
@@ -370,4 +411,5 @@ pub fn warnings(day: [Entry], may_be_cut_off: Bool) -> List<Text> {
     + void_warnings(day)
     + unnamed_warnings(day)
     + doubt_warnings(day)
+    + early_warnings(day, at)
 }
