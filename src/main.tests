@@ -331,6 +331,28 @@ test "a notice can't hide behind another kind of line break" with scenarios {
   })
 }
 
+const holds_nul = "the line holds a NUL, so the file may be damaged"
+
+test "a block of zeros can't swallow the notices under it" with scenarios {
+  zeros = "\u{0}".repeat(40)
+  day = day_of(["crane erected", "Fuel on{zeros}09 CLSD", "TWY B closed"])
+  with_tool(() => {
+    expect classify(day)
+      == CommandResult { exit_code: 2, stderr: "notices: standard input, line 2: {holds_nul}\n" }
+  })
+}
+
+test "a NUL is refused even in a continuation or a comment" with scenarios {
+  with_tool(() => {
+    expect classify("A1 XALD {window} RWY\n  09\u{0}\n")
+      == CommandResult { exit_code: 2, stderr: "notices: standard input, line 2: {holds_nul}\n" }
+
+    write_file("phrases", "hazard: crane\n# Clos\u{0}\u{0}\u{0}: clsd\n")
+    expect classify(day_of(["RWY CLSD"]))
+      == CommandResult { exit_code: 2, stderr: "notices: phrases, line 2: {holds_nul}\n" }
+  })
+}
+
 test "a notice that's joined to the one before is reported, and listed as read" with scenarios {
   body = "Fuel from the north apron onlyB1 XBRK {window} RWY 09 CLSD"
   with_tool(() => {
