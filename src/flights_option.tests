@@ -210,6 +210,29 @@ test "a bad notice stops the briefing, and doesn't hide a bad stop" with scenari
   expect_briefing(stops, "RWY CLSD\n", CommandResult { exit_code: 2, stderr })
 }
 
+// This goes by the damage that was done, and not by the rule that finds it.
+test "no file passes for whole once any stretch of it is zeroed" (start: u8, size: u8)
+    with scenarios {
+  files: List<(Text, Text)> = [
+    ("phrases", "\u{feff}# Pistes\nclosure: fermé\n\n  # Works\r\nhazard: crane\n"),
+    ("day", "A1 XALD 2027-01-07T06:00Z PERM RWY\n  fermé\n\nA2 X 2027-01-07T06:00Z PERM crane\n"),
+    ("flights", "{one_stop} \n{one_stop}"),
+  ]
+  (name, whole) = files[each(0..files.size)]
+  first = Int(start) % whole.size
+  var damaged = copy whole.bytes
+  damaged[first..=first + Int(size) % (whole.size - first)].fill(0)
+  number = 1 + damaged[..first].count(byte => byte == '\n')
+  with_stops(one_stop, () => {
+    for (path, text) in files { write_file(path, text) }
+    write_file(name, damaged)
+    outcome = run_command("-p phrases --flights flights day")
+    expect outcome.exit_code == 2 and outcome.stdout.is_empty()
+    expect outcome.stderr.lines()
+      .has("notices: {name}, line {number}: the line holds a NUL, so the file may be damaged")
+  })
+}
+
 test "--flights is refused twice, with --at, or if its file is missing" with scenarios {
   (options, reason) = each(
     ("--flights flights --flights flights", "was given twice"),

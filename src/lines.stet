@@ -60,6 +60,9 @@ pub fn each_entry(file: [u8], read: fn(Int, Str, Indent) fails Refusal) -> Bool 
     any text_of(line) returned text { line == all_lines.last() and result == not text.is_empty() }
   }
 
+  // Zeros may have replaced any number of lines, so no file that has one is accepted.
+  claim if succeeds { every line in all_lines { not line.has(0) } }
+
   var bad = List<BadLine>(), number = 0, is_in_entry = false
   for line in (file.strip_prefix("\u{feff}") else file).split('\n') {
     invariant number <= all_lines.size and _rest.remaining() == all_lines[number..]
