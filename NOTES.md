@@ -31,6 +31,7 @@ None.
 17. An indented line that begins like a notice never becomes part of another's body.
 18. With `--at`, a notice that's valid at that minute is listed, or a cancellation that has started
     removed it, or I'm told.
+19. A file that holds a NUL is refused.
 
 ## Other rules
 - Length settles only phrases that overlap. Among the rest the strongest class decides, so "RWY CLSD
@@ -82,17 +83,17 @@ None.
 - Only a space or a tab makes a continuation. A line that begins with other whitespace, such as a
   no-break space, is trimmed and read as a notice's first line. A line of any whitespace is blank.
 - A continuation isn't reported merely because the line above it is bad. So of several in a row with
-  nothing to continue, only the first is. One that isn't UTF-8, has a break inside it or begins like
-  a notice always is.
-- A bad line is given one reason. One that isn't UTF-8 or has a break inside it is reported as that,
-  whatever it begins with. "Looks like a new notice" comes before "has no notice to continue".
+  nothing to continue, only the first is. One with a fault of its own always is.
+- A bad line is given one reason, the first that applies: it holds a NUL, it isn't UTF-8, it has a
+  break inside it, it's indented and looks like a new notice, or it has no notice to continue.
 - The start of an indented line is judged as it's written, as a notice's own fields are read. So its
   date has only the digits 0 to 9 and `-`, and no invisible character.
 - Only LF or CR LF ends a line. Any other break inside one, such as a bare CR, a form feed or
   U+2028, makes it a bad line. At either end of a line, it's trimmed like a space.
 - A file that's cut off before a notice's body, or inside a character, ends in a bad line. It's
   refused like any other, with exit 2.
-- A tab in a body is printed as a space, and any other control character as U+FFFD.
+- A tab in a body is printed as a space, and any other control character that a line may hold as
+  U+FFFD.
 - An option that's given twice is refused, so there is one phrase list, and at most one time or one
   file of flights.
 - A flight's stops needn't be in order of time, and a line that's repeated is a second stop.

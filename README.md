@@ -67,7 +67,10 @@ That rule goes by the form of a line's first three words, so it has two limits:
 Indenting means nothing in the phrases or the flights.
 
 ### Damaged files
-The notices are read and listed as they stand, but you're warned of signs of damage. These warnings
+In any of the files, a line that holds a NUL is a bad line, even a continuation or a comment: "the
+line holds a NUL, so the file may be damaged". A crash can leave a block of them where lines were.
+
+Otherwise the notices are read and listed as they stand, but you're warned of damage. These warnings
 come before all others, and don't depend on `--at` or on whether the notice is cancelled.
 
 - "A1 may have another notice inside its body", for each notice in turn whose body has a time and

@@ -27,6 +27,11 @@ table name_of_break(char: Char) -> Str? {
 }
 
 fn text_of(line: [u8]) -> Str {
+  // This comes first, since zeros that begin inside a character also spoil the UTF-8.
+  if line.has(0) {
+    fail Refusal { reason: "the line holds a NUL, so the file may be damaged" }
+  }
+
   text = unicode.trim(line.utf8() else fail Refusal { reason: "the line isn't UTF-8" })
 
   // A file whose lines end in some other way would otherwise pass for one long entry.
@@ -61,7 +66,9 @@ pub fn each_entry(file: [u8], read: fn(Int, Str, Indent) fails Refusal) -> Bool 
   }
 
   // Zeros may have replaced any number of lines, so no file that has one is accepted.
-  claim if succeeds { every line in all_lines { not line.has(0) } }
+  claim if succeeds {
+    every line in all_lines { not line.has(0) }
+  }
 
   var bad = List<BadLine>(), number = 0, is_in_entry = false
   for line in (file.strip_prefix("\u{feff}") else file).split('\n') {

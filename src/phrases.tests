@@ -138,7 +138,11 @@ test "every bad line of the list is reported" {
 // An invisible character is read as if it weren't there, so what comes after it decides.
 test "a phrase may hold a # only straight before one of the digits 0 to 9" {
   (start, end) = each(("", "4"), ("stand #4 closed", ""))
-  for code in 0..=0xffff {
+  expect parse("closure: {start}#\u{0}{end}") fails BadLines {
+    lines: [BadLine { number: 1, reason: "the line holds a NUL, so the file may be damaged" }],
+  }
+
+  for code in 1..=0xffff {
     char = Char.of(u32(code)) else continue
     if char.is_space() and char != ' ' { continue }  // Some of these end the line.
 
