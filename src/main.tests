@@ -277,6 +277,52 @@ test "a cancellation isn't early once it starts, or if its target isn't valid" w
   })
 }
 
+test "a cancellation at another airfield takes effect, and is reported" with scenarios {
+  day = """
+    A101 XALD {window} RWY 09 CLSD
+    A110 XBRK {window} crane erected
+    A111 XBRK {window} Cancels A101
+
+    """
+  stdout = """
+    XBRK
+      HAZARD    A110  {shown}  crane erected
+      ADVISORY  A111  {shown}  Cancels A101
+
+    """
+  stderr = "notices: A111 at XBRK cancels A101 at XALD\n"
+  with_tool(() => {
+    expect run_command(each("-p phrases", "-p phrases --at 2027-01-07T12:00Z"), input: day)
+      == CommandResult { exit_code: 1, stdout, stderr }
+  })
+}
+
+test "early cancellations and then those from elsewhere come last, once for each pair"
+    with scenarios {
+  day = """
+    A2 XALD {window} RWY CLSD
+    A10 xald {window} TWY CLSD
+    A3 XALD {window} crane
+    Z1 XBRK 2027-01-07T13:00Z PERM cancels A2, A10, a2; cancels A10, A9, C1, Z1; see A3
+    C1 XALD 2027-01-07T14:00Z PERM cancels Z1, A2
+
+    """
+  with_tool(() => {
+    expect run_command("-p phrases --at 2027-01-07T12:00Z", input: day).stderr.lines() == [
+      "notices: Z1 can't cancel A9, which is unknown",
+      "notices: Z1 can't cancel C1, which was issued after it",
+      "notices: Z1 can't cancel Z1, which is its own reference",
+      "notices: Z1 mentions A3, which was not cancelled",
+      "notices: Z1 cancels A10, but isn't valid until 2027-01-07T13:00Z",
+      "notices: Z1 cancels A2, but isn't valid until 2027-01-07T13:00Z",
+      "notices: C1 cancels A2, but isn't valid until 2027-01-07T14:00Z",
+      "notices: Z1 at XBRK cancels A10 at XALD",
+      "notices: Z1 at XBRK cancels A2 at XALD",
+      "notices: C1 at XALD cancels Z1 at XBRK",
+    ]
+  })
+}
+
 test "an empty day says so" with scenarios {
   with_tool(() => {
     expect classify(each("", "\n", " ", "\u{feff}"))
