@@ -443,6 +443,16 @@ fn expected_warnings(day: [Notice], said: [Said], ending: Str, at: Int?) -> Text
     }
   }
 
+  for index, notice in day {
+    for name in said[index].targets() {
+      target = day[..index].first_where(other => other.reference == name) else continue
+      if target.airfield != notice.airfield {
+        text += "notices: {notice.reference} at {notice.airfield} "
+        text += "cancels {name} at {target.airfield}\n"
+      }
+    }
+  }
+
   text
 }
 

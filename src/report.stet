@@ -406,6 +406,15 @@ pub fn warnings(day: [Entry], may_be_cut_off: Bool, at: Time?) -> List<Text> {
     briefing.is_whole_at(briefing.active(day, time), day, time)
   }
 
+  // There's never silence about a notice that's removed from another airfield.
+  claim every later in 0..day.size {
+    every earlier in 0..later {
+      if result.is_empty() and day[later].cancels.has(day[earlier].notice.reference) {
+        day[later].notice.airfield == day[earlier].notice.airfield
+      }
+    }
+  }
+
   joined_warnings(day)
     + cut_warnings(day, may_be_cut_off)
     + void_warnings(day)
