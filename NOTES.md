@@ -32,6 +32,7 @@ None.
 18. With `--at`, a notice that's valid at that minute is listed, or a cancellation that has started
     removed it, or I'm told.
 19. A file that holds a NUL is refused.
+20. When a notice cancels one at another airfield, I'm told.
 
 ## Other rules
 - Length settles only phrases that overlap. Among the rest the strongest class decides, so "RWY CLSD
@@ -44,7 +45,6 @@ None.
 - A phrase doesn't match inside a word, so "ice" isn't found in "service", nor "crane" in "cranes".
   A combining accent or vowel sign counts as a letter, there and next to a reference.
 - A notice that cancels another is itself listed, with the class that its other phrases give it.
-- A cancellation reaches a notice at any airfield.
 - The example list has "canceled" wherever it has "cancelled". The label is always `cancelled:`.
 - A cancellation counts in the middle of a sentence too, with no warning, as in "May cancel A1".
 - A list that ends at a comma is cancelled whole, whatever follows the comma.

@@ -115,11 +115,19 @@ has no effect. The others in its list still take effect.
 If a notice has a cancellation phrase that isn't overruled, and mentions an earlier notice that
 nothing in the day cancels, you're told: "A3 mentions A2, which was not cancelled". A mention is a
 whole run of letters, digits, `/` and `-` that equals the reference, regardless of case. These
-warnings come next, by order of issue and then by the mentioned reference's text.
+warnings come after those, by order of issue and then by the mentioned reference's text.
 
-A cancellation doesn't wait for its own window. So with `--at`, you're then warned of each one whose
-notice starts after that minute, if its target's window covers that minute: "A2 cancels A1, but
-isn't valid until 2027-01-07T18:00Z". A1 stays removed. No other warning depends on `--at`.
+Two more kinds of warning come last. In both, the cancellation still takes effect.
+- A cancellation doesn't wait for its own window. So with `--at`, you're warned of each one whose
+  notice starts after that minute, if its target's window covers that minute: "A2 cancels A1, but
+  isn't valid until 2027-01-07T18:00Z". No other warning depends on `--at`.
+- Then you're warned of each cancellation of a notice at another airfield, whatever the options,
+  since its reference may be mistyped: "A111 at XBRK cancels A101 at XALD". **A slip that names
+  another notice at the same airfield isn't noticed.**
+
+Each kind is by order of issue of the cancelling notice, and then by the target's reference as text.
+It's given once for each such pair, even if another notice cancels the target too, or the cancelling
+notice is itself cancelled. It's never given for a target that's unknown, later or the notice itself.
 
 ### The limits of these rules
 They go by punctuation and not by meaning, so read the warnings. With the example phrases:

@@ -145,7 +145,13 @@ test "a removed notice comes with the first that really cancelled it" with scena
         by C2, valid from 2027-01-07T20:00Z: Cancels A200, A3 and D1
 
     """
-  stderr = "notices: C1 can't cancel A200, which was issued after it\n"
+  stderr = """
+    notices: C1 can't cancel A200, which was issued after it
+    notices: C2 at XCOL cancels A200 at XALD
+    notices: C2 at XCOL cancels A3 at XALD
+    notices: C2 at XCOL cancels D1 at XDUN
+
+    """
   expect_briefing(stops, day, CommandResult { exit_code: 1, stdout, stderr })
 }
 
@@ -172,7 +178,8 @@ test "neither body of a removal can control the terminal" with scenarios {
         by B1, valid from 2027-01-07T07:00Z: cancels A1 \u{fffd}[1A
 
     """
-  expect_briefing(one_stop, day, CommandResult { stdout })
+  stderr = "notices: B1 at XBRK cancels A1 at XALD\n"
+  expect_briefing(one_stop, day, CommandResult { exit_code: 1, stdout, stderr })
 }
 
 test "a stop can't hide behind another on its line" with scenarios {

@@ -101,6 +101,7 @@ test "each reference of a list is judged alone" with scenarios {
       "notices: A3 can't cancel A3, which is its own reference",
       "notices: A3 can't cancel A4, which was issued after it",
       "notices: A3 can't cancel A9, which is unknown",
+      "notices: A3 at XALD cancels B1 at XBRK",
     ]
   })
 }
@@ -294,6 +295,18 @@ test "a cancellation at another airfield takes effect, and is reported" with sce
   with_tool(() => {
     expect run_command(each("-p phrases", "-p phrases --at 2027-01-07T12:00Z"), input: day)
       == CommandResult { exit_code: 1, stdout, stderr }
+  })
+}
+
+test "only the part of a list that's at another airfield is reported" with scenarios {
+  body = "Works complete, A1, a2 and B1 are cancelled."
+  day = after_closures([]) + "B1 XBRK {window} crane erected 300 ft\nA3 XALD {window} {body}\n"
+  with_both_kinds(() => {
+    expect classify(day) == CommandResult {
+      exit_code: 1,
+      stdout: "XALD\n  ADVISORY  A3  {shown}  {body}\n",
+      stderr: "notices: A3 at XALD cancels B1 at XBRK\n",
+    }
   })
 }
 

@@ -299,6 +299,19 @@ spec fn is_early_warning(day: [Entry], at: Time?, line: [u8]) -> Bool {
   }
 }
 
+spec fn is_elsewhere_warning(day: [Entry], line: [u8]) -> Bool {
+  any later in 0..day.size {
+    any earlier in 0..later {
+      (source, target) = (day[later].notice, day[earlier].notice)
+      cancellations.is_effective(day, later, earlier)
+        and source.airfield != target.airfield
+        and line
+          == "{source.reference} at {source.airfield} ".bytes
+            + "cancels {target.reference} at {target.airfield}".bytes
+    }
+  }
+}
+
 fn joined_warnings(day: [Entry]) -> List<Text> {
   claim every line: Text { result.has(line) == is_joined_warning(day, line.bytes) }
 
@@ -373,8 +386,23 @@ fn early_warnings(day: [Entry], at: Time?) -> List<Text> {
     })
 }
 
+fn elsewhere_warnings(day: [Entry]) -> List<Text> {
+  proved require has_distinct_references(day)
+  claim every line in result { is_elsewhere_warning(day, line.bytes) }
+  claim every line: Text {
+    if is_elsewhere_warning(day, line.bytes) { result.has(line) }
+  }
+
+  cancellations.find_effective(day)
+    .filter(pair => pair.source.airfield != pair.target.airfield)
+    .map(pair => {
+      Effective { source, target } = pair
+      "{source.reference} at {source.airfield} cancels {target.reference} at {target.airfield}"
+    })
+}
+
 // Returns a line about each sign of damage to the file, then about each cancellation that had no
-// effect, then about each doubt, and then about each cancellation that's early for `at`.
+// effect, each doubt, each cancellation that's early for `at` and each one from another airfield.
 pub fn warnings(day: [Entry], may_be_cut_off: Bool, at: Time?) -> List<Text> {
   proved require has_distinct_references(day)
   claim every line: Text {
@@ -384,7 +412,8 @@ pub fn warnings(day: [Entry], may_be_cut_off: Bool, at: Time?) -> List<Text> {
         or is_void_warning(day, line.bytes)
         or is_unnamed_warning(day, line.bytes)
         or is_doubt_warning(day, line.bytes)
-        or is_early_warning(day, at, line.bytes))
+        or is_early_warning(day, at, line.bytes)
+        or is_elsewhere_warning(day, line.bytes))
   }
 
   // There's never silence about a file that may be damaged.
@@ -421,4 +450,5 @@ pub fn warnings(day: [Entry], may_be_cut_off: Bool, at: Time?) -> List<Text> {
     + unnamed_warnings(day)
     + doubt_warnings(day)
     + early_warnings(day, at)
+    + elsewhere_warnings(day)
 }

@@ -4,14 +4,23 @@ set -eu
 
 printf 'closure: clsd\nhazard: crane\nadvisory: not clsd\ncancel: cancels\n' > phrases
 
-# 200,000 notices at 500 airfields. Of every four, the last cancels the first.
+# Runs the program on the first day below, however it's wrapped, and checks its warnings.
+run_on_many() {
+  code=0
+  "$PROGRAM" -p phrases "$@" 2> err || code=$?
+  [ "$code" = 1 ]
+  [ "$(grep -c '' err)" = 50000 ]
+  [ "$(grep -c ' at X[0-9]* cancels A[0-9]* at X' err)" = 50000 ]
+}
+
+# 200,000 notices at 500 airfields. Of every four, the last cancels the first, at another airfield.
 awk 'BEGIN {
   for (i = 0; i < 200000; i++) {
     body = i % 4 == 3 ? "cancels A" (i - 3) : i % 4 == 2 ? "crane erected" : "RWY 09/27 CLSD"
     print "A" i, "X" (i % 500), "2027-01-07T06:00Z PERM", body
   }
 }' > many
-"$PROGRAM" -p phrases many > out
+run_on_many many > out
 for class in CLOSURE HAZARD ADVISORY; do
   [ "$(grep -c "^  $class " out)" = 50000 ] || { echo "expected 50000 of $class"; exit 1; }
 done
@@ -24,7 +33,7 @@ awk 'BEGIN {
     print "F" (i % 30000), "X" (i % 500), "alternate 2027-01-07T05:00Z 2027-01-07T" end
   }
 }' > stops
-"$PROGRAM" -p phrases --flights stops many > out
+run_on_many --flights stops many > out
 [ "$(grep -c '^Flight ' out)" = 30000 ]
 [ "$(grep -c ' alternate, ' out)" = 100000 ]
 for start in CLOSURE HAZARD ADVISORY Removed '  by'; do
@@ -77,8 +86,8 @@ code=0
 
 # The first day again, with each body's later words on lines of their own.
 awk '{ print $1, $2, $3, $4, $5; for (i = 6; i <= NF; i++) print "\t" $i }' many > wrapped
-"$PROGRAM" -p phrases many > expected
-"$PROGRAM" -p phrases wrapped > out
+run_on_many many > expected
+run_on_many wrapped > out
 cmp expected out
 
 # One body of 400,001 lines, with a break inside each phrase.
