@@ -164,6 +164,17 @@ test "the day's warnings are given even with no flights" with scenarios {
   })
 }
 
+test "a briefing of an empty day is reported" with scenarios {
+  stdout = """
+    Flight XY101: no active notices
+    XALD departure, 2027-01-07T09:00Z to 2027-01-07T10:00Z
+      No notice names this airfield.
+
+    """
+  stderr = "notices: no notices were read\n"
+  expect_briefing(one_stop, "\n", CommandResult { exit_code: 1, stdout, stderr })
+}
+
 test "neither body of a removal can control the terminal" with scenarios {
   day = """
     A1 XALD 2027-01-07T06:00Z PERM up\t\u{1b}[2J

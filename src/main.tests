@@ -336,9 +336,40 @@ test "early cancellations and then those from elsewhere come last, once for each
   })
 }
 
-test "an empty day says so" with scenarios {
+test "an empty day says so, and is reported" with scenarios {
+  stderr = "notices: no notices were read\n"
   with_tool(() => {
     expect classify(each("", "\n", " ", "\u{feff}"))
+      == CommandResult { exit_code: 1, stdout: "No active notices.\n", stderr }
+  })
+}
+
+test "a phrase list with no phrase is reported" with scenarios {
+  with_tool(() => {
+    write_file("phrases", each("", "\u{feff} \r\n", "# closure: clsd\n\n"))
+    expect classify(day_of(["RWY 09 CLSD"])) == CommandResult {
+      exit_code: 1,
+      stdout: "XALD\n  ADVISORY  A1  {shown}  RWY 09 CLSD\n",
+      stderr: "notices: no phrases were read\n",
+    }
+  })
+}
+
+test "warnings of empty files come before all others" with scenarios {
+  with_tool(() => {
+    write_file("phrases", "")
+    expect classify("").stderr == "notices: no phrases were read\nnotices: no notices were read\n"
+    expect classify("A1 XALD {window} or {window}").stderr.lines() == [
+      "notices: no phrases were read",
+      "notices: A1 may have another notice inside its body",
+      "notices: A1 may be cut off, since no line break ends it",
+    ]
+  })
+}
+
+test "a day isn't empty just because nothing in it is listed" with scenarios {
+  with_tool(() => {
+    expect run_command("-p phrases --at 2027-01-07T19:00Z", input: day_of(["CLSD", "cancels A1"]))
       == CommandResult { stdout: "No active notices.\n" }
   })
 }
