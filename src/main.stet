@@ -133,6 +133,9 @@ fn main() -> u8 {
     }
   }
 
+  // Nor does an empty file pass for a quiet day.
+  claim result != 0 or every read_day(_) returned day { not day.entries.is_empty() }
+
   options = cli.read<Options>("notices", reject_repeats: true) catch e { return cli.report(e) }
 
   // The flights are read even if the day is bad, so that their bad lines are always reported.

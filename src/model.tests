@@ -393,8 +393,11 @@ fn holds_window(body: Str) -> Bool {
   starts.any(start => (starts + ["PERM"]).any(end => spaced.contains(" {start} {end} ")))
 }
 
-fn expected_warnings(day: [Notice], said: [Said], ending: Str, at: Int?) -> Text {
+fn expected_warnings(phrases: [Phrase], day: [Notice], ending: Str, at: Int?) -> Text {
+  said = day.map(notice => said_in(notice.body, phrases))
   var text = ""
+  if phrases.is_empty() { text += "notices: no phrases were read\n" }
+  if day.is_empty() { text += "notices: no notices were read\n" }
   for notice in day {
     if holds_window(notice.body) {
       text += "notices: {notice.reference} may have another notice inside its body\n"
@@ -530,7 +533,7 @@ test "the command agrees with the model" (seed: u32) with scenarios {
   said = day.map(notice => said_in(notice.body, phrases))
   arguments = if at is none { "-p list" } else { "-p list --at {hour(at)}" }
   stdout = expected_list(day, said, at)
-  stderr = expected_warnings(day, said, ending, at)
+  stderr = expected_warnings(phrases, day, ending, at)
   scenarios.run(main.main, autostart: false, files: [("list", file_of(phrases))], () => {
     expect run_command(arguments, input) == expected_outcome(input, stdout, stderr)
   })
@@ -559,7 +562,7 @@ test "a day of many cancellations agrees with the model at each hour" (seed: u32
   said = day.map(notice => said_in(notice.body, phrases))
   scenarios.run(main.main, autostart: false, files: [("list", file_of(phrases))], () => {
     for at in 0..3 {
-      stderr = expected_warnings(day, said, "\n", at)
+      stderr = expected_warnings(phrases, day, "\n", at)
       expect run_command("-p list --at {hour(at)}", input)
         == expected_outcome(input, expected_list(day, said, at), stderr)
     }
@@ -576,7 +579,7 @@ test "a briefing agrees with the model" (seed: u32) with scenarios {
 
   said = day.map(notice => said_in(notice.body, phrases))
   stdout = expected_briefing(stops, day, said)
-  stderr = expected_warnings(day, said, ending, none)
+  stderr = expected_warnings(phrases, day, ending, none)
   scenarios.run(
     main.main,
     autostart: false,
@@ -705,9 +708,26 @@ test "each phrase with a comment is refused, and no other" (seed: u32) with scen
     }
   }
 
-  (exit_code, stdout) = if stderr == "" { (0, "No active notices.\n") } else { (2, "") }
+  (exit_code, stdout) = if stderr == "" { (1, "No active notices.\n") } else { (2, "") }
+  if stderr == "" { stderr = expected_warnings(phrases, [], "", none) }
   scenarios.run(main.main, autostart: false, files: [("list", file_of(phrases))], () => {
     expect run_command("-p list", input: "") == CommandResult { exit_code, stdout, stderr }
+  })
+}
+
+test "a list is reported as empty exactly if it has only blank lines and comments" (seed: u32)
+    with scenarios {
+  var rng = random.new(seed)
+  phrases = draw_phrases(edit rng).first_items(rng.below(2)).list()
+  var file = List.filled_by(rng.below(4), _ => pick(edit rng, gaps + ["", "# closure: ice", " #"]))
+  file.insert(rng.below(file.size + 1), file_of(phrases))
+  day = [Notice { reference: "A1", airfield: "XALD", start: 0, end: none, body: "w1" }]
+  input = "A1 XALD {hour(0)} PERM w1\n"
+
+  stdout = expected_list(day, [said_in("w1", phrases)], none)
+  stderr = expected_warnings(phrases, day, "\n", none)
+  scenarios.run(main.main, autostart: false, files: [("list", file.join("\n"))], () => {
+    expect run_command("-p list", input) == expected_outcome(input, stdout, stderr)
   })
 }
 
