@@ -33,6 +33,7 @@ None.
     removed it, or I'm told.
 19. A file that holds a NUL is refused.
 20. When a notice cancels one at another airfield, I'm told.
+21. If no phrase or no notice was read, I'm told.
 
 ## Other rules
 - Length settles only phrases that overlap. Among the rest the strongest class decides, so "RWY CLSD
@@ -71,7 +72,7 @@ None.
   count, so "ferme" doesn't match "fermé".
 - If a phrase overlaps itself, the earlier match counts. A match that has lost to a longer one can't
   overrule a third.
-- A phrase may be listed twice, and then the first line counts. The list may be empty.
+- A phrase may be listed twice, and then the first line counts.
 - References and airfields are compared regardless of case, and printed in capitals.
 - The list's airfields are in alphabetical order, and notices of one class are in the order of
   issue. An airfield with no active notice is left out, and an empty list prints "No active

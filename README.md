@@ -22,7 +22,7 @@ notices that are valid at that minute.
 | Exit code | Meaning |
 |-|-|
 | 0 | The list, or the briefing in its place, was printed. |
-| 1 | The list was printed, but the notices may be damaged, or a cancellation had no effect or is in doubt. Standard error says which. |
+| 1 | The list was printed, but a file is empty or may be damaged, or a cancellation had no effect, is in doubt, hasn't started or is from another airfield. Standard error says which. |
 | 2 | An option, a file or a line was bad, and nothing was listed. Standard error says where. |
 | 3 | The list couldn't be written in full. |
 | 141 | Its reader went away, as `head` does. No warnings were printed. |
@@ -61,8 +61,8 @@ That rule goes by the form of a line's first three words, so it has two limits:
   "RWY09 CLSD 0600-1800" and "RWY09 CLSD from 2027-01-08" do continue a body.
 - It misses an indented notice whose reference, airfield, year or month is missing or has the wrong
   form, as in "B1 XBRK 27-01-07T06:00Z" or "B1 XBRK 2027/01/07T06:00Z", or whose start is on its
-  next line. That becomes part of the body above. You get the first of the warnings below if its
-  window is well formed, and **otherwise no warning**.
+  next line. That becomes part of the body above. If its window is well formed, you're told
+  "may have another notice inside its body". **Otherwise there's no warning.**
 
 Indenting means nothing in the phrases or the flights.
 
@@ -70,11 +70,14 @@ Indenting means nothing in the phrases or the flights.
 In any of the files, a line that holds a NUL is a bad line, even a continuation or a comment: "the
 line holds a NUL, so the file may be damaged". A crash can leave a block of them where lines were.
 
-Otherwise the notices are read and listed as they stand, but you're warned of damage. These warnings
-come before all others, and don't depend on `--at` or on whether the notice is cancelled.
+Otherwise the files are read and listed as they stand, but you're warned of signs of damage. These
+warnings come before all others, and don't depend on `--at` or on whether a notice is cancelled.
 
-- "A1 may have another notice inside its body", for each notice in turn whose body has a time and
-  then a time or `PERM` as two words in a row. That's what a lost line break leaves, as when `cat`
+- "no phrases were read" if there's no phrase, and then "no notices were read" if there's no notice,
+  as after a failed download. Blank lines and comments don't count. A day whose notices are all
+  cancelled or outside `--at` isn't empty, and an empty file of flights raises no warning.
+- Then "A1 may have another notice inside its body", for each notice in turn whose body has a time
+  and then a time or `PERM` as two words in a row. That's what a lost line break leaves, as when `cat`
   joins two files. To give times in a body, write "2027-01-07T09:00Z to 2027-01-07T12:00Z".
 - Then "A13 may be cut off, since no line break ends it", if the last notice's last line doesn't end
   with LF. Blank text after that LF needs no line break, and nor does an empty file or the phrase

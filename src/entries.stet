@@ -11,6 +11,9 @@ pub data Entry {
   lacks_reference_before: Bool,  // it has a `cancelled:` phrase with no reference before it
 }
 
+// The entries in the order of issue, and what else was noticed in reading their files.
+pub data Day { entries: List<Entry>, may_be_cut_off: Bool, lacks_phrases: Bool }
+
 pub spec fn has_distinct_references(entries: [Entry]) -> Bool {
   every later in 0..entries.size {
     every earlier in 0..later {

@@ -3,7 +3,7 @@ import cli
 import io
 import system
 import ./briefing
-import ./entries { Entry }
+import ./entries { Day, Entry }
 import ./flight_briefing
 import ./flights { Stop }
 import ./lines { BadLines }
@@ -49,8 +49,6 @@ fn load<T: Owned>(file: cli.File?, parse: fn([u8]) -> T fails BadLines) -> T {
   }
 }
 
-data Day { entries: List<Entry>, may_be_cut_off: Bool }
-
 fn read_day(options: Options) -> Day {
   // The day has an entry for each notice that was read, in the same order.
   claim if succeeds {
@@ -58,6 +56,7 @@ fn read_day(options: Options) -> Day {
       any notices.parse(_) returned parsed {
         result.entries == parsed.notices.map(notice => entries.interpret(notice, list))
           and result.may_be_cut_off == parsed.may_be_cut_off
+          and result.lacks_phrases == list.is_empty()
       }
     }
   }
@@ -69,6 +68,7 @@ fn read_day(options: Options) -> Day {
   Day {
     entries: file.notices.map(notice => entries.interpret(notice, phrase_list)),
     may_be_cut_off: file.may_be_cut_off,
+    lacks_phrases: phrase_list.is_empty(),
   }
 }
 
@@ -116,14 +116,11 @@ fn main() -> u8 {
   claim after read_day(options) returned day {
     result == exit_output_lost
       or read_stops failed _
-      or every warning in report.warnings(day.entries, day.may_be_cut_off, options.at) {
-        complain(warning) called
-      }
+      or every warning in report.warnings(day, options.at) { complain(warning) called }
   }
 
   claim result == exit_output_lost or read_stops failed _ or every read_day(options) returned day {
-    result
-      == if report.warnings(day.entries, day.may_be_cut_off, options.at).is_empty() { 0 } else { 1 }
+    result == if report.warnings(day, options.at).is_empty() { 0 } else { 1 }
   }
 
   // With --at, no all-clear comes early without a warning.
@@ -134,7 +131,8 @@ fn main() -> u8 {
   }
 
   // Nor does an empty file pass for a quiet day.
-  claim result != 0 or every read_day(_) returned day { not day.entries.is_empty() }
+  claim result != 0
+    or every read_day(_) returned day { not day.entries.is_empty() and not day.lacks_phrases }
 
   options = cli.read<Options>("notices", reject_repeats: true) catch e { return cli.report(e) }
 
@@ -149,7 +147,7 @@ fn main() -> u8 {
     return exit_output_lost
   }
 
-  warnings = report.warnings(day.entries, day.may_be_cut_off, options.at)
+  warnings = report.warnings(day, options.at)
   for next, warning in warnings {
     invariant every done in warnings[..next] { complain(done) called }
 

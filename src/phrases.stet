@@ -33,6 +33,8 @@ type Phrase { meaning: Meaning, length: Size }
 // The searcher's needles are the phrases' folded texts, in the same order.
 pub type PhraseList { phrases: List<Phrase>, searcher: multi_search.Searcher }
 
+pub fn PhraseList.is_empty(self) -> Bool { @phrases.is_empty() }
+
 // The text as a reader sees it: every hyphen is "-", and the likes of soft hyphens and zero-width
 // spaces aren't there.
 fn as_seen(text: Str) -> Text {
@@ -80,6 +82,12 @@ pub fn parse(file: [u8]) -> PhraseList {
   // A comment is never searched for as if it were part of a phrase.
   claim before multi_search.compile(sought, _, _) {
     every text in sought { has_hash_only_before_digits(text) }
+  }
+
+  // Only blank lines and comments give no phrase.
+  claim if succeeds {
+    result.is_empty()
+      == every lines.text_of(_) returned text { text.is_empty() or text.starts_with("#") }
   }
 
   var phrases = List<Phrase>(), needles = List<Text>(), last_line = 0

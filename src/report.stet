@@ -2,7 +2,7 @@
 import printf
 import ./briefing
 import ./cancellations { Effective, Fault }
-import ./entries { Entry, has_distinct_references }
+import ./entries { Day, Entry, has_distinct_references }
 import ./flight_briefing { FlightBriefing, Removal, StopBriefing }
 import ./notices { Time, Window }
 import ./phrases { Class }
@@ -247,6 +247,11 @@ spec fn void_warning(day: [Entry], at: Int, target: Str) -> [u8] {
   "{source} can't cancel {target}, which is unknown".bytes
 }
 
+spec fn is_empty_file_warning(day: Day, line: [u8]) -> Bool {
+  (day.lacks_phrases and line == "no phrases were read")
+    or (day.entries.is_empty() and line == "no notices were read")
+}
+
 spec fn is_joined_warning(day: [Entry], line: [u8]) -> Bool {
   any entry in day {
     notices.holds_window(entry.notice.body)
@@ -310,6 +315,15 @@ spec fn is_elsewhere_warning(day: [Entry], line: [u8]) -> Bool {
             + "cancels {target.reference} at {target.airfield}".bytes
     }
   }
+}
+
+fn empty_file_warnings(day: Day) -> List<Text> {
+  claim every line: Text { result.has(line) == is_empty_file_warning(day, line.bytes) }
+
+  var empty = List<Text>()
+  if day.lacks_phrases { empty.push("no phrases were read") }
+  if day.entries.is_empty() { empty.push("no notices were read") }
+  empty
 }
 
 fn joined_warnings(day: [Entry]) -> List<Text> {
@@ -401,54 +415,59 @@ fn elsewhere_warnings(day: [Entry]) -> List<Text> {
     })
 }
 
-// Returns a line about each sign of damage to the file, then about each cancellation that had no
-// effect, each doubt, each cancellation that's early for `at` and each one from another airfield.
-pub fn warnings(day: [Entry], may_be_cut_off: Bool, at: Time?) -> List<Text> {
-  proved require has_distinct_references(day)
+// Returns a line about each empty file and each sign of damage, then about each cancellation that
+// had no effect, each doubt, each cancellation that's early for `at` and each from another
+// airfield.
+pub fn warnings(day: Day, at: Time?) -> List<Text> {
+  spec all = day.entries
+  proved require has_distinct_references(day.entries)
   claim every line: Text {
     result.has(line)
-      == (is_joined_warning(day, line.bytes)
-        or (may_be_cut_off and is_cut_warning(day, line.bytes))
-        or is_void_warning(day, line.bytes)
-        or is_unnamed_warning(day, line.bytes)
-        or is_doubt_warning(day, line.bytes)
-        or is_early_warning(day, at, line.bytes)
-        or is_elsewhere_warning(day, line.bytes))
+      == (is_empty_file_warning(day, line.bytes)
+        or is_joined_warning(all, line.bytes)
+        or (day.may_be_cut_off and is_cut_warning(all, line.bytes))
+        or is_void_warning(all, line.bytes)
+        or is_unnamed_warning(all, line.bytes)
+        or is_doubt_warning(all, line.bytes)
+        or is_early_warning(all, at, line.bytes)
+        or is_elsewhere_warning(all, line.bytes))
   }
 
-  // There's never silence about a file that may be damaged.
+  // There's never silence about a file that's empty or may be damaged.
+  claim if result.is_empty() { not all.is_empty() and not day.lacks_phrases }
   claim if result.is_empty() {
-    not may_be_cut_off and every entry in day { not notices.holds_window(entry.notice.body) }
+    not day.may_be_cut_off and every entry in all { not notices.holds_window(entry.notice.body) }
   }
 
   // There's never silence while a notice that a cancelling one mentions stays in force.
-  claim every later in 0..day.size {
+  claim every later in 0..all.size {
     every earlier in 0..later {
-      if result.is_empty() and day[later].mentions.has(day[earlier].notice.reference) {
-        cancellations.is_cancelled(day, earlier)
+      if result.is_empty() and all[later].mentions.has(all[earlier].notice.reference) {
+        cancellations.is_cancelled(all, earlier)
       }
     }
   }
 
   // There's never silence about a valid notice that's left out before a cancellation of it starts.
   claim if result.is_empty() and at is some(time) {
-    briefing.is_whole_at(briefing.active(day, time), day, time)
+    briefing.is_whole_at(briefing.active(all, time), all, time)
   }
 
   // There's never silence about a notice that's removed from another airfield.
-  claim every later in 0..day.size {
+  claim every later in 0..all.size {
     every earlier in 0..later {
-      if result.is_empty() and day[later].cancels.has(day[earlier].notice.reference) {
-        day[later].notice.airfield == day[earlier].notice.airfield
+      if result.is_empty() and all[later].cancels.has(all[earlier].notice.reference) {
+        all[later].notice.airfield == all[earlier].notice.airfield
       }
     }
   }
 
-  joined_warnings(day)
-    + cut_warnings(day, may_be_cut_off)
-    + void_warnings(day)
-    + unnamed_warnings(day)
-    + doubt_warnings(day)
-    + early_warnings(day, at)
-    + elsewhere_warnings(day)
+  empty_file_warnings(day)
+    + joined_warnings(day.entries)
+    + cut_warnings(day.entries, day.may_be_cut_off)
+    + void_warnings(day.entries)
+    + unnamed_warnings(day.entries)
+    + doubt_warnings(day.entries)
+    + early_warnings(day.entries, at)
+    + elsewhere_warnings(day.entries)
 }
