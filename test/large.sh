@@ -68,6 +68,15 @@ list_between done, cancelled
 "$PROGRAM" -p phrases list > out
 [ "$(grep -c '^  ' out)" = 1 ]
 
+# The same list, from a notice at another airfield that starts after --at.
+sed '$s/XALD 2027-01-07T06:00Z/XBRK 2027-01-07T18:00Z/' list > early
+code=0
+"$PROGRAM" -p phrases --at 2027-01-07T12:00Z early > out 2> err || code=$?
+[ "$code" = 1 ]
+[ "$(cat out)" = 'No active notices.' ]
+[ "$(grep -c "but isn't valid until 2027-01-07T18:00Z$" err)" = 200000 ]
+[ "$(grep -c 'B1 at XBRK cancels A[0-9]* at XALD$' err)" = 200000 ]
+
 # The list isn't set off, so all but its first notice stay, and each is reported.
 list_between cancels remain
 code=0
@@ -83,6 +92,21 @@ code=0
 [ "$code" = 1 ]
 [ "$(grep -c 'may have another notice inside its body$' err)" = 100000 ]
 [ "$(sed -n 100001p err)" = 'notices: A199998 may be cut off, since no line break ends it' ]
+
+# Runs the program on a file, and checks how many of its lines are refused for a reason.
+expect_refused() {
+  code=0
+  "$PROGRAM" -p phrases "$1" > out 2> err || code=$?
+  [ "$code" = 2 ]
+  [ ! -s out ]
+  [ "$(grep -c "$3" err)" = "$2" ]
+}
+
+# The first day with all but its first notice indented, and then with its second 4,096 bytes zeroed.
+sed '2,$s/^/ /' many > indented
+expect_refused indented 199999 'an indented line looks like a new notice$'
+{ head -c 4096 many; head -c 4096 /dev/zero; tail -c +8193 many; } > zeroed
+expect_refused zeroed 1 'the line holds a NUL, so the file may be damaged$'
 
 # The first day again, with each body's later words on lines of their own.
 awk '{ print $1, $2, $3, $4, $5; for (i = 6; i <= NF; i++) print "\t" $i }' many > wrapped
