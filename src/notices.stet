@@ -166,8 +166,11 @@ fn starts_like_date(word: [u8]) -> Bool {
 
 // This looks no further than the month, so that it also knows a notice whose window is mistyped.
 fn begins_like_notice(line: Str) -> Bool {
-  [name, airfield, start, ..] = unicode.words(line) else return false
-  parse_reference(name) is not none and is_name(airfield) and starts_like_date(start.bytes)
+  var rest = line
+  if parse_reference(next_word(edit rest)) is none { return false }
+  airfield = next_word(edit rest)
+  start = next_word(edit rest)
+  is_name(airfield) and starts_like_date(start.bytes)
 }
 
 spec fn is_indented(line: [u8]) -> Bool { line.size > 0 and (line[0] == ' ' or line[0] == '\t') }
