@@ -47,11 +47,12 @@ None.
   A combining accent or vowel sign counts as a letter, there and next to a reference.
 - A notice that cancels another is itself listed, with the class that its other phrases give it.
 - The example list has "canceled" wherever it has "cancelled". The label is always `cancelled:`.
-- A cancellation counts in the middle of a sentence too, with no warning, as in "May cancel A1".
+- A cancellation counts in the middle of a sentence too, as in "May cancel A1", and that's no reason
+  for a warning.
 - A list that ends at a comma is cancelled whole, whatever follows the comma.
 - Only a notice with a cancellation phrase raises a doubt, so "see A1" and "A1 withdrawn" raise
   none. The example list leaves out "withdrawn", which is mostly said of equipment.
-- Cancelling a cancellation brings nothing back. Cancelling a notice twice isn't reported.
+- Cancelling a cancellation brings nothing back. Cancelling a notice twice isn't in itself reported.
 - Spaces, `:`, `#` and `(` may stand between a `cancel:` phrase and its first reference. That has to
   be a whole word, apart from closing punctuation, so "cancels A1's limit" leaves A1 alone. A space,
   `,`, `;` or `&` ends that word.

@@ -22,7 +22,7 @@ notices that are valid at that minute.
 | Exit code | Meaning |
 |-|-|
 | 0 | The list, or the briefing in its place, was printed. |
-| 1 | The list was printed, but a file is empty or may be damaged, or a cancellation had no effect, is in doubt, hasn't started or is from another airfield. Standard error says which. |
+| 1 | The list was printed, but no phrase or no notice was read, the notices may be damaged, or a cancellation had no effect, is in doubt, hasn't started or is from another airfield. Standard error says which. |
 | 2 | An option, a file or a line was bad, and nothing was listed. Standard error says where. |
 | 3 | The list couldn't be written in full. |
 | 141 | Its reader went away, as `head` does. No warnings were printed. |
@@ -77,8 +77,8 @@ warnings come before all others, and don't depend on `--at` or on whether a noti
   as after a failed download. Blank lines and comments don't count. A day whose notices are all
   cancelled or outside `--at` isn't empty, and an empty file of flights raises no warning.
 - Then "A1 may have another notice inside its body", for each notice in turn whose body has a time
-  and then a time or `PERM` as two words in a row. That's what a lost line break leaves, as when `cat`
-  joins two files. To give times in a body, write "2027-01-07T09:00Z to 2027-01-07T12:00Z".
+  and then a time or `PERM` as two words in a row. That's what a lost line break leaves, as when
+  `cat` joins two files. To give times in a body, write "2027-01-07T09:00Z to 2027-01-07T12:00Z".
 - Then "A13 may be cut off, since no line break ends it", if the last notice's last line doesn't end
   with LF. Blank text after that LF needs no line break, and nor does an empty file or the phrase
   list.
@@ -130,7 +130,7 @@ Two more kinds of warning come last. In both, the cancellation still takes effec
 
 Each kind is by order of issue of the cancelling notice, and then by the target's reference as text.
 It's given once for each such pair, even if another notice cancels the target too, or the cancelling
-notice is itself cancelled. It's never given for a target that's unknown, later or the notice itself.
+notice is itself cancelled. It isn't given if the target is unknown, later or the notice itself.
 
 ### The limits of these rules
 They go by punctuation and not by meaning, so read the warnings. With the example phrases:
@@ -215,6 +215,9 @@ still give a notice the wrong class, or remove the wrong one:
 - Evening out the text: its case, spacing, hyphens and invisible characters.
 - Finding the phrases in a body as whole words, and measuring them.
 
+**Reading any file**
+- A file is refused if one of its lines holds a NUL.
+
 **Reading the notices**
 - No line is passed over. Each is blank, begins one notice or continues one, or else the file is
   refused and nothing is listed. The notices are kept in the order that they're read, and no two
@@ -222,10 +225,13 @@ still give a notice the wrong class, or remove the wrong one:
 - A notice's body is the one on its first line, and then each of its continuations in turn, after
   one space. So no continuation's text is missing from the bodies that are classified.
 - A file is refused if a continuation is at its top or straight after a blank line.
+- Every indented line is checked for beginning like a notice, and the file is refused if one does.
+  Which lines the check knows is only tested.
 - Which other lines are refused, and how they're reported, are only tested. So is that a wrapped
   notice gives the same list and warnings as it would on one line.
 
 **Reading the phrases**
+- The list counts as empty exactly if each of its lines is blank or a comment.
 - No phrase that's searched for has a `#` other than straight before a digit. That such a list is
   refused, and the rest of reading it, are only tested.
 
@@ -274,6 +280,7 @@ still give a notice the wrong class, or remove the wrong one:
   character. That the times, bodies and padding are right is only tested.
 
 **The warnings**
+- There's a warning if the phrase list is empty, and one if the day has no notice.
 - There's a warning for each notice whose body has a time and then a time or `PERM` as two words in
   a row. Every valid window has that form, but a mistyped one may not. Splitting the body into words
   is only tested.
@@ -281,7 +288,12 @@ still give a notice the wrong class, or remove the wrong one:
   is blank.
 - There's a warning for each cancellation of an unknown notice, a later one or the notice itself,
   with the right reason. There's one for a phrase with no reference, and for each mention of an
-  earlier notice that nothing in the day cancels. There are no others.
+  earlier notice that nothing in the day cancels.
+- With `--at`, there's a warning for each cancellation of an earlier notice that's valid at that
+  minute, by one that starts after it. So if the exit code is 0, each notice that's valid then is
+  listed, or a cancellation that has started removed it.
+- There's a warning for each cancellation of an earlier notice at another airfield.
+- There are no other warnings, and the list and the briefing are as above whichever are given.
 - Once the list or the briefing is written, every warning is passed on to be printed. The exit code
   is then 1 if there are any, and 0 if not.
 - Their order, that none is repeated, and writing them to standard error are only tested.
@@ -290,6 +302,7 @@ The tests compare the whole command with a slow model on random days and flights
 reading of single bodies with it too. It works a character at a time, and draws odd references,
 marks, spacing and words that touch. Its only letter outside ASCII is "é". The command is given the
 bodies wrapped at random, while the model reads them on one line. Other tests try every mix of five
-good, bad, indented and blank lines, cut a file at every byte, and lose a line break between random
-notices. Scripts run the built program on 200,000 notices, on a body of 400,001 lines, on 100,000
-stops and on a full disk.
+good, bad, indented and blank lines, cut a file at every byte, zero random stretches of each file,
+indent a random notice, and lose a line break between random notices. Scripts run the built program
+on 200,000 notices, on a body of 400,001 lines, on 100,000 stops, on 400,000 warnings and on a full
+disk.
