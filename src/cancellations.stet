@@ -90,7 +90,7 @@ spec fn has_all_pairs(day: [Entry], count: Int, pairs: [Effective]) -> Bool {
   }
 }
 
-pub spec fn are_effective(pairs: [Effective], day: [Entry]) -> Bool {
+spec fn are_effective(pairs: [Effective], day: [Entry]) -> Bool {
   (every pair in pairs { is_in_day(day, pair) }) and has_all_pairs(day, day.size, pairs)
 }
 
