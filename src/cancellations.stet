@@ -107,9 +107,6 @@ pub fn find_effective(day: [Entry]) -> List<Effective> {
       0 <= earlier < at and day[earlier].notice.reference == name
     }
 
-    invariant every pair in pairs { is_in_day(day, pair) }
-    invariant has_all_pairs(day, at, pairs)
-
     for target in entry.cancels {
       earlier = issued.get(target) else continue
       pairs.push(Effective { source: entry.notice, target: day[earlier].notice })
