@@ -5,35 +5,27 @@ None.
 
 ## Rules that must always hold
 1. A notice that a later one cancels, alone or in a list, never appears as active.
-2. No other notice goes missing from the list: each is shown once, unless `--at` is outside its
-   window. One that matches no phrase is shown as an advisory, there and in a briefing.
+2. No other notice goes missing. The list shows each once, unless `--at` is outside its window. A
+   briefing shows each notice that touches a stop exactly once under it, as removed if it's
+   cancelled and as active if it isn't, and lists no other there except after "by".
 3. A cancellation that names an unknown reference, or a notice issued after it, is reported and has
    no effect.
 4. Phrases match regardless of case. Where they overlap, the longest decides, and a tie goes to the
-   one listed first.
-5. A closure is never played down because the notice also mentions something milder elsewhere.
-6. Each airfield's active notices are shown together, with the strongest class first. In a briefing,
-   so are each stop's.
-7. If a line of the input can't be read, I'm told, and never given a list that only looks complete.
-8. When a cancelling notice mentions an earlier one that stays uncancelled, I'm told.
-9. If the last notice has no line break, or a body holds what looks like another notice's window,
-   I'm told.
-10. A warning never changes the list or a briefing.
-11. A phrase list with a `#` that is neither a comment line nor before a digit is refused.
-12. In a briefing, every notice that touches a stop is shown under it exactly once, as removed if
-    it's cancelled and as active if it isn't. No other notice is listed there, except after "by".
-13. A flight's heading is never milder than one of its active notices.
-14. No stop goes missing: each is in the briefing, or I'm told that its line is bad.
-15. No word of a wrapped body is lost: all of it is classified and printed, or I'm told that a line
-    is bad.
-16. A wrapped body has the same class, and cancels the same notices, as its words on one line,
-    unless I'm told that a line is bad.
-17. An indented line that begins like a notice never becomes part of another's body.
-18. With `--at`, a notice that's valid at that minute is listed, or a cancellation that has started
-    removed it, or I'm told.
-19. A file that holds a NUL is refused.
-20. When a notice cancels one at another airfield, I'm told.
-21. If no phrase or no notice was read, I'm told.
+   one listed first. A notice that matches no phrase is shown as an advisory.
+5. Nothing is played down. A closure stays one if its notice also mentions something milder
+   elsewhere, and a flight's heading is never milder than one of its active notices.
+6. Each airfield's or stop's active notices are shown together, with the strongest class first.
+7. I'm never given a list or a briefing that only looks complete. Every stop and every word of a
+   body is used, or else I'm told that a line is bad. A line is always bad if it holds a NUL, if
+   it's indented but begins like a notice, or if it's a phrase with a `#` that isn't before a digit.
+8. A wrapped body has the same class, and cancels the same notices, as its words on one line,
+   unless I'm told that a line is bad.
+9. I'm told of each sign that a file is incomplete: no phrase or no notice was read, the last notice
+   has no line break, or a body holds what looks like another notice's window.
+10. I'm told when a cancellation may be a mistake: its notice mentions an earlier one that stays
+    uncancelled, it removes a notice at another airfield, or it hasn't started by `--at` and removes
+    a notice that's valid then.
+11. A warning never changes the list or a briefing.
 
 ## Other rules
 - Length settles only phrases that overlap. Among the rest the strongest class decides, so "RWY CLSD
