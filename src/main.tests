@@ -693,3 +693,132 @@ test "the README's limits of the cancellation rules" with scenarios {
       == "notices: A1 can't cancel {range}, which is unknown\n"
   })
 }
+
+test "length settles phrases that overlap, and the strongest of the rest decides" with scenarios {
+  list = """
+    closure: closed
+    advisory: no longer closed
+    advisory: rwy wet
+    hazard: ice rwy
+    hazard: bird activity
+
+    """
+  day = day_of([
+    "TWY B no longer closed",
+    "ice rwy wet",
+    "ice rwy 09",
+    "Closed due to bird activity",
+    "RWY no longer closed, TWY closed",
+  ])
+  stdout = """
+    XALD
+      CLOSURE   A4  {shown}  Closed due to bird activity
+      CLOSURE   A5  {shown}  RWY no longer closed, TWY closed
+      HAZARD    A3  {shown}  ice rwy 09
+      ADVISORY  A1  {shown}  TWY B no longer closed
+      ADVISORY  A2  {shown}  ice rwy wet
+
+    """
+  with_tool(() => {
+    write_file("phrases", list)
+    expect classify(day) == CommandResult { stdout }
+  })
+}
+
+test "phrases match whole words in any case, and accents count" with scenarios {
+  day = day_of([
+    "Fuel service resumed",
+    "RWY27CLSD",
+    "PISTE FERMÉE",
+    "piste fermee",
+    "snow/ICE on apron",
+  ])
+  stdout = """
+    XALD
+      CLOSURE   A2  {shown}  RWY27CLSD
+      CLOSURE   A3  {shown}  PISTE FERMÉE
+      HAZARD    A5  {shown}  snow/ICE on apron
+      ADVISORY  A1  {shown}  Fuel service resumed
+      ADVISORY  A4  {shown}  piste fermee
+
+    """
+  with_tool(() => {
+    write_file("phrases", "closure: clsd\nclosure: fermée\nhazard: ice\n")
+    expect classify(day) == CommandResult { stdout }
+  })
+}
+
+test "a file may begin with a byte order mark, and a field may be in any case" with scenarios {
+  day = """
+    \u{feff}b1 xbrk 2027-01-07T06:00Z 2027-01-07T12:00Z crane erected
+    A1 XALD 2027-01-07T12:00Z perm RWY 09 CLSD
+    C1 XCOL 2027-01-07T06:00Z PERM RWY 18 CLSD
+    C2 XCOL 2027-01-07T07:00Z 2027-01-07T08:00Z Cancels C1
+
+    """
+  stdout = """
+    XALD
+      CLOSURE   A1  2027-01-07T12:00Z to PERM               RWY 09 CLSD
+
+    XBRK
+      HAZARD    B1  2027-01-07T06:00Z to 2027-01-07T12:00Z  crane erected
+
+    """
+  with_tool(() => {
+    write_file("phrases", "\u{feff}{phrase_list}")
+    expect run_command("-p phrases --at 2027-01-07T12:00Z", input: day) == CommandResult { stdout }
+  })
+}
+
+test "a notice that cancels itself stays, and one that was cancelled stays removed" with scenarios {
+  day = day_of(["RWY 09 CLSD", "Cancels A1", "Cancels A2", "TWY B closed, cancels A4"])
+  stdout = """
+    XALD
+      CLOSURE   A4  {shown}  TWY B closed, cancels A4
+      ADVISORY  A3  {shown}  Cancels A2
+
+    """
+  stderr = "notices: A4 can't cancel A4, which is its own reference\n"
+  with_tool(() => {
+    expect classify(day) == CommandResult { exit_code: 1, stdout, stderr }
+  })
+}
+
+test "a body is printed as it was written, apart from its control characters" with scenarios {
+  day = """
+    A1 XALD {window} RWY clo\u{ad}sed
+    NW-A1 XALD {window} TWY B CLSD
+    A2 XALD {window} NW\u{2011}A1 cancelled
+    A3 XALD {window} crane\tup\u{1b}[2J
+
+    """
+  stdout = """
+    XALD
+      CLOSURE   A1  {shown}  RWY clo\u{ad}sed
+      HAZARD    A3  {shown}  crane up\u{fffd}[2J
+      ADVISORY  A2  {shown}  NW\u{2011}A1 cancelled
+
+    """
+  with_both_kinds(() => { expect classify(day) == CommandResult { stdout } })
+}
+
+test "a reference that's used twice is refused, by the file's own line numbers" with scenarios {
+  stderr = "notices: day, line 4: A1 is already used on line 1\n"
+  with_tool(() => {
+    write_file("day", "A1 XALD {window} RWY 09\n  CLSD\n\na1 XBRK {window} crane erected\n")
+    expect run_command("-p phrases day") == CommandResult { exit_code: 2, stderr }
+  })
+}
+
+test "a NUL among the flights is reported after a bad notice" with scenarios {
+  stderr = """
+    notices: standard input, line 1: expected a reference, an airfield, a start, an end and a body
+    notices: flights, line 2: {holds_nul}
+
+    """
+  with_tool(() => {
+    write_file("flights", "XY101 XALD departure 2027-01-07T09:00Z 2027-01-07T10:00Z\n\u{0}\u{0}\n")
+    expect run_command("-p phrases --flights flights", input: "RWY 09 CLSD\n")
+      == CommandResult { exit_code: 2, stderr }
+  })
+}
