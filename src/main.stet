@@ -3,13 +3,15 @@ import cli
 import io
 import system
 import ./briefing
+import ./briefing_layout
 import ./entries { Day, Entry }
 import ./flight_briefing
 import ./flights { Stop }
 import ./lines { BadLines }
+import ./list_layout
 import ./notices
 import ./phrases
-import ./report
+import ./warnings
 
 // Classifies a day's notices, and prints the active ones for each airfield, strongest first.
 data Options {
@@ -83,14 +85,14 @@ fn read_stops(options: Options) -> List<Stop>? {
 }
 
 fn output_for(day: [Entry], stops: List<Stop>?, at: notices.Time?) -> Text {
-  claim if stops is none { result == report.render(briefing.active(day, at)) }
+  claim if stops is none { result == list_layout.render(briefing.active(day, at)) }
   claim if stops is some(all) {
-    result == report.render_flights(flight_briefing.brief(day, all))
+    result == briefing_layout.render(flight_briefing.brief(day, all))
   }
 
   match stops {
-    none => report.render(briefing.active(day, at))
-    some(all) => report.render_flights(flight_briefing.brief(day, all))
+    none => list_layout.render(briefing.active(day, at))
+    some(all) => briefing_layout.render(flight_briefing.brief(day, all))
   }
 }
 
@@ -116,11 +118,11 @@ fn main() -> u8 {
   claim after read_day(options) returned day {
     result == exit_output_lost
       or read_stops failed _
-      or every warning in report.warnings(day, options.at) { complain(warning) called }
+      or every warning in warnings.for_day(day, options.at) { complain(warning) called }
   }
 
   claim result == exit_output_lost or read_stops failed _ or every read_day(options) returned day {
-    result == if report.warnings(day, options.at).is_empty() { 0 } else { 1 }
+    result == if warnings.for_day(day, options.at).is_empty() { 0 } else { 1 }
   }
 
   // With --at, no all-clear comes early without a warning.
@@ -147,12 +149,12 @@ fn main() -> u8 {
     return exit_output_lost
   }
 
-  warnings = report.warnings(day, options.at)
-  for next, warning in warnings {
-    invariant every done in warnings[..next] { complain(done) called }
+  messages = warnings.for_day(day, options.at)
+  for next, warning in messages {
+    invariant every done in messages[..next] { complain(done) called }
 
     complain(warning)
   }
 
-  if warnings.is_empty() { 0 } else { exit_warnings }
+  if messages.is_empty() { 0 } else { exit_warnings }
 }

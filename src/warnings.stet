@@ -1,227 +1,8 @@
-// The list, the flights' briefing and the warnings that the dispatcher reads.
-import printf
+// Words the warnings, and puts them in order.
 import ./briefing
 import ./cancellations { Effective, Fault }
 import ./entries { Day, Entry, has_distinct_references }
-import ./flight_briefing { FlightBriefing, Removal, StopBriefing }
-import ./notices { Time, Window }
-import ./phrases { Class }
-
-const class_width = "ADVISORY".size
-const window_width = "2027-01-07T06:00Z to 2027-01-07T18:00Z".size
-
-spec fn is_printable(text: [u8]) -> Bool {
-  every byte in text { byte >= ' ' and byte != 127 }
-}
-
-fn window_text(window: Window) -> Text {
-  claim is_printable(result.bytes)
-
-  if window.end is some(end) { "{window.start} to {end}" } else { "{window.start} to PERM" }
-}
-
-// A body mustn't be able to move the cursor and hide another notice.
-fn body_text(body: Str) -> Text {
-  claim is_printable(result.bytes)
-
-  printf.replace_control_chars(body.replace("\t", " "))
-}
-
-spec fn label_of(class: Class) -> [u8] {
-  match class {
-    :closure => "CLOSURE "
-    :hazard => "HAZARD  "
-    :advisory => "ADVISORY"
-  }
-}
-
-// Whether the text begins with the entry's class and its whole reference, and is one line
-// with no control bytes after those.
-spec fn is_row(text: [u8], entry: Entry) -> Bool {
-  start = "  ".bytes + label_of(entry.class) + "  " + entry.notice.reference.bytes + " "
-  start.is_prefix_of(text)
-    and start.size < text.size
-    and is_printable(text[start.size..text.size - 1])
-    and text.last() == '\n'
-}
-
-// Whether the text is the heading of the entries' one airfield, and then a row for each in turn.
-spec fn is_section(text: [u8], entries: [Entry]) -> Bool {
-  any rows: List<Text> {
-    rows.size == entries.size and every at in 0..entries.size {
-      is_row(rows[at].bytes, entries[at])
-        and text == entries[at].notice.airfield.bytes + "\n" + rows.join("")
-    }
-  }
-}
-
-// Whether the text is a section for each run of entries at one airfield, with a blank line between.
-pub spec fn is_listing(text: [u8], entries: [Entry]) -> Bool {
-  if entries.is_empty() { return text == "No active notices.\n" }
-  runs = entries.chunks_by(entry => entry.notice.airfield)
-  any sections: List<Text> {
-    sections.size == runs.size
-      and text == sections.join("\n")
-      and every at in 0..runs.size { is_section(sections[at].bytes, runs[at]) }
-  }
-}
-
-fn class_text(class: Class) -> Text {
-  claim result.bytes == label_of(class)
-
-  name = class.name.upper_ascii()
-  prove name == match class {
-    :closure => "CLOSURE"
-    :hazard => "HAZARD"
-    :advisory => "ADVISORY"
-  }
-
-  name.pad_end(class_width)
-}
-
-fn row(entry: Entry, reference_width: Int) -> Text {
-  claim is_row(result.bytes, entry)
-
-  class = class_text(entry.class)
-  reference = entry.notice.reference.pad_end(reference_width)
-  window = window_text(entry.notice.window).pad_end(window_width)
-  "  {class}  {reference}  {window}  {body_text(entry.notice.body)}\n"
-}
-
-fn airfield_section(entries: [Entry]) -> Text {
-  claim if every entry in entries { entry.notice.airfield == entries[0].notice.airfield } {
-    is_section(result.bytes, entries)
-  }
-
-  reference_width =
-    entries.map(entry => entry.notice.reference.size).max() else panic("a section has a notice")
-  rows = entries.map(entry => row(entry, reference_width))
-  "{entries[0].notice.airfield}\n{rows.join("")}"
-}
-
-// Lists the entries in the order given, with a heading wherever the airfield changes.
-pub fn render(entries: [Entry]) -> Text {
-  claim is_listing(result.bytes, entries)
-
-  if entries.is_empty() { return "No active notices.\n" }
-  entries.chunks_by(entry => entry.notice.airfield).map(airfield_section).join("\n")
-}
-
-// Whether the text is a row for each of the stop's active notices in turn, or says why it has none.
-spec fn is_stop_rows(text: [u8], briefed: StopBriefing) -> Bool {
-  if briefed.active.is_empty() {
-    if briefed.is_airfield_named { return text == "  No active notices.\n" }
-    return text == "  No notice names this airfield.\n"
-  }
-
-  any rows: List<Text> {
-    rows.size == briefed.active.size
-      and text == rows.join("")
-      and every at in 0..rows.size { is_row(rows[at].bytes, briefed.active[at]) }
-  }
-}
-
-// Whether the text is two lines, which name the removed notice and its canceller, and have no
-// control bytes after those.
-spec fn is_removal_lines(text: [u8], removal: Removal) -> Bool {
-  any first: Text {
-    any second: Text {
-      is_printable(first.bytes)
-        and is_printable(second.bytes)
-        and text
-          == "  Removed {removal.notice.reference}: {first}\n".bytes
-            + "    by {removal.canceller.reference}, valid from {second}\n".bytes
-    }
-  }
-}
-
-// Whether the text is the stop's heading, its rows, and the lines for each removed notice in turn.
-spec fn is_stop_section(text: [u8], briefed: StopBriefing) -> Bool {
-  stop = briefed.stop
-  heading = "{stop.airfield} {stop.role.name}, {stop.start} to {stop.end}\n".bytes
-  any rows: Text {
-    any removals: List<Text> {
-      is_stop_rows(rows.bytes, briefed)
-        and removals.size == briefed.removed.size
-        and text == heading + rows.bytes + removals.join("")
-        and every at in 0..removals.size {
-          is_removal_lines(removals[at].bytes, briefed.removed[at])
-        }
-    }
-  }
-}
-
-spec fn summary_of(strongest: Class?) -> [u8] {
-  match strongest {
-    some(:closure) => "CLOSURE"
-    some(:hazard) => "HAZARD"
-    some(:advisory) => "ADVISORY"
-    none => "no active notices"
-  }
-}
-
-// Whether the text is the flight's heading, and then a section for each of its stops in turn.
-spec fn is_flight_section(text: [u8], briefed: FlightBriefing) -> Bool {
-  heading = "Flight {briefed.flight}: ".bytes + summary_of(briefed.strongest) + "\n"
-  any sections: List<Text> {
-    sections.size == briefed.stops.size
-      and text == heading + sections.join("")
-      and every at in 0..sections.size { is_stop_section(sections[at].bytes, briefed.stops[at]) }
-  }
-}
-
-// Whether the text is a section for each flight in turn, with a blank line between.
-spec fn is_briefing(text: [u8], flights: [FlightBriefing]) -> Bool {
-  if flights.is_empty() { return text == "No flights.\n" }
-  any sections: List<Text> {
-    sections.size == flights.size
-      and text == sections.join("\n")
-      and every at in 0..flights.size { is_flight_section(sections[at].bytes, flights[at]) }
-  }
-}
-
-fn stop_rows(briefed: StopBriefing) -> Text {
-  claim is_stop_rows(result.bytes, briefed)
-
-  reference_width = briefed.active.map(entry => entry.notice.reference.size).max() else {
-    if briefed.is_airfield_named { return "  No active notices.\n" }
-    return "  No notice names this airfield.\n"
-  }
-
-  briefed.active.map(entry => row(entry, reference_width)).join("")
-}
-
-fn removal_lines(removal: Removal) -> Text {
-  claim is_removal_lines(result.bytes, removal)
-
-  Removal { notice, canceller } = removal
-  body = body_text(notice.body)
-  cause = "{canceller.window.start}: {body_text(canceller.body)}"
-  prove is_printable(cause.bytes)
-  "  Removed {notice.reference}: {body}\n    by {canceller.reference}, valid from {cause}\n"
-}
-
-fn stop_section(briefed: StopBriefing) -> Text {
-  claim is_stop_section(result.bytes, briefed)
-
-  stop = briefed.stop
-  heading = "{stop.airfield} {stop.role.name}, {stop.start} to {stop.end}"
-  "{heading}\n{stop_rows(briefed)}{briefed.removed.map(removal_lines).join("")}"
-}
-
-fn flight_section(briefed: FlightBriefing) -> Text {
-  claim is_flight_section(result.bytes, briefed)
-
-  summary = briefed.strongest.map(class => class.name.upper_ascii()) else "no active notices"
-  "Flight {briefed.flight}: {summary}\n{briefed.stops.map(stop_section).join("")}"
-}
-
-pub fn render_flights(flights: [FlightBriefing]) -> Text {
-  claim is_briefing(result.bytes, flights)
-
-  if flights.is_empty() { return "No flights.\n" }
-  flights.map(flight_section).join("\n")
-}
+import ./notices { Time }
 
 table explanation(fault: Fault) -> Str {
   :unknown      => "is unknown"
@@ -418,7 +199,7 @@ fn elsewhere_warnings(day: [Entry]) -> List<Text> {
 // Returns a line about each empty file and each sign of damage, then about each cancellation that
 // had no effect, each doubt, each cancellation that's early for `at` and each from another
 // airfield.
-pub fn warnings(day: Day, at: Time?) -> List<Text> {
+pub fn for_day(day: Day, at: Time?) -> List<Text> {
   spec all = day.entries
   proved require has_distinct_references(day.entries)
   claim every line: Text {
