@@ -214,12 +214,6 @@ pub fn for_day(day: Day, at: Time?) -> List<Text> {
         or is_elsewhere_warning(all, line.bytes))
   }
 
-  // There's never silence about a file that's empty or may be damaged.
-  claim if result.is_empty() { not all.is_empty() and not day.lacks_phrases }
-  claim if result.is_empty() {
-    not day.may_be_cut_off and every entry in all { not notices.holds_window(entry.notice.body) }
-  }
-
   // There's never silence while a notice that a cancelling one mentions stays in force.
   claim every later in 0..all.size {
     every earlier in 0..later {
