@@ -136,7 +136,7 @@ spec fn reports(ignored: [Ignored], source: Str, target: Str) -> Bool {
 }
 
 // Whether the attempt is one of the day's, and names no earlier notice.
-spec fn is_void(day: [Entry], attempt: Ignored) -> Bool {
+spec fn is_ignored(day: [Entry], attempt: Ignored) -> Bool {
   any at in 0..day.size {
     day[at].notice.reference == attempt.source
       and day[at].cancels.has(attempt.target)
@@ -165,7 +165,7 @@ spec fn has_right_fault(day: [Entry], attempt: Ignored) -> Bool {
 
 // Returns the cancellations that name no earlier notice.
 pub fn find_ignored(day: [Entry]) -> List<Ignored> {
-  claim every attempt in result { is_void(day, attempt) and has_right_fault(day, attempt) }
+  claim every attempt in result { is_ignored(day, attempt) and has_right_fault(day, attempt) }
   claim is_accounted_for(day, day.size, result)
 
   known = Set.of(day.map(entry => entry.notice.reference))

@@ -10,12 +10,12 @@ table explanation(fault: Fault) -> Str {
   :itself       => "is its own reference"
 }
 
-fn no_reference(entry: Entry, side: Str) -> Text {
+fn lacks_reference_warning(entry: Entry, side: Str) -> Text {
   "{entry.notice.reference} has a cancellation phrase with no reference {side} it"
 }
 
 // What has to be said if `day[at]` names the target, and no earlier notice has that reference.
-spec fn void_warning(day: [Entry], at: Int, target: Str) -> [u8] {
+spec fn ignored_warning(day: [Entry], at: Int, target: Str) -> [u8] {
   source = day[at].notice.reference
   if target == source {
     return "{source} can't cancel {target}, which is its own reference".bytes
@@ -33,27 +33,28 @@ spec fn is_empty_file_warning(day: Day, line: [u8]) -> Bool {
     or (day.entries.is_empty() and line == "no notices were read")
 }
 
-spec fn is_joined_warning(day: [Entry], line: [u8]) -> Bool {
+spec fn is_swallowed_notice_warning(day: [Entry], line: [u8]) -> Bool {
   any entry in day {
     notices.holds_window(entry.notice.body)
       and line == "{entry.notice.reference} may have another notice inside its body".bytes
   }
 }
 
-spec fn is_cut_warning(day: [Entry], line: [u8]) -> Bool {
+spec fn is_cut_off_warning(day: [Entry], line: [u8]) -> Bool {
   day.last() is some(entry)
     and line == "{entry.notice.reference} may be cut off, since no line break ends it".bytes
 }
 
-spec fn is_void_warning(day: [Entry], line: [u8]) -> Bool {
+spec fn is_ignored_warning(day: [Entry], line: [u8]) -> Bool {
   any at in 0..day.size {
     any target in day[at].cancels {
-      not cancellations.is_issued_before(day, at, target) and line == void_warning(day, at, target)
+      not cancellations.is_issued_before(day, at, target)
+        and line == ignored_warning(day, at, target)
     }
   }
 }
 
-spec fn is_unnamed_warning(day: [Entry], line: [u8]) -> Bool {
+spec fn is_lacks_reference_warning(day: [Entry], line: [u8]) -> Bool {
   any entry in day {
     start = "{entry.notice.reference} has a cancellation phrase with no reference".bytes
     (entry.lacks_reference_after and line == start + " after it")
@@ -101,23 +102,25 @@ spec fn is_elsewhere_warning(day: [Entry], line: [u8]) -> Bool {
 fn empty_file_warnings(day: Day) -> List<Text> {
   claim every line: Text { result.has(line) == is_empty_file_warning(day, line.bytes) }
 
-  var empty = List<Text>()
-  if day.lacks_phrases { empty.push("no phrases were read") }
-  if day.entries.is_empty() { empty.push("no notices were read") }
-  empty
+  var messages = List<Text>()
+  if day.lacks_phrases { messages.push("no phrases were read") }
+  if day.entries.is_empty() { messages.push("no notices were read") }
+  messages
 }
 
-fn joined_warnings(day: [Entry]) -> List<Text> {
-  claim every line: Text { result.has(line) == is_joined_warning(day, line.bytes) }
+fn swallowed_notice_warnings(day: [Entry]) -> List<Text> {
+  claim every line: Text {
+    result.has(line) == is_swallowed_notice_warning(day, line.bytes)
+  }
 
   day
     .filter(entry => notices.holds_window(entry.notice.body))
     .map(entry => "{entry.notice.reference} may have another notice inside its body")
 }
 
-fn cut_warnings(day: [Entry], may_be_cut_off: Bool) -> List<Text> {
+fn cut_off_warnings(day: [Entry], may_be_cut_off: Bool) -> List<Text> {
   claim every line: Text {
-    result.has(line) == (may_be_cut_off and is_cut_warning(day, line.bytes))
+    result.has(line) == (may_be_cut_off and is_cut_off_warning(day, line.bytes))
   }
 
   if not may_be_cut_off { return [] }
@@ -125,10 +128,10 @@ fn cut_warnings(day: [Entry], may_be_cut_off: Bool) -> List<Text> {
   ["{entry.notice.reference} may be cut off, since no line break ends it"]
 }
 
-fn void_warnings(day: [Entry]) -> List<Text> {
-  claim every line in result { is_void_warning(day, line.bytes) }
+fn ignored_warnings(day: [Entry]) -> List<Text> {
+  claim every line in result { is_ignored_warning(day, line.bytes) }
   claim every line: Text {
-    if is_void_warning(day, line.bytes) { result.has(line) }
+    if is_ignored_warning(day, line.bytes) { result.has(line) }
   }
 
   cancellations.find_ignored(day).map(attempt => {
@@ -136,20 +139,22 @@ fn void_warnings(day: [Entry]) -> List<Text> {
   })
 }
 
-fn unnamed_warnings(day: [Entry]) -> List<Text> {
-  claim every line: Text { result.has(line) == is_unnamed_warning(day, line.bytes) }
-
-  var unnamed = List<Text>()
-  for at, entry in day {
-    invariant every line: Text {
-      unnamed.has(line) == is_unnamed_warning(day[..at], line.bytes)
-    }
-
-    if entry.lacks_reference_after { unnamed.push(no_reference(entry, "after")) }
-    if entry.lacks_reference_before { unnamed.push(no_reference(entry, "before")) }
+fn lacks_reference_warnings(day: [Entry]) -> List<Text> {
+  claim every line: Text {
+    result.has(line) == is_lacks_reference_warning(day, line.bytes)
   }
 
-  unnamed
+  var messages = List<Text>()
+  for at, entry in day {
+    invariant every line: Text {
+      messages.has(line) == is_lacks_reference_warning(day[..at], line.bytes)
+    }
+
+    if entry.lacks_reference_after { messages.push(lacks_reference_warning(entry, "after")) }
+    if entry.lacks_reference_before { messages.push(lacks_reference_warning(entry, "before")) }
+  }
+
+  messages
 }
 
 fn doubt_warnings(day: [Entry]) -> List<Text> {
@@ -205,10 +210,10 @@ pub fn for_day(day: Day, at: Time?) -> List<Text> {
   claim every line: Text {
     result.has(line)
       == (is_empty_file_warning(day, line.bytes)
-        or is_joined_warning(all, line.bytes)
-        or (day.may_be_cut_off and is_cut_warning(all, line.bytes))
-        or is_void_warning(all, line.bytes)
-        or is_unnamed_warning(all, line.bytes)
+        or is_swallowed_notice_warning(all, line.bytes)
+        or (day.may_be_cut_off and is_cut_off_warning(all, line.bytes))
+        or is_ignored_warning(all, line.bytes)
+        or is_lacks_reference_warning(all, line.bytes)
         or is_doubt_warning(all, line.bytes)
         or is_early_warning(all, at, line.bytes)
         or is_elsewhere_warning(all, line.bytes))
@@ -238,10 +243,10 @@ pub fn for_day(day: Day, at: Time?) -> List<Text> {
   }
 
   empty_file_warnings(day)
-    + joined_warnings(day.entries)
-    + cut_warnings(day.entries, day.may_be_cut_off)
-    + void_warnings(day.entries)
-    + unnamed_warnings(day.entries)
+    + swallowed_notice_warnings(day.entries)
+    + cut_off_warnings(day.entries, day.may_be_cut_off)
+    + ignored_warnings(day.entries)
+    + lacks_reference_warnings(day.entries)
     + doubt_warnings(day.entries)
     + early_warnings(day.entries, at)
     + elsewhere_warnings(day.entries)
