@@ -1,6 +1,6 @@
 // Lays out the flights' briefing.
 import ./flight_briefing { FlightBriefing, Removal, StopBriefing }
-import ./list_layout { body_text, is_printable, is_row, row }
+import ./listing_layout { body_text, is_printable, is_row, row }
 import ./phrases { Class }
 
 // Whether the text is a row for each of the stop's active notices in turn, or says why it has none.

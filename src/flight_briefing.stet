@@ -1,5 +1,5 @@
 // Works out which notices the dispatcher sees at each stop of each flight.
-import ./briefing
+import ./listing
 import ./cancellations
 import ./entries { Entry }
 import ./flights { Stop }
@@ -20,8 +20,7 @@ pub data FlightBriefing { flight: Text, strongest: Class?, stops: List<StopBrief
 
 spec fn touches(notice: Notice, stop: Stop) -> Bool {
   notice.airfield == stop.airfield and any time: Time {
-    stop.start.moment <= time.moment <= stop.end.moment
-      and briefing.is_valid_at(notice.window, time)
+    stop.start.moment <= time.moment <= stop.end.moment and listing.is_valid_at(notice.window, time)
   }
 }
 

@@ -2,13 +2,13 @@
 import cli
 import io
 import system
-import ./briefing
+import ./listing
 import ./briefing_layout
 import ./entries { Day, Entry }
 import ./flight_briefing
 import ./flights { Stop }
 import ./lines { BadLines }
-import ./list_layout
+import ./listing_layout
 import ./notices
 import ./phrases
 import ./warnings
@@ -85,13 +85,13 @@ fn read_stops(options: Options) -> List<Stop>? {
 }
 
 fn output_for(day: [Entry], stops: List<Stop>?, at: notices.Time?) -> Text {
-  claim if stops is none { result == list_layout.render(briefing.active(day, at)) }
+  claim if stops is none { result == listing_layout.render(listing.active(day, at)) }
   claim if stops is some(all) {
     result == briefing_layout.render(flight_briefing.brief(day, all))
   }
 
   match stops {
-    none => list_layout.render(briefing.active(day, at))
+    none => listing_layout.render(listing.active(day, at))
     some(all) => briefing_layout.render(flight_briefing.brief(day, all))
   }
 }
@@ -128,7 +128,7 @@ fn main() -> u8 {
   // With --at, no all-clear comes early without a warning.
   claim result != 0 or every read_day(options) returned day {
     if options.at is some(time) {
-      briefing.is_whole_at(briefing.active(day.entries, time), day.entries, time)
+      listing.is_whole_at(listing.active(day.entries, time), day.entries, time)
     }
   }
 

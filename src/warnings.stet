@@ -1,5 +1,5 @@
 // Words the warnings, and puts them in order.
-import ./briefing
+import ./listing
 import ./cancellations { Effective, Fault }
 import ./entries { Day, Entry, has_distinct_references }
 import ./notices { Time }
@@ -78,7 +78,7 @@ spec fn is_early_warning(day: [Entry], at: Time?, line: [u8]) -> Bool {
       (source, target) = (day[later].notice, day[earlier].notice)
       cancellations.is_effective(day, later, earlier)
         and time.moment < source.window.start.moment
-        and briefing.is_valid_at(target.window, time)
+        and listing.is_valid_at(target.window, time)
         and line
           == "{source.reference} cancels {target.reference}, ".bytes
             + "but isn't valid until {source.window.start}".bytes
@@ -230,7 +230,7 @@ pub fn for_day(day: Day, at: Time?) -> List<Text> {
 
   // There's never silence about a valid notice that's left out before a cancellation of it starts.
   claim if result.is_empty() and at is some(time) {
-    briefing.is_whole_at(briefing.active(all, time), all, time)
+    listing.is_whole_at(listing.active(all, time), all, time)
   }
 
   // There's never silence about a notice that's removed from another airfield.

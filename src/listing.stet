@@ -1,4 +1,4 @@
-// Works out which notices the dispatcher sees, and in what order.
+// Works out which notices are in the list, and in what order.
 import ./cancellations
 import ./entries { Entry, has_distinct_references }
 import ./notices { Time, Window }
