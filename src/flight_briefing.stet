@@ -25,76 +25,84 @@ spec fn touches(notice: Notice, stop: Stop) -> Bool {
 }
 
 // The positions of the day's notices at the airfield, among the first `count`.
-spec fn positions_at(day: [Entry], count: Int, airfield: Str) -> List<Int> {
-  range_list(0, min(count, day.size)).filter(at => day[at].notice.airfield == airfield)
+spec fn positions_at(entries: [Entry], count: Int, airfield: Str) -> List<Int> {
+  range_list(0, min(count, entries.size)).filter(at => entries[at].notice.airfield == airfield)
 }
 
-// Whether `day[at]` touches the stop, and either is or isn't cancelled.
-spec fn is_picked(day: [Entry], at: Int, stop: Stop, is_cancelled: Bool) -> Bool {
-  0 <= at < day.size
-    and touches(day[at].notice, stop)
-    and cancellations.is_cancelled(day, at) == is_cancelled
+// Whether `entries[at]` touches the stop, and either is or isn't cancelled.
+spec fn is_picked(entries: [Entry], at: Int, stop: Stop, is_cancelled: Bool) -> Bool {
+  0 <= at < entries.size
+    and touches(entries[at].notice, stop)
+    and cancellations.is_cancelled(entries, at) == is_cancelled
 }
 
 // The positions of such notices, among the first `count`.
-spec fn touching(day: [Entry], count: Int, stop: Stop, is_cancelled: Bool) -> List<Int> {
-  range_list(0, min(count, day.size)).filter(at => is_picked(day, at, stop, is_cancelled))
+spec fn touching(entries: [Entry], count: Int, stop: Stop, is_cancelled: Bool) -> List<Int> {
+  range_list(0, min(count, entries.size)).filter(at => is_picked(entries, at, stop, is_cancelled))
 }
 
 // Searching only the stop's airfield misses nothing.
-proof fn airfield_is_enough(day: [Entry], count: Int, stop: Stop, is_cancelled: Bool) {
-  require count <= day.size
-  claim touching(day, count, stop, is_cancelled)
-    == positions_at(day, count, stop.airfield).filter(at => is_picked(day, at, stop, is_cancelled))
+proof fn airfield_is_enough(entries: [Entry], count: Int, stop: Stop, is_cancelled: Bool) {
+  require count <= entries.size
+  claim touching(entries, count, stop, is_cancelled)
+    == positions_at(entries, count, stop.airfield)
+      .filter(at => is_picked(entries, at, stop, is_cancelled))
 
-  if count > 0 { airfield_is_enough(day, count - 1, stop, is_cancelled) }
+  if count > 0 { airfield_is_enough(entries, count - 1, stop, is_cancelled) }
 }
 
-spec fn is_removal_of(removal: Removal, day: [Entry], at: Int) -> Bool {
-  0 <= at < day.size and removal.notice == day[at].notice and any first in 0..day.size {
-    cancellations.is_first_to_cancel(day, at + 1, removal.notice.reference, first)
-      and removal.canceller == day[first].notice
+spec fn is_removal_of(removal: Removal, entries: [Entry], at: Int) -> Bool {
+  0 <= at < entries.size and removal.notice == entries[at].notice and any first in 0..entries.size {
+    cancellations.is_first_to_cancel(entries, at + 1, removal.notice.reference, first)
+      and removal.canceller == entries[first].notice
   }
 }
 
-spec fn has_each_active(briefed: StopBriefing, day: [Entry]) -> Bool {
-  is_permutation(briefed.active, touching(day, day.size, briefed.stop, false).map(at => day[at]))
+spec fn has_each_active(briefed: StopBriefing, entries: [Entry]) -> Bool {
+  is_permutation(
+    briefed.active,
+    touching(entries, entries.size, briefed.stop, false).map(at => entries[at]),
+  )
 }
 
-spec fn are_removals_of(removed: [Removal], day: [Entry], positions: [Int]) -> Bool {
+spec fn are_removals_of(removed: [Removal], entries: [Entry], positions: [Int]) -> Bool {
   removed.size == positions.size
-    and every at in 0..positions.size { is_removal_of(removed[at], day, positions[at]) }
+    and every at in 0..positions.size { is_removal_of(removed[at], entries, positions[at]) }
 }
 
 spec fn is_as_strong(class: Class, other: Class) -> Bool {
   class is :closure or other is :advisory or class == other
 }
 
-spec fn is_in_order(briefed: StopBriefing, day: [Entry]) -> Bool {
+spec fn is_in_order(briefed: StopBriefing, entries: [Entry]) -> Bool {
   rows = briefed.active
   every below in 0..rows.size {
     every above in 0..below {
       is_as_strong(rows[above].class, rows[below].class)
         and (rows[above].class != rows[below].class
-          or appears_before(day, rows[above], rows[below]))
+          or appears_before(entries, rows[above], rows[below]))
     }
   }
 }
 
-spec fn is_complete(briefed: StopBriefing, day: [Entry]) -> Bool {
-  has_each_active(briefed, day)
-    and is_in_order(briefed, day)
-    and are_removals_of(briefed.removed, day, touching(day, day.size, briefed.stop, true))
+spec fn is_complete(briefed: StopBriefing, entries: [Entry]) -> Bool {
+  has_each_active(briefed, entries)
+    and is_in_order(briefed, entries)
+    and are_removals_of(
+      briefed.removed,
+      entries,
+      touching(entries, entries.size, briefed.stop, true),
+    )
     and briefed.is_airfield_named
-      == any entry in day { entry.notice.airfield == briefed.stop.airfield }
+      == any entry in entries { entry.notice.airfield == briefed.stop.airfield }
 }
 
 // Whether each notice that touches the stop is active there, unless some notice names it as
 // cancelled.
-spec fn loses_none(briefed: StopBriefing, day: [Entry]) -> Bool {
-  every entry in day {
+spec fn loses_none(briefed: StopBriefing, entries: [Entry]) -> Bool {
+  every entry in entries {
     if touches(entry.notice, briefed.stop) and not briefed.active.has(entry) {
-      any other in day { other.cancels.has(entry.notice.reference) }
+      any other in entries { other.cancels.has(entry.notice.reference) }
     }
   }
 }
@@ -111,15 +119,15 @@ spec fn is_strongest(strongest: Class?, stops: [StopBriefing]) -> Bool {
 }
 
 // Returns the positions of each airfield's notices, so that a stop needn't search the whole day.
-fn index_airfields(day: [Entry]) -> Map<Text, List<Int>> {
+fn index_airfields(entries: [Entry]) -> Map<Text, List<Int>> {
   claim every airfield: Text {
-    (result.get(airfield) else []) == positions_at(day, day.size, airfield)
+    (result.get(airfield) else []) == positions_at(entries, entries.size, airfield)
   }
 
   var positions = Map<Text, List<Int>>()
-  for at, entry in day {
+  for at, entry in entries {
     invariant every airfield: Text {
-      (positions.get(airfield) else []) == positions_at(day, at, airfield)
+      (positions.get(airfield) else []) == positions_at(entries, at, airfield)
     }
 
     positions.get_or_insert(entry.notice.airfield, []).push(at)
@@ -129,47 +137,50 @@ fn index_airfields(day: [Entry]) -> Map<Text, List<Int>> {
 }
 
 // `positions` are those of the notices at the stop's airfield.
-fn brief_stop(stop: Stop, day: [Entry], cancellers: [Int?], positions: [Int]) -> StopBriefing {
-  from day
-  proved require cancellations.are_cancellers(cancellers, day)
-  proved require positions == positions_at(day, day.size, stop.airfield)
-  claim result.stop == stop and is_complete(result, day) and loses_none(result, day)
+fn brief_stop(stop: Stop, entries: [Entry], cancellers: [Int?], positions: [Int]) -> StopBriefing {
+  from entries
+  proved require cancellations.are_cancellers(cancellers, entries)
+  proved require positions == positions_at(entries, entries.size, stop.airfield)
+  claim result.stop == stop and is_complete(result, entries) and loses_none(result, entries)
 
   var active = List<read Entry>(), removed = List<Removal>()
   for next, at in positions {
-    invariant active
-      == positions[..next].filter(done => is_picked(day, done, stop, false)).map(done => day[done])
+    invariant active == positions[..next]
+      .filter(done => is_picked(entries, done, stop, false))
+      .map(done => entries[done])
     invariant are_removals_of(
       removed,
-      day,
-      positions[..next].filter(done => is_picked(day, done, stop, true)),
+      entries,
+      positions[..next].filter(done => is_picked(entries, done, stop, true)),
     )
     invariant every kept in active {
-      any done in 0..next { kept == day[positions[done]] }
+      any done in 0..next { kept == entries[positions[done]] }
     }
 
     invariant every below in 0..active.size {
-      every above in 0..below { appears_before(day, active[above], active[below]) }
+      every above in 0..below { appears_before(entries, active[above], active[below]) }
     }
 
-    prove 0 <= at < day.size and day[at].notice.airfield == stop.airfield
+    prove 0 <= at < entries.size and entries[at].notice.airfield == stop.airfield
     prove every done in 0..next { 0 <= positions[done] < at }
-    prove day[at].notice.window.overlaps(stop.start, stop.end) == touches(day[at].notice, stop)
-    if not day[at].notice.window.overlaps(stop.start, stop.end) { continue }
+    prove entries[at].notice.window.overlaps(stop.start, stop.end)
+      == touches(entries[at].notice, stop)
+    if not entries[at].notice.window.overlaps(stop.start, stop.end) { continue }
     match cancellers[at] {
-      none => active.push(day[at])
-      some(first) => removed.push(Removal { notice: day[at].notice, canceller: day[first].notice })
+      none => active.push(entries[at])
+      some(first) =>
+        removed.push(Removal { notice: entries[at].notice, canceller: entries[first].notice })
     }
   }
 
-  proof airfield_is_enough(day, day.size, stop, false)
-  proof airfield_is_enough(day, day.size, stop, true)
-  prove active == touching(day, day.size, stop, false).map(at => day[at])
-  prove are_removals_of(removed, day, touching(day, day.size, stop, true))
+  proof airfield_is_enough(entries, entries.size, stop, false)
+  proof airfield_is_enough(entries, entries.size, stop, true)
+  prove active == touching(entries, entries.size, stop, false).map(at => entries[at])
+  prove are_removals_of(removed, entries, touching(entries, entries.size, stop, true))
   active.sort_by(entry => entry.class.rank)
 
   // Sorting loses nothing.
-  prove is_permutation(active, touching(day, day.size, stop, false).map(at => day[at]))
+  prove is_permutation(active, touching(entries, entries.size, stop, false).map(at => entries[at]))
   StopBriefing { stop, is_airfield_named: not positions.is_empty(), active, removed }
 }
 
@@ -182,8 +193,8 @@ fn strongest_class(stops: [StopBriefing]) -> Class? {
 }
 
 // Returns a briefing for each flight, in the order that they first appear among the stops.
-pub fn brief(day: [Entry], stops: [Stop]) -> List<FlightBriefing> {
-  from day
+pub fn brief(entries: [Entry], stops: [Stop]) -> List<FlightBriefing> {
+  from entries
 
   // Each stop is under its own flight, in order, and no flight comes twice.
   claim every stop in stops {
@@ -201,13 +212,15 @@ pub fn brief(day: [Entry], stops: [Stop]) -> List<FlightBriefing> {
   }
 
   claim every flight in result {
-    every briefed in flight.stops { is_complete(briefed, day) and loses_none(briefed, day) }
+    every briefed in flight.stops {
+      is_complete(briefed, entries) and loses_none(briefed, entries)
+    }
   }
 
   claim every flight in result { is_strongest(flight.strongest, flight.stops) }
 
-  cancellers = cancellations.find_cancellers(day)
-  positions = index_airfields(day)
+  cancellers = cancellations.find_cancellers(entries)
+  positions = index_airfields(entries)
   routes = stops.group_by(stop => stop.flight).entry_list()
   var briefings = List<FlightBriefing>()
   for next, route in routes {
@@ -220,9 +233,9 @@ pub fn brief(day: [Entry], stops: [Stop]) -> List<FlightBriefing> {
     var briefed = List<StopBriefing>()
     for at, stop in route.value {
       invariant briefed.map(done => done.stop) == route.value[..at]
-      invariant every done in briefed { is_complete(done, day) and loses_none(done, day) }
+      invariant every done in briefed { is_complete(done, entries) and loses_none(done, entries) }
 
-      briefed.push(brief_stop(stop, day, cancellers, positions.get(stop.airfield) else []))
+      briefed.push(brief_stop(stop, entries, cancellers, positions.get(stop.airfield) else []))
     }
 
     briefings.push(FlightBriefing {

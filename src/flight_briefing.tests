@@ -2,15 +2,15 @@ const all_day = "2027-01-07T00:00Z 2027-01-07T23:59Z"
 const evening = "2027-01-07T18:00Z PERM"
 const noon = "2027-01-07T12:00Z 2027-01-07T13:00Z"
 
-fn day_of(file: Str) -> List<Entry> {
+fn entries_of(file: Str) -> List<Entry> {
   list = phrases.parse("closure: clsd\nhazard: crane\ncancel: cancels")
   notices.parse(file).notices.map(notice => entries.interpret(notice, list))
 }
 
 // Returns the references under the one stop, with the active notices first.
 fn shown_at(stop: Str, file: Str) -> List<Text> {
-  day = day_of(file)
-  [flight] = brief(day, flights.parse(stop)) else panic("expected one flight")
+  entries = entries_of(file)
+  [flight] = brief(entries, flights.parse(stop)) else panic("expected one flight")
   flight.stops[0].active.map(entry => entry.notice.reference)
     + flight.stops[0].removed.map(it => "{it.notice.reference} by {it.canceller.reference}")
 }
@@ -43,7 +43,7 @@ test "a stop has its airfield's active notices by class, and then the removed on
 }
 
 test "flights are in order of appearance, and each has the strongest class of its active notices" {
-  day = day_of("""
+  entries = entries_of("""
     A1 XALD {all_day} crane
     A2 XALD {all_day} RWY CLSD
     B1 XBRK {all_day} cancels A2
@@ -56,7 +56,7 @@ test "flights are in order of appearance, and each has the strongest class of it
     F1 XDUN destination {noon}
     Z1 XBRK destination {noon}
     """)
-  [first, second] = brief(day, stops) else panic("expected two flights")
+  [first, second] = brief(entries, stops) else panic("expected two flights")
   expect first.flight == "Z1" and first.strongest == :hazard
   expect first.stops.map(it => it.stop) == [stops[0], stops[2], stops[4]]
   expect second.flight == "F1" and second.strongest is none

@@ -1,7 +1,7 @@
 // Reads a file line by line.
 import unicode
 
-// Why a line was refused. The caller of `each_entry` fails with this.
+// Why a line was refused. The caller of `each_line` fails with this.
 pub data Refusal { reason: Text }
 
 pub data BadLine { number: Int, reason: Text }
@@ -34,7 +34,7 @@ fn text_of(line: [u8]) -> Str {
 
   text = unicode.trim(line.utf8() else fail Refusal { reason: "the line isn't UTF-8" })
 
-  // A file whose lines end in some other way would otherwise pass for one long entry.
+  // A file whose lines end in some other way would otherwise pass for one long line.
   for char in text.chars {
     if name_of_break(char) is some(name) {
       fail Refusal { reason: "lines must end with LF or CR LF, not {name}" }
@@ -58,7 +58,7 @@ fn indent_of(line: [u8], is_under_text: Bool) -> Indent {
 
 // Calls `read` with the number, the trimmed text and the indent of each line that isn't blank.
 // Returns whether the file stops in such a line, with no LF after it.
-pub fn each_entry(file: [u8], read: fn(Int, Str, Indent) fails Refusal) -> Bool {
+pub fn each_line(file: [u8], read: fn(Int, Str, Indent) fails Refusal) -> Bool {
   spec all_lines = (file.strip_prefix("\u{feff}") else file).parts('\n')
   claim every line in all_lines { text_of(line) called }
   claim if succeeds {
@@ -70,27 +70,27 @@ pub fn each_entry(file: [u8], read: fn(Int, Str, Indent) fails Refusal) -> Bool 
     every line in all_lines { not line.has(0) }
   }
 
-  var bad = List<BadLine>(), number = 0, is_in_entry = false
+  var bad = List<BadLine>(), number = 0, has_text = false
   for line in (file.strip_prefix("\u{feff}") else file).split('\n') {
     invariant number <= all_lines.size and _rest.remaining() == all_lines[number..]
-    invariant is_in_entry == (number > 0 and not is_blank(all_lines[number - 1]))
+    invariant has_text == (number > 0 and not is_blank(all_lines[number - 1]))
     invariant every done in all_lines[..number] { text_of(done) called }
     invariant number == 0 or not bad.is_empty() or any text_of(latest) returned text {
-      latest == all_lines[number - 1] and is_in_entry == not text.is_empty()
+      latest == all_lines[number - 1] and has_text == not text.is_empty()
     }
 
     number += 1
-    indent = indent_of(line, is_in_entry)
+    indent = indent_of(line, has_text)
     {
       text = text_of(line)
-      is_in_entry = not text.is_empty()
-      if is_in_entry { read(number, text, indent) }
+      has_text = not text.is_empty()
+      if has_text { read(number, text, indent) }
     } catch refusal {
-      is_in_entry = true  // A line that isn't UTF-8 isn't blank either.
+      has_text = true  // A line that isn't UTF-8 isn't blank either.
       bad.push(BadLine { number, reason: refusal.reason })
     }
   }
 
   if not bad.is_empty() { fail BadLines { lines: bad } }
-  is_in_entry
+  has_text
 }

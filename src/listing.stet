@@ -3,25 +3,26 @@ import ./cancellations
 import ./entries { Entry, has_distinct_references }
 import ./notices { Time, Window }
 
-pub spec fn is_valid_at(window: Window, at: Time?) -> Bool {
-  time = at else return true
-  not (time.moment < window.start.moment or (window.end is some(end) and end.moment < time.moment))
+pub spec fn is_valid_at(window: Window, time: Time?) -> Bool {
+  minute = time else return true
+  not (minute.moment < window.start.moment
+    or (window.end is some(end) and end.moment < minute.moment))
 }
 
-spec fn is_active(day: [Entry], index: Int, at: Time?) -> Bool {
-  0 <= index < day.size
-    and not cancellations.is_cancelled(day, index)
-    and is_valid_at(day[index].notice.window, at)
+spec fn is_active(entries: [Entry], at: Int, time: Time?) -> Bool {
+  0 <= at < entries.size
+    and not cancellations.is_cancelled(entries, at)
+    and is_valid_at(entries[at].notice.window, time)
 }
 
 // Whether each notice that's valid at that minute is shown, or was removed by a cancellation that
 // has started.
-pub spec fn is_whole_at(shown: [Entry], day: [Entry], time: Time) -> Bool {
-  every index in 0..day.size {
-    if is_valid_at(day[index].notice.window, time) and not shown.has(day[index]) {
-      any later in index + 1..day.size {
-        day[later].cancels.has(day[index].notice.reference)
-          and day[later].notice.window.start.moment <= time.moment
+pub spec fn is_whole_at(shown: [Entry], entries: [Entry], time: Time) -> Bool {
+  every at in 0..entries.size {
+    if is_valid_at(entries[at].notice.window, time) and not shown.has(entries[at]) {
+      any later in at + 1..entries.size {
+        entries[later].cancels.has(entries[at].notice.reference)
+          and entries[later].notice.window.start.moment <= time.moment
       }
     }
   }
@@ -42,16 +43,16 @@ spec fn is_same_group(a: Entry, b: Entry) -> Bool {
 
 // Returns the day's active notices by airfield, then by class, and then in the order of issue.
 // With no time, every window counts.
-pub fn active(day: [Entry], at: Time?) -> List<Entry> {
+pub fn active(entries: [Entry], time: Time?) -> List<Entry> {
   claim every entry in result {
-    any index in 0..day.size { day[index] == entry and is_active(day, index, at) }
+    any at in 0..entries.size { entries[at] == entry and is_active(entries, at, time) }
   }
 
-  claim every index in 0..day.size {
-    if is_active(day, index, at) { result.has(day[index]) }
+  claim every at in 0..entries.size {
+    if is_active(entries, at, time) { result.has(entries[at]) }
   }
 
-  claim result.size == range_list(0, day.size).count(index => is_active(day, index, at))
+  claim result.size == range_list(0, entries.size).count(at => is_active(entries, at, time))
   claim every below in 0..result.size {
     every above in 0..below { may_precede(result[above], result[below]) }
   }
@@ -60,41 +61,41 @@ pub fn active(day: [Entry], at: Time?) -> List<Entry> {
   claim every below in 0..result.size {
     every above in 0..below {
       if is_same_group(result[above], result[below]) {
-        appears_before(day, result[above], result[below])
+        appears_before(entries, result[above], result[below])
       }
     }
   }
 
   // No notice is listed twice.
-  claim if has_distinct_references(day) { has_distinct_references(result) }
+  claim if has_distinct_references(entries) { has_distinct_references(result) }
 
   // A closure is never missing from the day's list unless some notice names it as cancelled.
-  claim every entry in day {
-    if at is none and entry.class is :closure and not result.has(entry) {
-      any other in day { other.cancels.has(entry.notice.reference) }
+  claim every entry in entries {
+    if time is none and entry.class is :closure and not result.has(entry) {
+      any other in entries { other.cancels.has(entry.notice.reference) }
     }
   }
 
-  cancellers = cancellations.find_cancellers(day)
+  cancellers = cancellations.find_cancellers(entries)
   var shown = List<Entry>()
-  for index, entry in day {
+  for at, entry in entries {
     invariant every kept in shown {
-      any done in 0..index { day[done] == kept and is_active(day, done, at) }
+      any done in 0..at { entries[done] == kept and is_active(entries, done, time) }
     }
 
-    invariant every done in 0..index {
-      if is_active(day, done, at) { shown.has(day[done]) }
+    invariant every done in 0..at {
+      if is_active(entries, done, time) { shown.has(entries[done]) }
     }
 
-    invariant shown.size == range_list(0, index).count(done => is_active(day, done, at))
+    invariant shown.size == range_list(0, at).count(done => is_active(entries, done, time))
     invariant every below in 0..shown.size {
-      every above in 0..below { appears_before(day, shown[above], shown[below]) }
+      every above in 0..below { appears_before(entries, shown[above], shown[below]) }
     }
 
-    invariant if has_distinct_references(day) { has_distinct_references(shown) }
+    invariant if has_distinct_references(entries) { has_distinct_references(shown) }
 
-    if cancellers[index] is not none { continue }
-    if at is some(time) and not entry.notice.window.covers(time) { continue }
+    if cancellers[at] is not none { continue }
+    if time is some(minute) and not entry.notice.window.covers(minute) { continue }
     shown.push(entry)
   }
 

@@ -15,15 +15,15 @@ import ./warnings
 
 // Classifies a day's notices, and prints the active ones for each airfield, strongest first.
 data Options {
-  phrases: cli.File,   // the list of phrases, with lines such as "closure: RWY CLSD"
-  at: notices.Time?,   // show only the notices that are valid then, as in 2027-01-07T06:00Z
-  flights: cli.File?,  // print a briefing for each flight, from a file with a stop on each line
-  notices: cli.File?,  // the day's notices, in the order of issue (default: standard input)
-} where at is none or flights is none, "--flights can't be used with --at"
+  phrases: cli.File,    // the list of phrases, with lines such as "closure: RWY CLSD"
+  time: notices.Time?,  // show only the notices that are valid then, as in 2027-01-07T06:00Z
+  flights: cli.File?,   // print a briefing for each flight, from a file with a stop on each line
+  notices: cli.File?,   // the day's notices, in the order of issue (default: standard input)
+} where time is none or flights is none, "--flights can't be used with --at"
 
 Options is cli.Cli {
   phrases as "-p --phrases FILE",
-  at as "--at TIME",
+  time as "--at TIME",
   flights as "--flights FILE",
   notices as "NOTICES"
 }
@@ -84,15 +84,18 @@ fn read_stops(options: Options) -> List<Stop>? {
   if options.flights is none { none } else { load(options.flights, flights.parse) }
 }
 
-fn output_for(day: [Entry], stops: List<Stop>?, at: notices.Time?) -> Text {
-  claim if stops is none { result == listing_layout.render(listing.active(day, at)) }
+fn output_for(entries: [Entry], stops: List<Stop>?, time: notices.Time?) -> Text {
+  claim if stops is none {
+    result == listing_layout.render(listing.active(entries, time))
+  }
+
   claim if stops is some(all) {
-    result == briefing_layout.render(flight_briefing.brief(day, all))
+    result == briefing_layout.render(flight_briefing.brief(entries, all))
   }
 
   match stops {
-    none => listing_layout.render(listing.active(day, at))
-    some(all) => briefing_layout.render(flight_briefing.brief(day, all))
+    none => listing_layout.render(listing.active(entries, time))
+    some(all) => briefing_layout.render(flight_briefing.brief(entries, all))
   }
 }
 
@@ -111,23 +114,23 @@ fn main() -> u8 {
   // warning.
   claim result == exit_output_lost or every read_day(options) returned day {
     every read_stops(_) returned stops {
-      io.printed() == output_for(day.entries, stops, options.at).bytes
+      io.printed() == output_for(day.entries, stops, options.time).bytes
     }
   }
 
   claim after read_day(options) returned day {
     result == exit_output_lost
       or read_stops failed _
-      or every warning in warnings.for_day(day, options.at) { complain(warning) called }
+      or every warning in warnings.for_day(day, options.time) { complain(warning) called }
   }
 
   claim result == exit_output_lost or read_stops failed _ or every read_day(options) returned day {
-    result == if warnings.for_day(day, options.at).is_empty() { 0 } else { 1 }
+    result == if warnings.for_day(day, options.time).is_empty() { 0 } else { 1 }
   }
 
   // With --at, no all-clear comes early without a warning.
   claim result != 0 or every read_day(options) returned day {
-    if options.at is some(time) {
+    if options.time is some(time) {
       listing.is_whole_at(listing.active(day.entries, time), day.entries, time)
     }
   }
@@ -143,13 +146,13 @@ fn main() -> u8 {
   stops = read_stops(options) catch _ { return exit_bad_input }
   day = good_day else return exit_bad_input
 
-  list = output_for(day.entries, stops, options.at)
+  list = output_for(day.entries, stops, options.time)
   io.with_stdout(print => print(list)) catch e {
     complain("the list is incomplete: {e}")
     return exit_output_lost
   }
 
-  messages = warnings.for_day(day, options.at)
+  messages = warnings.for_day(day, options.time)
   for next, warning in messages {
     invariant every done in messages[..next] { complain(done) called }
 

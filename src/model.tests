@@ -302,7 +302,7 @@ fn expected_rows(shown: [(Text, Notice)]) -> Text {
   rows
 }
 
-fn expected_list(day: [Notice], said: [Said], at: Int?) -> Text {
+fn expected_list(day: [Notice], said: [Said], time: Int?) -> Text {
   var sections = List<Text>()
   for airfield in airfields {
     var shown = List<(Text, Notice)>()
@@ -310,7 +310,7 @@ fn expected_list(day: [Notice], said: [Said], at: Int?) -> Text {
       for index, notice in day {
         if notice.airfield != airfield or said[index].class != class { continue }
         if is_cancelled(day, said, index) { continue }
-        if at is some(now) and (now < notice.start or now > (notice.end else now)) { continue }
+        if time is some(now) and (now < notice.start or now > (notice.end else now)) { continue }
         shown.push((class, notice))
       }
     }
@@ -393,7 +393,7 @@ fn holds_window(body: Str) -> Bool {
   starts.any(start => (starts + ["PERM"]).any(end => spaced.contains(" {start} {end} ")))
 }
 
-fn expected_warnings(phrases: [Phrase], day: [Notice], ending: Str, at: Int?) -> Text {
+fn expected_warnings(phrases: [Phrase], day: [Notice], ending: Str, time: Int?) -> Text {
   said = day.map(notice => said_in(notice.body, phrases))
   var text = ""
   if phrases.is_empty() { text += "notices: no phrases were read\n" }
@@ -439,7 +439,7 @@ fn expected_warnings(phrases: [Phrase], day: [Notice], ending: Str, at: Int?) ->
   for index, notice in day {
     for name in said[index].targets() {
       target = day[..index].first_where(other => other.reference == name) else continue
-      if at is some(now) and now < notice.start and target.start <= now <= (target.end else now) {
+      if time is some(now) and now < notice.start and target.start <= now <= (target.end else now) {
         text += "notices: {notice.reference} cancels {name}, "
         text += "but isn't valid until {hour(notice.start)}\n"
       }
@@ -526,14 +526,14 @@ test "the command agrees with the model" (seed: u32) with scenarios {
   rng.shuffle(edit names)
   phrases = draw_phrases(edit rng)
   day = names.first_items(rng.below(7)).map(name => draw_notice(edit rng, name, phrases))
-  at: Int? = if rng.below(2) == 0 { none } else { rng.below(5) }
+  time: Int? = if rng.below(2) == 0 { none } else { rng.below(5) }
   ending = pick(edit rng, endings)
   input = day.map(notice => draw_notice_lines(edit rng, notice)).join("\n") + ending
 
   said = day.map(notice => said_in(notice.body, phrases))
-  arguments = if at is none { "-p list" } else { "-p list --at {hour(at)}" }
-  stdout = expected_list(day, said, at)
-  stderr = expected_warnings(phrases, day, ending, at)
+  arguments = if time is none { "-p list" } else { "-p list --at {hour(time)}" }
+  stdout = expected_list(day, said, time)
+  stderr = expected_warnings(phrases, day, ending, time)
   scenarios.run(main.main, autostart: false, files: [("list", file_of(phrases))], () => {
     expect run_command(arguments, input) == expected_outcome(input, stdout, stderr)
   })
@@ -561,10 +561,10 @@ test "a day of many cancellations agrees with the model at each hour" (seed: u32
 
   said = day.map(notice => said_in(notice.body, phrases))
   scenarios.run(main.main, autostart: false, files: [("list", file_of(phrases))], () => {
-    for at in 0..3 {
-      stderr = expected_warnings(phrases, day, "\n", at)
-      expect run_command("-p list --at {hour(at)}", input)
-        == expected_outcome(input, expected_list(day, said, at), stderr)
+    for time in 0..3 {
+      stderr = expected_warnings(phrases, day, "\n", time)
+      expect run_command("-p list --at {hour(time)}", input)
+        == expected_outcome(input, expected_list(day, said, time), stderr)
     }
   })
 }

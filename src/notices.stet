@@ -33,8 +33,9 @@ pub Time is Shown, FromText {
 pub data Window { start: Time, end: Time? }
 
 // A window includes its last minute, so that one ending at 23:59 lasts the day.
-pub fn Window.covers(self, at: Time) -> Bool {
-  @start.moment <= at.moment and (if @end is some(end) { at.moment <= end.moment } else { true })
+pub fn Window.covers(self, minute: Time) -> Bool {
+  @start.moment <= minute.moment
+    and (if @end is some(end) { minute.moment <= end.moment } else { true })
 }
 
 // Whether the window shares a minute with the span, which includes both of its ends too.
@@ -274,7 +275,7 @@ pub fn parse(file: [u8]) -> NoticeFile {
 
   var notices = List<Notice>(), line_of = Map<Text, Int>()
   spec var is_refused = false  // for a line that can be read, but not where it stands
-  may_be_cut_off = lines.each_entry(file, (number, line, indent) => {
+  may_be_cut_off = lines.each_line(file, (number, line, indent) => {
     invariant every kept in notices { line_of.has(kept.reference) }
     invariant every later in 0..notices.size {
       every earlier in 0..later { notices[earlier].reference != notices[later].reference }

@@ -65,8 +65,8 @@ test "a window is printed as it was written, and covers the times between its en
   [notice] = parse("A1 XALD {start} {end} ice").notices else panic("expected one notice")
   expect "{notice.window.start}" == start and notice.window.end.map(time => "{time}") == end
   for text in [start, end, draw_time(edit rng)] {
-    at = Time.read(text) else panic("expected a time")
-    expect notice.window.covers(at) == (start <= text and text <= end)
+    minute = Time.read(text) else panic("expected a time")
+    expect notice.window.covers(minute) == (start <= text and text <= end)
   }
 }
 

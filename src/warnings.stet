@@ -14,14 +14,14 @@ fn lacks_reference_warning(entry: Entry, side: Str) -> Text {
   "{entry.notice.reference} has a cancellation phrase with no reference {side} it"
 }
 
-// What has to be said if `day[at]` names the target, and no earlier notice has that reference.
-spec fn ignored_warning(day: [Entry], at: Int, target: Str) -> [u8] {
-  source = day[at].notice.reference
+// What has to be said if `entries[at]` names the target, and no earlier notice has that reference.
+spec fn ignored_warning(entries: [Entry], at: Int, target: Str) -> [u8] {
+  source = entries[at].notice.reference
   if target == source {
     return "{source} can't cancel {target}, which is its own reference".bytes
   }
 
-  if any later in at + 1..day.size { day[later].notice.reference == target } {
+  if any later in at + 1..entries.size { entries[later].notice.reference == target } {
     return "{source} can't cancel {target}, which was issued after it".bytes
   }
 
@@ -33,52 +33,53 @@ spec fn is_empty_file_warning(day: Day, line: [u8]) -> Bool {
     or (day.entries.is_empty() and line == "no notices were read")
 }
 
-spec fn is_swallowed_notice_warning(day: [Entry], line: [u8]) -> Bool {
-  any entry in day {
+spec fn is_swallowed_notice_warning(entries: [Entry], line: [u8]) -> Bool {
+  any entry in entries {
     notices.holds_window(entry.notice.body)
       and line == "{entry.notice.reference} may have another notice inside its body".bytes
   }
 }
 
-spec fn is_cut_off_warning(day: [Entry], line: [u8]) -> Bool {
-  day.last() is some(entry)
+spec fn is_cut_off_warning(entries: [Entry], line: [u8]) -> Bool {
+  entries.last() is some(entry)
     and line == "{entry.notice.reference} may be cut off, since no line break ends it".bytes
 }
 
-spec fn is_ignored_warning(day: [Entry], line: [u8]) -> Bool {
-  any at in 0..day.size {
-    any target in day[at].cancels {
-      not cancellations.is_issued_before(day, at, target)
-        and line == ignored_warning(day, at, target)
+spec fn is_ignored_warning(entries: [Entry], line: [u8]) -> Bool {
+  any at in 0..entries.size {
+    any target in entries[at].cancels {
+      not cancellations.is_issued_before(entries, at, target)
+        and line == ignored_warning(entries, at, target)
     }
   }
 }
 
-spec fn is_lacks_reference_warning(day: [Entry], line: [u8]) -> Bool {
-  any entry in day {
+spec fn is_lacks_reference_warning(entries: [Entry], line: [u8]) -> Bool {
+  any entry in entries {
     start = "{entry.notice.reference} has a cancellation phrase with no reference".bytes
     (entry.lacks_reference_after and line == start + " after it")
       or (entry.lacks_reference_before and line == start + " before it")
   }
 }
 
-spec fn is_doubt_warning(day: [Entry], line: [u8]) -> Bool {
-  any at in 0..day.size {
-    any target in day[at].mentions {
-      cancellations.stands_before(day, at, target)
-        and line == "{day[at].notice.reference} mentions {target}, which was not cancelled".bytes
+spec fn is_doubt_warning(entries: [Entry], line: [u8]) -> Bool {
+  any at in 0..entries.size {
+    any target in entries[at].mentions {
+      cancellations.stands_before(entries, at, target)
+        and line
+          == "{entries[at].notice.reference} mentions {target}, which was not cancelled".bytes
     }
   }
 }
 
-spec fn is_early_warning(day: [Entry], at: Time?, line: [u8]) -> Bool {
-  time = at else return false
-  any later in 0..day.size {
+spec fn is_early_warning(entries: [Entry], time: Time?, line: [u8]) -> Bool {
+  minute = time else return false
+  any later in 0..entries.size {
     any earlier in 0..later {
-      (source, target) = (day[later].notice, day[earlier].notice)
-      cancellations.is_effective(day, later, earlier)
-        and time.moment < source.window.start.moment
-        and listing.is_valid_at(target.window, time)
+      (source, target) = (entries[later].notice, entries[earlier].notice)
+      cancellations.is_effective(entries, later, earlier)
+        and minute.moment < source.window.start.moment
+        and listing.is_valid_at(target.window, minute)
         and line
           == "{source.reference} cancels {target.reference}, ".bytes
             + "but isn't valid until {source.window.start}".bytes
@@ -86,11 +87,11 @@ spec fn is_early_warning(day: [Entry], at: Time?, line: [u8]) -> Bool {
   }
 }
 
-spec fn is_elsewhere_warning(day: [Entry], line: [u8]) -> Bool {
-  any later in 0..day.size {
+spec fn is_elsewhere_warning(entries: [Entry], line: [u8]) -> Bool {
+  any later in 0..entries.size {
     any earlier in 0..later {
-      (source, target) = (day[later].notice, day[earlier].notice)
-      cancellations.is_effective(day, later, earlier)
+      (source, target) = (entries[later].notice, entries[earlier].notice)
+      cancellations.is_effective(entries, later, earlier)
         and source.airfield != target.airfield
         and line
           == "{source.reference} at {source.airfield} ".bytes
@@ -108,46 +109,46 @@ fn empty_file_warnings(day: Day) -> List<Text> {
   messages
 }
 
-fn swallowed_notice_warnings(day: [Entry]) -> List<Text> {
+fn swallowed_notice_warnings(entries: [Entry]) -> List<Text> {
   claim every line: Text {
-    result.has(line) == is_swallowed_notice_warning(day, line.bytes)
+    result.has(line) == is_swallowed_notice_warning(entries, line.bytes)
   }
 
-  day
+  entries
     .filter(entry => notices.holds_window(entry.notice.body))
     .map(entry => "{entry.notice.reference} may have another notice inside its body")
 }
 
-fn cut_off_warnings(day: [Entry], may_be_cut_off: Bool) -> List<Text> {
+fn cut_off_warnings(entries: [Entry], may_be_cut_off: Bool) -> List<Text> {
   claim every line: Text {
-    result.has(line) == (may_be_cut_off and is_cut_off_warning(day, line.bytes))
+    result.has(line) == (may_be_cut_off and is_cut_off_warning(entries, line.bytes))
   }
 
   if not may_be_cut_off { return [] }
-  entry = day.last() else panic("only a notice can be cut off")
+  entry = entries.last() else panic("only a notice can be cut off")
   ["{entry.notice.reference} may be cut off, since no line break ends it"]
 }
 
-fn ignored_warnings(day: [Entry]) -> List<Text> {
-  claim every line in result { is_ignored_warning(day, line.bytes) }
+fn ignored_warnings(entries: [Entry]) -> List<Text> {
+  claim every line in result { is_ignored_warning(entries, line.bytes) }
   claim every line: Text {
-    if is_ignored_warning(day, line.bytes) { result.has(line) }
+    if is_ignored_warning(entries, line.bytes) { result.has(line) }
   }
 
-  cancellations.find_ignored(day).map(attempt => {
+  cancellations.find_ignored(entries).map(attempt => {
     "{attempt.source} can't cancel {attempt.target}, which {explanation(attempt.fault)}"
   })
 }
 
-fn lacks_reference_warnings(day: [Entry]) -> List<Text> {
+fn lacks_reference_warnings(entries: [Entry]) -> List<Text> {
   claim every line: Text {
-    result.has(line) == is_lacks_reference_warning(day, line.bytes)
+    result.has(line) == is_lacks_reference_warning(entries, line.bytes)
   }
 
   var messages = List<Text>()
-  for at, entry in day {
+  for at, entry in entries {
     invariant every line: Text {
-      messages.has(line) == is_lacks_reference_warning(day[..at], line.bytes)
+      messages.has(line) == is_lacks_reference_warning(entries[..at], line.bytes)
     }
 
     if entry.lacks_reference_after { messages.push(lacks_reference_warning(entry, "after")) }
@@ -157,28 +158,28 @@ fn lacks_reference_warnings(day: [Entry]) -> List<Text> {
   messages
 }
 
-fn doubt_warnings(day: [Entry]) -> List<Text> {
-  claim every line in result { is_doubt_warning(day, line.bytes) }
+fn doubt_warnings(entries: [Entry]) -> List<Text> {
+  claim every line in result { is_doubt_warning(entries, line.bytes) }
   claim every line: Text {
-    if is_doubt_warning(day, line.bytes) { result.has(line) }
+    if is_doubt_warning(entries, line.bytes) { result.has(line) }
   }
 
-  cancellations.find_doubts(day).map(doubt => {
+  cancellations.find_doubts(entries).map(doubt => {
     "{doubt.source} mentions {doubt.target}, which was not cancelled"
   })
 }
 
-fn early_warnings(day: [Entry], at: Time?) -> List<Text> {
-  proved require has_distinct_references(day)
-  claim every line in result { is_early_warning(day, at, line.bytes) }
+fn early_warnings(entries: [Entry], time: Time?) -> List<Text> {
+  proved require has_distinct_references(entries)
+  claim every line in result { is_early_warning(entries, time, line.bytes) }
   claim every line: Text {
-    if is_early_warning(day, at, line.bytes) { result.has(line) }
+    if is_early_warning(entries, time, line.bytes) { result.has(line) }
   }
 
-  time = at else return []
-  cancellations.find_effective(day)
+  minute = time else return []
+  cancellations.find_effective(entries)
     .filter(
-      pair => time.moment < pair.source.window.start.moment and pair.target.window.covers(time)
+      pair => minute.moment < pair.source.window.start.moment and pair.target.window.covers(minute)
     )
     .map(pair => {
       Effective { source, target } = pair
@@ -186,14 +187,14 @@ fn early_warnings(day: [Entry], at: Time?) -> List<Text> {
     })
 }
 
-fn elsewhere_warnings(day: [Entry]) -> List<Text> {
-  proved require has_distinct_references(day)
-  claim every line in result { is_elsewhere_warning(day, line.bytes) }
+fn elsewhere_warnings(entries: [Entry]) -> List<Text> {
+  proved require has_distinct_references(entries)
+  claim every line in result { is_elsewhere_warning(entries, line.bytes) }
   claim every line: Text {
-    if is_elsewhere_warning(day, line.bytes) { result.has(line) }
+    if is_elsewhere_warning(entries, line.bytes) { result.has(line) }
   }
 
-  cancellations.find_effective(day)
+  cancellations.find_effective(entries)
     .filter(pair => pair.source.airfield != pair.target.airfield)
     .map(pair => {
       Effective { source, target } = pair
@@ -202,42 +203,42 @@ fn elsewhere_warnings(day: [Entry]) -> List<Text> {
 }
 
 // Returns a line about each empty file and each sign of damage, then about each cancellation that
-// had no effect, each doubt, each cancellation that's early for `at` and each from another
+// had no effect, each doubt, each cancellation that's early for `time` and each from another
 // airfield.
-pub fn for_day(day: Day, at: Time?) -> List<Text> {
-  spec all = day.entries
+pub fn for_day(day: Day, time: Time?) -> List<Text> {
+  spec entries = day.entries
   proved require has_distinct_references(day.entries)
   claim every line: Text {
     result.has(line)
       == (is_empty_file_warning(day, line.bytes)
-        or is_swallowed_notice_warning(all, line.bytes)
-        or (day.may_be_cut_off and is_cut_off_warning(all, line.bytes))
-        or is_ignored_warning(all, line.bytes)
-        or is_lacks_reference_warning(all, line.bytes)
-        or is_doubt_warning(all, line.bytes)
-        or is_early_warning(all, at, line.bytes)
-        or is_elsewhere_warning(all, line.bytes))
+        or is_swallowed_notice_warning(entries, line.bytes)
+        or (day.may_be_cut_off and is_cut_off_warning(entries, line.bytes))
+        or is_ignored_warning(entries, line.bytes)
+        or is_lacks_reference_warning(entries, line.bytes)
+        or is_doubt_warning(entries, line.bytes)
+        or is_early_warning(entries, time, line.bytes)
+        or is_elsewhere_warning(entries, line.bytes))
   }
 
   // There's never silence while a notice that a cancelling one mentions stays in force.
-  claim every later in 0..all.size {
+  claim every later in 0..entries.size {
     every earlier in 0..later {
-      if result.is_empty() and all[later].mentions.has(all[earlier].notice.reference) {
-        cancellations.is_cancelled(all, earlier)
+      if result.is_empty() and entries[later].mentions.has(entries[earlier].notice.reference) {
+        cancellations.is_cancelled(entries, earlier)
       }
     }
   }
 
   // There's never silence about a valid notice that's left out before a cancellation of it starts.
-  claim if result.is_empty() and at is some(time) {
-    listing.is_whole_at(listing.active(all, time), all, time)
+  claim if result.is_empty() and time is some(minute) {
+    listing.is_whole_at(listing.active(entries, minute), entries, minute)
   }
 
   // There's never silence about a notice that's removed from another airfield.
-  claim every later in 0..all.size {
+  claim every later in 0..entries.size {
     every earlier in 0..later {
-      if result.is_empty() and all[later].cancels.has(all[earlier].notice.reference) {
-        all[later].notice.airfield == all[earlier].notice.airfield
+      if result.is_empty() and entries[later].cancels.has(entries[earlier].notice.reference) {
+        entries[later].notice.airfield == entries[earlier].notice.airfield
       }
     }
   }
@@ -248,6 +249,6 @@ pub fn for_day(day: Day, at: Time?) -> List<Text> {
     + ignored_warnings(day.entries)
     + lacks_reference_warnings(day.entries)
     + doubt_warnings(day.entries)
-    + early_warnings(day.entries, at)
+    + early_warnings(day.entries, time)
     + elsewhere_warnings(day.entries)
 }
