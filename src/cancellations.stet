@@ -5,14 +5,16 @@ import ./notices { Notice }
 // Whether a notice that was issued after `entries[at]` cancels it. That notice may be cancelled in
 // its turn, which brings nothing back.
 pub spec fn is_cancelled(entries: [Entry], at: Int) -> Bool {
-  any later in at + 1..entries.size { entries[later].cancels.has(entries[at].notice.reference) }
+  any later in at + 1..entries.size {
+    entries[later].reading.cancels.has(entries[at].notice.reference)
+  }
 }
 
 // Whether `entries[first]` is the first entry from `start` on that says it cancels the reference.
 pub spec fn is_first_to_cancel(entries: [Entry], start: Int, reference: Str, first: Int) -> Bool {
   0 <= start <= first < entries.size
-    and entries[first].cancels.has(reference)
-    and every other in start..first { not entries[other].cancels.has(reference) }
+    and entries[first].reading.cancels.has(reference)
+    and every other in start..first { not entries[other].reading.cancels.has(reference) }
 }
 
 pub spec fn are_cancellers(cancellers: [Int?], entries: [Entry]) -> Bool {
@@ -37,17 +39,18 @@ pub fn find_cancellers(entries: [Entry]) -> List<Int?> {
   var cancellers: List<Int?> = List.filled(entries.size, none), next_to_name = Map<Text, Int>()
   for at, entry in reverse entries {
     invariant every name: Text {
-      next_to_name.has(name) == any later in at..entries.size { entries[later].cancels.has(name) }
+      next_to_name.has(name)
+        == any later in at..entries.size { entries[later].reading.cancels.has(name) }
     }
 
     invariant every name, first in next_to_name { is_first_to_cancel(entries, at, name, first) }
 
     cancellers[at] = next_to_name.get(entry.notice.reference)
     spec before = next_to_name
-    for next, target in entry.cancels {
+    for next, target in entry.reading.cancels {
       invariant every name: Text {
         next_to_name.get(name)
-          == if entry.cancels[..next].has(name) { some(at) } else { before.get(name) }
+          == if entry.reading.cancels[..next].has(name) { some(at) } else { before.get(name) }
       }
 
       next_to_name[target] = at
@@ -61,7 +64,7 @@ pub fn find_cancellers(entries: [Entry]) -> List<Int?> {
 // first.
 pub spec fn is_effective(entries: [Entry], source: Int, target: Int) -> Bool {
   0 <= target < source < entries.size
-    and entries[source].cancels.has(entries[target].notice.reference)
+    and entries[source].reading.cancels.has(entries[target].notice.reference)
 }
 
 // The notice `source` cancels `target`, which was issued before it.
@@ -109,7 +112,7 @@ pub fn find_effective(entries: [Entry]) -> List<Effective> {
       0 <= earlier < at and entries[earlier].notice.reference == name
     }
 
-    for target in entry.cancels {
+    for target in entry.reading.cancels {
       earlier = issued.get(target) else continue
       pairs.push(Effective { source: entry.notice, target: entries[earlier].notice })
     }
@@ -141,7 +144,7 @@ spec fn reports(ignored: [Ignored], source: Str, target: Str) -> Bool {
 spec fn is_ignored(entries: [Entry], attempt: Ignored) -> Bool {
   any at in 0..entries.size {
     entries[at].notice.reference == attempt.source
-      and entries[at].cancels.has(attempt.target)
+      and entries[at].reading.cancels.has(attempt.target)
       and not is_issued_before(entries, at, attempt.target)
   }
 }
@@ -149,7 +152,7 @@ spec fn is_ignored(entries: [Entry], attempt: Ignored) -> Bool {
 // Whether each cancellation in the first `count` entries names an earlier notice or is reported.
 spec fn is_accounted_for(entries: [Entry], count: Int, ignored: [Ignored]) -> Bool {
   every at in 0..count {
-    every target in entries[at].cancels {
+    every target in entries[at].reading.cancels {
       is_issued_before(entries, at, target)
         or reports(ignored, entries[at].notice.reference, target)
     }
@@ -180,7 +183,7 @@ pub fn find_ignored(entries: [Entry]) -> List<Ignored> {
     invariant every name: Text { issued.has(name) == is_issued_before(entries, at, name) }
 
     source = entry.notice.reference
-    for target in entry.cancels {
+    for target in entry.reading.cancels {
       if issued.has(target) { continue }
       ignored.push(Ignored { source, target, fault: fault_of(source, target, known.has(target)) })
     }
@@ -204,7 +207,7 @@ pub spec fn stands_before(entries: [Entry], at: Int, reference: Str) -> Bool {
 spec fn is_founded(entries: [Entry], doubt: Doubt) -> Bool {
   any at in 0..entries.size {
     entries[at].notice.reference == doubt.source
-      and entries[at].mentions.has(doubt.target)
+      and entries[at].reading.mentions.has(doubt.target)
       and stands_before(entries, at, doubt.target)
   }
 }
@@ -216,7 +219,7 @@ spec fn raises(doubts: [Doubt], source: Str, target: Str) -> Bool {
 // Whether each mention of an uncancelled, earlier notice in the first `count` entries is raised.
 spec fn raises_all(entries: [Entry], count: Int, doubts: [Doubt]) -> Bool {
   every at in 0..count {
-    every target in entries[at].mentions {
+    every target in entries[at].reading.mentions {
       if stands_before(entries, at, target) { raises(doubts, entries[at].notice.reference, target) }
     }
   }
@@ -234,7 +237,7 @@ pub fn find_doubts(entries: [Entry]) -> List<Doubt> {
     invariant every doubt in doubts { is_founded(entries, doubt) }
 
     source = entry.notice.reference
-    for target in entry.mentions {
+    for target in entry.reading.mentions {
       if standing.has(target) { doubts.push(Doubt { source, target }) }
     }
 

@@ -78,8 +78,8 @@ spec fn is_in_order(briefed: StopBriefing, entries: [Entry]) -> Bool {
   rows = briefed.active
   every below in 0..rows.size {
     every above in 0..below {
-      is_as_strong(rows[above].class, rows[below].class)
-        and (rows[above].class != rows[below].class
+      is_as_strong(rows[above].reading.class, rows[below].reading.class)
+        and (rows[above].reading.class != rows[below].reading.class
           or appears_before(entries, rows[above], rows[below]))
     }
   }
@@ -102,7 +102,7 @@ spec fn is_complete(briefed: StopBriefing, entries: [Entry]) -> Bool {
 spec fn loses_none(briefed: StopBriefing, entries: [Entry]) -> Bool {
   every entry in entries {
     if touches(entry.notice, briefed.stop) and not briefed.active.has(entry) {
-      any other in entries { other.cancels.has(entry.notice.reference) }
+      any other in entries { other.reading.cancels.has(entry.notice.reference) }
     }
   }
 }
@@ -111,10 +111,10 @@ spec fn loses_none(briefed: StopBriefing, entries: [Entry]) -> Bool {
 spec fn is_strongest(strongest: Class?, stops: [StopBriefing]) -> Bool {
   class = strongest else return every stop in stops { stop.active.is_empty() }
   (any stop in stops {
-    any entry in stop.active { entry.class == class }
+    any entry in stop.active { entry.reading.class == class }
   })
     and every stop in stops {
-      every entry in stop.active { is_as_strong(class, entry.class) }
+      every entry in stop.active { is_as_strong(class, entry.reading.class) }
     }
 }
 
@@ -177,7 +177,7 @@ fn brief_stop(stop: Stop, entries: [Entry], cancellers: [Int?], positions: [Int]
   proof airfield_is_enough(entries, entries.size, stop, true)
   prove active == touching(entries, entries.size, stop, false).map(at => entries[at])
   prove are_removals_of(removed, entries, touching(entries, entries.size, stop, true))
-  active.sort_by(entry => entry.class.rank)
+  active.sort_by(entry => entry.reading.class.rank)
 
   // Sorting loses nothing.
   prove is_permutation(active, touching(entries, entries.size, stop, false).map(at => entries[at]))
@@ -188,7 +188,7 @@ fn strongest_class(stops: [StopBriefing]) -> Class? {
   claim is_strongest(result, stops)
 
   Class.all
-    .filter(class => stops.any(stop => stop.active.any(entry => entry.class == class)))
+    .filter(class => stops.any(stop => stop.active.any(entry => entry.reading.class == class)))
     .min_by(class => class.rank)
 }
 

@@ -21,7 +21,7 @@ pub spec fn is_whole_at(shown: [Entry], entries: [Entry], time: Time) -> Bool {
   every at in 0..entries.size {
     if is_valid_at(entries[at].notice.window, time) and not shown.has(entries[at]) {
       any later in at + 1..entries.size {
-        entries[later].cancels.has(entries[at].notice.reference)
+        entries[later].reading.cancels.has(entries[at].notice.reference)
           and entries[later].notice.window.start.moment <= time.moment
       }
     }
@@ -31,14 +31,16 @@ pub spec fn is_whole_at(shown: [Entry], entries: [Entry], time: Time) -> Bool {
 // Whether `above` may be listed anywhere before `below`.
 spec fn may_precede(above: Entry, below: Entry) -> Bool {
   if above.notice.airfield == below.notice.airfield {
-    above.class is :closure or below.class is :advisory or above.class == below.class
+    above.reading.class is :closure
+      or below.reading.class is :advisory
+      or above.reading.class == below.reading.class
   } else {
     above.notice.airfield < below.notice.airfield
   }
 }
 
 spec fn is_same_group(a: Entry, b: Entry) -> Bool {
-  a.notice.airfield == b.notice.airfield and a.class == b.class
+  a.notice.airfield == b.notice.airfield and a.reading.class == b.reading.class
 }
 
 // Returns the day's active notices by airfield, then by class, and then in the order of issue.
@@ -71,8 +73,8 @@ pub fn active(entries: [Entry], time: Time?) -> List<Entry> {
 
   // A closure is never missing from the day's list unless some notice names it as cancelled.
   claim every entry in entries {
-    if time is none and entry.class is :closure and not result.has(entry) {
-      any other in entries { other.cancels.has(entry.notice.reference) }
+    if time is none and entry.reading.class is :closure and not result.has(entry) {
+      any other in entries { other.reading.cancels.has(entry.notice.reference) }
     }
   }
 
@@ -99,6 +101,6 @@ pub fn active(entries: [Entry], time: Time?) -> List<Entry> {
     shown.push(entry)
   }
 
-  shown.sort_by(entry => (entry.notice.airfield[..], entry.class.rank))
+  shown.sort_by(entry => (entry.notice.airfield[..], entry.reading.class.rank))
   shown
 }

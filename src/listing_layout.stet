@@ -35,7 +35,7 @@ spec fn label_of(class: Class) -> [u8] {
 // Whether the text begins with the entry's class and its whole reference, and is one line
 // with no control bytes after those.
 pub spec fn is_row(text: [u8], entry: Entry) -> Bool {
-  start = "  ".bytes + label_of(entry.class) + "  " + entry.notice.reference.bytes + " "
+  start = "  ".bytes + label_of(entry.reading.class) + "  " + entry.notice.reference.bytes + " "
   start.is_prefix_of(text)
     and start.size < text.size
     and is_printable(text[start.size..text.size - 1])
@@ -79,7 +79,7 @@ fn class_text(class: Class) -> Text {
 pub fn row(entry: Entry, reference_width: Int) -> Text {
   claim is_row(result.bytes, entry)
 
-  class = class_text(entry.class)
+  class = class_text(entry.reading.class)
   reference = entry.notice.reference.pad_end(reference_width)
   window = window_text(entry.notice.window).pad_end(window_width)
   "  {class}  {reference}  {window}  {body_text(entry.notice.body)}\n"

@@ -21,10 +21,10 @@ pub table Class | rank: Int {
 // What a body says. `cancels` and `mentions` are sorted, and have no repeats.
 pub data Reading {
   class: Class,
-  cancels: List<Text>,
-  mentions: List<Text>,
-  lacks_reference_after: Bool,
-  lacks_reference_before: Bool,
+  cancels: List<Text>,  // the references that it says it cancels, whether or not they exist
+  mentions: List<Text>,  // the references in it, if it has a cancellation phrase
+  lacks_reference_after: Bool,  // it has a `cancel:` phrase with no reference after it
+  lacks_reference_before: Bool,  // it has a `cancelled:` phrase with no reference before it
 }
 
 type Meaning = class(Class) | cancel | cancelled

@@ -47,7 +47,7 @@ spec fn is_cut_off_warning(entries: [Entry], line: [u8]) -> Bool {
 
 spec fn is_ignored_warning(entries: [Entry], line: [u8]) -> Bool {
   any at in 0..entries.size {
-    any target in entries[at].cancels {
+    any target in entries[at].reading.cancels {
       not cancellations.is_issued_before(entries, at, target)
         and line == ignored_warning(entries, at, target)
     }
@@ -57,14 +57,14 @@ spec fn is_ignored_warning(entries: [Entry], line: [u8]) -> Bool {
 spec fn is_lacks_reference_warning(entries: [Entry], line: [u8]) -> Bool {
   any entry in entries {
     start = "{entry.notice.reference} has a cancellation phrase with no reference".bytes
-    (entry.lacks_reference_after and line == start + " after it")
-      or (entry.lacks_reference_before and line == start + " before it")
+    (entry.reading.lacks_reference_after and line == start + " after it")
+      or (entry.reading.lacks_reference_before and line == start + " before it")
   }
 }
 
 spec fn is_doubt_warning(entries: [Entry], line: [u8]) -> Bool {
   any at in 0..entries.size {
-    any target in entries[at].mentions {
+    any target in entries[at].reading.mentions {
       cancellations.stands_before(entries, at, target)
         and line
           == "{entries[at].notice.reference} mentions {target}, which was not cancelled".bytes
@@ -151,8 +151,13 @@ fn lacks_reference_warnings(entries: [Entry]) -> List<Text> {
       messages.has(line) == is_lacks_reference_warning(entries[..at], line.bytes)
     }
 
-    if entry.lacks_reference_after { messages.push(lacks_reference_warning(entry, "after")) }
-    if entry.lacks_reference_before { messages.push(lacks_reference_warning(entry, "before")) }
+    if entry.reading.lacks_reference_after {
+      messages.push(lacks_reference_warning(entry, "after"))
+    }
+
+    if entry.reading.lacks_reference_before {
+      messages.push(lacks_reference_warning(entry, "before"))
+    }
   }
 
   messages
@@ -223,7 +228,8 @@ pub fn for_day(day: Day, time: Time?) -> List<Text> {
   // There's never silence while a notice that a cancelling one mentions stays in force.
   claim every later in 0..entries.size {
     every earlier in 0..later {
-      if result.is_empty() and entries[later].mentions.has(entries[earlier].notice.reference) {
+      if result.is_empty()
+          and entries[later].reading.mentions.has(entries[earlier].notice.reference) {
         cancellations.is_cancelled(entries, earlier)
       }
     }
@@ -237,7 +243,8 @@ pub fn for_day(day: Day, time: Time?) -> List<Text> {
   // There's never silence about a notice that's removed from another airfield.
   claim every later in 0..entries.size {
     every earlier in 0..later {
-      if result.is_empty() and entries[later].cancels.has(entries[earlier].notice.reference) {
+      if result.is_empty()
+          and entries[later].reading.cancels.has(entries[earlier].notice.reference) {
         entries[later].notice.airfield == entries[earlier].notice.airfield
       }
     }
