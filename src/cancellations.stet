@@ -1,6 +1,6 @@
 // What a day's cancellations do. A day's entries are always in the order of issue.
 import ./entries { Entry, has_distinct_references }
-import ./notices { Notice }
+import ./notices { Notice, Time }
 
 // Whether a notice that was issued after `entries[at]` cancels it. That notice may be cancelled in
 // its turn, which brings nothing back.
@@ -67,131 +67,104 @@ pub spec fn is_effective(entries: [Entry], source: Int, target: Int) -> Bool {
     and entries[source].reading.cancels.has(entries[target].notice.reference)
 }
 
-// The notice `source` cancels `target`, which was issued before it.
-pub data Effective { source: read Notice, target: read Notice }
+pub spec fn is_issued_before(entries: [Entry], at: Int, reference: Str) -> Bool {
+  any earlier in 0..at { entries[earlier].notice.reference == reference }
+}
 
-spec fn is_in_day(entries: [Entry], pair: Effective) -> Bool {
-  any source in 0..entries.size {
-    any target in 0..source {
-      is_effective(entries, source, target)
-        and pair.source == entries[source].notice
-        and pair.target == entries[target].notice
-    }
+// Why a cancellation is ignored.
+pub type Fault = unknown | issued_later | itself
+
+pub type Outcome = removes(read Notice) | ignored(Fault)
+
+// The notice `source` says that it cancels the reference.
+pub data Cancellation { source: read Notice, reference: Str, outcome: Outcome }
+
+// Whether it removes a notice that's valid at that minute, though it hasn't started itself.
+pub fn Cancellation.is_early(self, time: Time) -> Bool {
+  @outcome is :removes(target)
+    and time.moment < @source.window.start.moment
+    and target.window.covers(time)
+}
+
+// Returns the airfield of the notice that it removes, if it comes from elsewhere.
+pub fn Cancellation.other_airfield(self) -> Str? {
+  :removes(target) = @outcome else return none
+  if target.airfield == @source.airfield { none } else { target.airfield }
+}
+
+// Whether the outcome is right for a cancellation of the reference by `entries[at]`.
+spec fn is_right_outcome(entries: [Entry], at: Int, reference: Str, outcome: Outcome) -> Bool {
+  is_own = entries[at].notice.reference == reference
+  is_known = is_issued_before(entries, entries.size, reference)
+  match outcome {
+    :removes(target) => target.reference == reference
+      and any earlier in 0..at { entries[earlier].notice == target }
+    :ignored(:itself) => is_own
+    :ignored(:issued_later) =>
+      is_known and not is_own and not is_issued_before(entries, at, reference)
+    :ignored(:unknown) => not is_known
   }
 }
 
-spec fn has_pair(pairs: [Effective], source: Notice, target: Notice) -> Bool {
-  any pair in pairs { pair.source == source and pair.target == target }
+// Whether `entries[at]` makes this cancellation, and its outcome is right.
+spec fn is_made_by(entries: [Entry], at: Int, cancellation: Cancellation) -> Bool {
+  0 <= at < entries.size
+    and cancellation.source == entries[at].notice
+    and entries[at].reading.cancels.has(cancellation.reference)
+    and is_right_outcome(entries, at, cancellation.reference, cancellation.outcome)
 }
 
-// Whether the pairs have each effective cancellation in the first `count` entries.
-spec fn has_all_pairs(entries: [Entry], count: Int, pairs: [Effective]) -> Bool {
-  every source in 0..count {
-    every target in 0..source {
-      if is_effective(entries, source, target) {
-        has_pair(pairs, entries[source].notice, entries[target].notice)
+// Whether `found` has each cancellation that the first `count` entries make.
+spec fn has_all_made(entries: [Entry], count: Int, found: [Cancellation]) -> Bool {
+  every at in 0..count {
+    every reference in entries[at].reading.cancels {
+      any cancellation in found {
+        cancellation.reference == reference and is_made_by(entries, at, cancellation)
       }
     }
   }
 }
 
-spec fn are_effective(pairs: [Effective], entries: [Entry]) -> Bool {
-  (every pair in pairs { is_in_day(entries, pair) }) and has_all_pairs(entries, entries.size, pairs)
+pub spec fn are_cancellations(found: [Cancellation], entries: [Entry]) -> Bool {
+  has_all_made(entries, entries.size, found) and every cancellation in found {
+    any at in 0..entries.size { is_made_by(entries, at, cancellation) }
+  }
 }
 
-// Returns the cancellations that name an earlier notice, by order of issue and then by target.
-pub fn find_effective(entries: [Entry]) -> List<Effective> {
+fn index_references(entries: [Entry]) -> Map<Text, Int> {
+  proved require has_distinct_references(entries)
+  claim every at in 0..entries.size { result.get(entries[at].notice.reference) == at }
+  claim every name, at in result {
+    0 <= at < entries.size and entries[at].notice.reference == name
+  }
+
+  var position_of = Map<Text, Int>()
+  for at, entry in entries { position_of[entry.notice.reference] = at }
+  position_of
+}
+
+// Returns the day's cancellations, by order of issue and then by the reference that they name.
+pub fn find_all(entries: [Entry]) -> List<Cancellation> {
   from entries
   proved require has_distinct_references(entries)
-  claim are_effective(result, entries)
+  claim are_cancellations(result, entries)
 
-  var pairs = List<Effective>(), issued = Map<Text, Int>()
+  position_of = index_references(entries)
+  var found = List<Cancellation>()
   for at, entry in entries {
-    invariant every earlier in 0..at { issued.get(entries[earlier].notice.reference) == earlier }
-    invariant every name, earlier in issued {
-      0 <= earlier < at and entries[earlier].notice.reference == name
-    }
+    for reference in entry.reading.cancels {
+      outcome: Outcome = match position_of.get(reference) {
+        none => :ignored(:unknown)
+        some(target) if target < at => :removes(entries[target].notice)
+        some(target) if target == at => :ignored(:itself)
+        some(_) => :ignored(:issued_later)
+      }
 
-    for target in entry.reading.cancels {
-      earlier = issued.get(target) else continue
-      pairs.push(Effective { source: entry.notice, target: entries[earlier].notice })
-    }
-
-    issued[entry.notice.reference] = at
-  }
-
-  pairs
-}
-
-pub type Fault = unknown | issued_later | itself
-
-// The notice `source` says that it cancels `target`, but that has no effect.
-pub data Ignored { source: Text, target: Text, fault: Fault }
-
-fn fault_of(source: Str, target: Str, is_known: Bool) -> Fault {
-  if target == source { :itself } else if is_known { :issued_later } else { :unknown }
-}
-
-pub spec fn is_issued_before(entries: [Entry], at: Int, reference: Str) -> Bool {
-  any earlier in 0..at { entries[earlier].notice.reference == reference }
-}
-
-spec fn reports(ignored: [Ignored], source: Str, target: Str) -> Bool {
-  any attempt in ignored { attempt.source == source and attempt.target == target }
-}
-
-// Whether the attempt is one of the day's, and names no earlier notice.
-spec fn is_ignored(entries: [Entry], attempt: Ignored) -> Bool {
-  any at in 0..entries.size {
-    entries[at].notice.reference == attempt.source
-      and entries[at].reading.cancels.has(attempt.target)
-      and not is_issued_before(entries, at, attempt.target)
-  }
-}
-
-// Whether each cancellation in the first `count` entries names an earlier notice or is reported.
-spec fn is_accounted_for(entries: [Entry], count: Int, ignored: [Ignored]) -> Bool {
-  every at in 0..count {
-    every target in entries[at].reading.cancels {
-      is_issued_before(entries, at, target)
-        or reports(ignored, entries[at].notice.reference, target)
+      found.push(Cancellation { source: entry.notice, reference, outcome })
     }
   }
-}
 
-// Whether the fault is true of the attempt, given that it names no earlier notice.
-spec fn has_right_fault(entries: [Entry], attempt: Ignored) -> Bool {
-  is_known = is_issued_before(entries, entries.size, attempt.target)
-  match attempt.fault {
-    :itself => attempt.target == attempt.source
-    :issued_later => attempt.target != attempt.source and is_known
-    :unknown => not is_known
-  }
-}
-
-// Returns the cancellations that name no earlier notice.
-pub fn find_ignored(entries: [Entry]) -> List<Ignored> {
-  claim every attempt in result {
-    is_ignored(entries, attempt) and has_right_fault(entries, attempt)
-  }
-
-  claim is_accounted_for(entries, entries.size, result)
-
-  known = Set.of(entries.map(entry => entry.notice.reference))
-  var ignored = List<Ignored>(), issued = Set<Text>()
-  for at, entry in entries {
-    invariant every name: Text { issued.has(name) == is_issued_before(entries, at, name) }
-
-    source = entry.notice.reference
-    for target in entry.reading.cancels {
-      if issued.has(target) { continue }
-      ignored.push(Ignored { source, target, fault: fault_of(source, target, known.has(target)) })
-    }
-
-    issued.add(source)
-  }
-
-  ignored
+  found
 }
 
 // The notice `source` has a cancellation phrase and mentions `target`, which stays uncancelled.

@@ -1,7 +1,7 @@
 // Words the warnings, and puts them in order.
-import ./listing
-import ./cancellations { Effective, Fault }
+import ./cancellations { Cancellation, Fault, are_cancellations }
 import ./entries { Day, Entry, has_distinct_references }
+import ./listing
 import ./notices { Time }
 
 table explanation(fault: Fault) -> Str {
@@ -129,14 +129,18 @@ fn cut_off_warnings(entries: [Entry], may_be_cut_off: Bool) -> List<Text> {
   ["{entry.notice.reference} may be cut off, since no line break ends it"]
 }
 
-fn ignored_warnings(entries: [Entry]) -> List<Text> {
+// Here and below, `entries` are only for the claims, which go by the notices and not by `found`.
+fn ignored_warnings(found: [Cancellation], entries: [Entry]) -> List<Text> {
+  proved require are_cancellations(found, entries) and has_distinct_references(entries)
   claim every line in result { is_ignored_warning(entries, line.bytes) }
   claim every line: Text {
     if is_ignored_warning(entries, line.bytes) { result.has(line) }
   }
 
-  cancellations.find_ignored(entries).map(attempt => {
-    "{attempt.source} can't cancel {attempt.target}, which {explanation(attempt.fault)}"
+  found.filter_map(cancellation => {
+    :ignored(fault) = cancellation.outcome else return none
+    Cancellation { source, reference, .. } = cancellation
+    "{source.reference} can't cancel {reference}, which {explanation(fault)}"
   })
 }
 
@@ -174,37 +178,33 @@ fn doubt_warnings(entries: [Entry]) -> List<Text> {
   })
 }
 
-fn early_warnings(entries: [Entry], time: Time?) -> List<Text> {
-  proved require has_distinct_references(entries)
+fn early_warnings(found: [Cancellation], entries: [Entry], time: Time?) -> List<Text> {
+  proved require are_cancellations(found, entries) and has_distinct_references(entries)
   claim every line in result { is_early_warning(entries, time, line.bytes) }
   claim every line: Text {
     if is_early_warning(entries, time, line.bytes) { result.has(line) }
   }
 
   minute = time else return []
-  cancellations.find_effective(entries)
-    .filter(
-      pair => minute.moment < pair.source.window.start.moment and pair.target.window.covers(minute)
-    )
-    .map(pair => {
-      Effective { source, target } = pair
-      "{source.reference} cancels {target.reference}, but isn't valid until {source.window.start}"
-    })
+  found.filter_map(cancellation => {
+    if not cancellation.is_early(minute) { return none }
+    Cancellation { source, reference, .. } = cancellation
+    "{source.reference} cancels {reference}, but isn't valid until {source.window.start}"
+  })
 }
 
-fn elsewhere_warnings(entries: [Entry]) -> List<Text> {
-  proved require has_distinct_references(entries)
+fn elsewhere_warnings(found: [Cancellation], entries: [Entry]) -> List<Text> {
+  proved require are_cancellations(found, entries) and has_distinct_references(entries)
   claim every line in result { is_elsewhere_warning(entries, line.bytes) }
   claim every line: Text {
     if is_elsewhere_warning(entries, line.bytes) { result.has(line) }
   }
 
-  cancellations.find_effective(entries)
-    .filter(pair => pair.source.airfield != pair.target.airfield)
-    .map(pair => {
-      Effective { source, target } = pair
-      "{source.reference} at {source.airfield} cancels {target.reference} at {target.airfield}"
-    })
+  found.filter_map(cancellation => {
+    airfield = try cancellation.other_airfield()
+    Cancellation { source, reference, .. } = cancellation
+    "{source.reference} at {source.airfield} cancels {reference} at {airfield}"
+  })
 }
 
 // Returns a line about each empty file and each sign of damage, then about each cancellation that
@@ -250,12 +250,13 @@ pub fn for_day(day: Day, time: Time?) -> List<Text> {
     }
   }
 
+  found = cancellations.find_all(day.entries)
   empty_file_warnings(day)
     + swallowed_notice_warnings(day.entries)
     + cut_off_warnings(day.entries, day.may_be_cut_off)
-    + ignored_warnings(day.entries)
+    + ignored_warnings(found, day.entries)
     + lacks_reference_warnings(day.entries)
     + doubt_warnings(day.entries)
-    + early_warnings(day.entries, time)
-    + elsewhere_warnings(day.entries)
+    + early_warnings(found, day.entries, time)
+    + elsewhere_warnings(found, day.entries)
 }
