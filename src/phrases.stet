@@ -27,7 +27,10 @@ pub data Reading {
   lacks_reference_before: Bool,  // it has a `cancelled:` phrase with no reference before it
 }
 
-type Meaning = class(Class) | cancel | cancelled
+// Where a cancellation phrase has its references.
+type Side = after | before
+
+type Meaning = class(Class) | cancellation(Side)
 type Phrase { meaning: Meaning, length: Size }
 
 // The searcher's needles are the phrases' folded texts, in the same order.
@@ -55,8 +58,8 @@ fn fold(text: Str) -> Text { unicode.words(unicode.name_key(as_seen(text))).join
 
 fn parse_meaning(label: Str) -> Meaning? {
   match label {
-    "cancel" => :cancel
-    "cancelled" => :cancelled
+    "cancel" => :cancellation(:after)
+    "cancelled" => :cancellation(:before)
     else => :class(try Class.from_name(label))
   }
 }
@@ -140,6 +143,22 @@ fn PhraseList.find_all(self, text: Str) -> List<Hit> {
   hits
 }
 
+// Returns the references that a cancellation phrase names.
+fn cancelled_beside(text: Str, phrase: Hit, side: Side) -> List<Text> {
+  claim every name in result { wording.is_written_in(text.bytes, name.bytes) } by {
+    if side is :after {
+      wording.written_in_whole(text.bytes, phrase.end, text.size, name.bytes)
+    } else {
+      wording.written_in_whole(text.bytes, 0, phrase.start, name.bytes)
+    }
+  }
+
+  match side {
+    :after => wording.cancelled_at_start(text[phrase.end..])
+    :before => wording.cancelled_at_end(text[..phrase.start])
+  }
+}
+
 fn strongest(classes: [Class]) -> Class {
   claim (result is :closure) == classes.has(:closure)
   claim (result is :hazard) == (classes.has(:hazard) and not classes.has(:closure))
@@ -168,15 +187,21 @@ spec fn PhraseList.names(self, text: Str, hits: [Hit], reference: Str) -> Bool {
   any hit in hits { @targets(text, hit).has(reference) }
 }
 
-// Whether one of the hits has this meaning, and names no reference.
-spec fn PhraseList.names_nothing(self, text: Str, hits: [Hit], meaning: Meaning) -> Bool {
-  any hit in hits { @means(hit, meaning) and @targets(text, hit).is_empty() }
+spec fn PhraseList.has_cancellation(self, hits: [Hit]) -> Bool {
+  @has_meaning(hits, :cancellation(:after)) or @has_meaning(hits, :cancellation(:before))
+}
+
+// Whether one of the hits is a cancellation phrase that reads this side, and names no reference.
+spec fn PhraseList.names_nothing(self, text: Str, hits: [Hit], side: Side) -> Bool {
+  any hit in hits {
+    @means(hit, :cancellation(side)) and @targets(text, hit).is_empty()
+  }
 }
 
 // The references that a hit cancels.
 spec fn PhraseList.targets(self, text: Str, hit: Hit) -> List<Text> {
-  if @means(hit, :cancel) { return wording.cancelled_at_start(text[hit.end..]) }
-  if @means(hit, :cancelled) { return wording.cancelled_at_end(text[..hit.start]) }
+  if @means(hit, :cancellation(:after)) { return wording.cancelled_at_start(text[hit.end..]) }
+  if @means(hit, :cancellation(:before)) { return wording.cancelled_at_end(text[..hit.start]) }
   []
 }
 
@@ -205,19 +230,19 @@ pub fn PhraseList.read(self, body: Str) -> Reading {
   // It never cancels a notice whose reference isn't written in the body.
   claim every reference in result.cancels { wording.is_written_in(folded.bytes, reference.bytes) }
 
-  claim result.lacks_reference_after == @names_nothing(folded, counted, :cancel)
-  claim result.lacks_reference_before == @names_nothing(folded, counted, :cancelled)
+  claim result.lacks_reference_after == @names_nothing(folded, counted, :after)
+  claim result.lacks_reference_before == @names_nothing(folded, counted, :before)
 
   // Its mentions are read whenever a cancellation phrase counts, even one that names nothing.
-  claim if @has_meaning(counted, :cancel) or @has_meaning(counted, :cancelled) {
+  claim if @has_cancellation(counted) {
     result.mentions == wording.mentions(folded)
   } else {
     result.mentions.is_empty()
   }
 
   text = fold(body)
-  var classes = List<Class>(), cancels = Set<Text>()
-  var has_cancellation = false, lacks_reference_after = false, lacks_reference_before = false
+  var classes = List<Class>(), cancels = Set<Text>(), has_cancellation = false
+  var lacking = List<Side>()  // the side of each phrase that has no reference there
   hits = overlaps.resolve(@find_all(text), text.size)
   prove @has_meaning(hits, :class(:closure)) or every hit in found {
     if @means(hit, :class(:closure)) {
@@ -235,30 +260,18 @@ pub fn PhraseList.read(self, body: Str) -> Reading {
       if cancels.has(name) { wording.is_written_in(text.bytes, name.bytes) }
     }
 
-    invariant lacks_reference_after == @names_nothing(text, hits[..next], :cancel)
-    invariant lacks_reference_before == @names_nothing(text, hits[..next], :cancelled)
-    invariant has_cancellation
-      == (@has_meaning(hits[..next], :cancel) or @has_meaning(hits[..next], :cancelled))
+    invariant every side: Side {
+      lacking.has(side) == @names_nothing(text, hits[..next], side)
+    }
+
+    invariant has_cancellation == @has_cancellation(hits[..next])
 
     match @phrases[hit.phrase].meaning {
       :class(class) => classes.push(class)
-      :cancel => {
-        targets = wording.cancelled_at_start(text[hit.end..])
-        prove every name in targets { wording.is_written_in(text.bytes, name.bytes) } by {
-          wording.written_in_whole(text.bytes, hit.end, text.size, name.bytes)
-        }
-
-        if targets.is_empty() { lacks_reference_after = true }
-        cancels.extend(targets)
-        has_cancellation = true
-      }
-      :cancelled => {
-        targets = wording.cancelled_at_end(text[..hit.start])
-        prove every name in targets { wording.is_written_in(text.bytes, name.bytes) } by {
-          wording.written_in_whole(text.bytes, 0, hit.start, name.bytes)
-        }
-
-        if targets.is_empty() { lacks_reference_before = true }
+      :cancellation(side) => {
+        targets = cancelled_beside(text, hit, side)
+        prove targets == @targets(text, hit)
+        if targets.is_empty() { lacking.push(side) }
         cancels.extend(targets)
         has_cancellation = true
       }
@@ -271,7 +284,7 @@ pub fn PhraseList.read(self, body: Str) -> Reading {
     class: strongest(classes),
     cancels: sorted_cancels,
     mentions: if has_cancellation { wording.mentions(text) } else { [] },
-    lacks_reference_after,
-    lacks_reference_before,
+    lacks_reference_after: lacking.has(:after),
+    lacks_reference_before: lacking.has(:before),
   }
 }
