@@ -28,13 +28,7 @@ pub spec fn are_cancellers(cancellers: [Int?], entries: [Entry]) -> Bool {
 
 // Gives for each entry the position of the first that cancels it, or none if it isn't cancelled.
 pub fn find_cancellers(entries: [Entry]) -> List<Int?> {
-  claim result.size == entries.size
-  claim every at in 0..entries.size { (result[at] is not none) == is_cancelled(entries, at) }
-  claim every at in 0..entries.size {
-    if result[at] is some(first) {
-      is_first_to_cancel(entries, at + 1, entries[at].notice.reference, first)
-    }
-  }
+  claim are_cancellers(result, entries)
 
   var cancellers: List<Int?> = List.filled(entries.size, none), next_to_name = Map<Text, Int>()
   for at, entry in reverse entries {

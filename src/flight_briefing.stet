@@ -4,7 +4,7 @@ import ./cancellations
 import ./entries { Entry }
 import ./flights { Stop }
 import ./notices { Notice, Time }
-import ./phrases { Class }
+import ./phrases { Class, is_as_strong }
 
 // A notice can be under any number of stops, so these borrow it from the day.
 pub data Removal { notice: read Notice, canceller: read Notice }
@@ -70,10 +70,6 @@ spec fn are_removals_of(removed: [Removal], entries: [Entry], positions: [Int]) 
     and every at in 0..positions.size { is_removal_of(removed[at], entries, positions[at]) }
 }
 
-spec fn is_as_strong(class: Class, other: Class) -> Bool {
-  class is :closure or other is :advisory or class == other
-}
-
 spec fn is_in_order(briefed: StopBriefing, entries: [Entry]) -> Bool {
   rows = briefed.active
   every below in 0..rows.size {
@@ -98,7 +94,8 @@ spec fn is_complete(briefed: StopBriefing, entries: [Entry]) -> Bool {
 }
 
 // Whether each notice that touches the stop is active there, unless some notice names it as
-// cancelled.
+// cancelled. This follows from `is_complete`, but uses neither `is_cancelled` nor `touching`, so it
+// would catch a slip in those that the code shared.
 spec fn loses_none(briefed: StopBriefing, entries: [Entry]) -> Bool {
   every entry in entries {
     if touches(entry.notice, briefed.stop) and not briefed.active.has(entry) {

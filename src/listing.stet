@@ -2,6 +2,7 @@
 import ./cancellations
 import ./entries { Entry, has_distinct_references }
 import ./notices { Time, Window }
+import ./phrases { is_as_strong }
 
 pub spec fn is_valid_at(window: Window, time: Time?) -> Bool {
   minute = time else return true
@@ -31,9 +32,7 @@ pub spec fn is_whole_at(shown: [Entry], entries: [Entry], time: Time) -> Bool {
 // Whether `above` may be listed anywhere before `below`.
 spec fn may_precede(above: Entry, below: Entry) -> Bool {
   if above.notice.airfield == below.notice.airfield {
-    above.reading.class is :closure
-      or below.reading.class is :advisory
-      or above.reading.class == below.reading.class
+    is_as_strong(above.reading.class, below.reading.class)
   } else {
     above.notice.airfield < below.notice.airfield
   }
@@ -71,7 +70,9 @@ pub fn active(entries: [Entry], time: Time?) -> List<Entry> {
   // No notice is listed twice.
   claim if has_distinct_references(entries) { has_distinct_references(result) }
 
-  // A closure is never missing from the day's list unless some notice names it as cancelled.
+  // A closure is never missing from the day's list unless some notice names it as cancelled. This
+  // follows from the second claim, but uses neither `is_active` nor `is_cancelled`, so it would
+  // catch a slip in those that the code shared.
   claim every entry in entries {
     if time is none and entry.reading.class is :closure and not result.has(entry) {
       any other in entries { other.reading.cancels.has(entry.notice.reference) }

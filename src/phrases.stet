@@ -18,6 +18,11 @@ pub table Class | rank: Int {
   advisory      | 3
 }
 
+// This doesn't use the ranks, so that claims can check them.
+pub spec fn is_as_strong(class: Class, other: Class) -> Bool {
+  class is :closure or other is :advisory or class == other
+}
+
 // What a body says. `cancels` and `mentions` are sorted, and have no repeats.
 pub data Reading {
   class: Class,
