@@ -1,6 +1,7 @@
 // What a day's cancellations do. A day's entries are always in the order of issue.
 import ./entries { Entry, has_distinct_references }
-import ./notices { Notice, Time }
+import ./notices { Notice }
+import ./times { Time }
 
 // Whether a notice that was issued after `entries[at]` cancels it. That notice may be cancelled in
 // its turn, which brings nothing back.

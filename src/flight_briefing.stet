@@ -1,10 +1,10 @@
 // Works out which notices the dispatcher sees at each stop of each flight.
-import ./listing
 import ./cancellations
 import ./entries { Entry }
 import ./flights { Stop }
-import ./notices { Notice, Time }
+import ./notices { Notice }
 import ./phrases { Class, is_as_strong }
+import ./times { Time }
 
 // A notice can be under any number of stops, so these borrow it from the day.
 pub data Removal { notice: read Notice, canceller: read Notice }
@@ -20,7 +20,7 @@ pub data FlightBriefing { flight: Text, strongest: Class?, stops: List<StopBrief
 
 spec fn touches(notice: Notice, stop: Stop) -> Bool {
   notice.airfield == stop.airfield and any time: Time {
-    stop.start.moment <= time.moment <= stop.end.moment and listing.is_valid_at(notice.window, time)
+    stop.start.moment <= time.moment <= stop.end.moment and times.is_valid_at(notice.window, time)
   }
 }
 

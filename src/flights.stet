@@ -3,7 +3,8 @@
 //     XY101 XBRK destination 2027-01-07T12:00Z 2027-01-07T13:00Z
 import unicode
 import ./lines { Refusal }
-import ./notices { Time }
+import ./names
+import ./times { Time }
 
 pub type Role = departure | destination | alternate
 
@@ -15,12 +16,12 @@ fn parse_stop(line: Str) -> Stop {
     else fail Refusal { reason: "expected a flight, an airfield, a role, a start and an end" }
 
   stop = Stop {
-    flight: notices.parse_name(flight, "a flight such as XY101"),
-    airfield: notices.parse_airfield(airfield),
+    flight: names.parse_name(flight, "a flight such as XY101"),
+    airfield: names.parse_airfield(airfield),
     role: Role.from_name(role.lower_ascii())
       else fail Refusal { reason: "\"{role}\" isn't departure, destination or alternate" },
-    start: notices.parse_time(start),
-    end: notices.parse_time(end),
+    start: times.parse_time(start),
+    end: times.parse_time(end),
   }
 
   if stop.end.moment < stop.start.moment {

@@ -94,3 +94,10 @@ pub fn each_line(file: [u8], read: fn(Int, Str, Indent) fails Refusal) -> Bool {
   if not bad.is_empty() { fail BadLines { lines: bad } }
   has_text
 }
+
+// Removes the first word from `rest`, and returns it.
+pub fn next_word(edit rest: Str) -> Text {
+  (word, after) = unicode.split_prefix_where(rest, char => not char.is_space())
+  rest = unicode.trim(after)
+  word
+}

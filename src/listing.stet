@@ -1,26 +1,20 @@
 // Works out which notices are in the list, and in what order.
 import ./cancellations
 import ./entries { Entry, has_distinct_references }
-import ./notices { Time, Window }
 import ./phrases { is_as_strong }
-
-pub spec fn is_valid_at(window: Window, time: Time?) -> Bool {
-  minute = time else return true
-  not (minute.moment < window.start.moment
-    or (window.end is some(end) and end.moment < minute.moment))
-}
+import ./times { Time }
 
 spec fn is_active(entries: [Entry], at: Int, time: Time?) -> Bool {
   0 <= at < entries.size
     and not cancellations.is_cancelled(entries, at)
-    and is_valid_at(entries[at].notice.window, time)
+    and times.is_valid_at(entries[at].notice.window, time)
 }
 
 // Whether each notice that's valid at that minute is shown, or was removed by a cancellation that
 // has started.
 pub spec fn is_whole_at(shown: [Entry], entries: [Entry], time: Time) -> Bool {
   every at in 0..entries.size {
-    if is_valid_at(entries[at].notice.window, time) and not shown.has(entries[at]) {
+    if times.is_valid_at(entries[at].notice.window, time) and not shown.has(entries[at]) {
       any later in at + 1..entries.size {
         entries[later].reading.cancels.has(entries[at].notice.reference)
           and entries[later].notice.window.start.moment <= time.moment

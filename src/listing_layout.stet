@@ -1,8 +1,8 @@
 // Lays out the list. A briefing uses its rows too.
 import printf
 import ./entries { Entry }
-import ./notices { Window }
 import ./phrases { Class }
+import ./times { Window }
 
 const class_width = "ADVISORY".size
 const window_width = "2027-01-07T06:00Z to 2027-01-07T18:00Z".size

@@ -2,23 +2,24 @@
 import cli
 import io
 import system
-import ./listing
 import ./briefing_layout
 import ./entries { Day, Entry }
 import ./flight_briefing
 import ./flights { Stop }
 import ./lines { BadLines }
+import ./listing
 import ./listing_layout
 import ./notices
 import ./phrases
+import ./times { Time }
 import ./warnings
 
 // Classifies a day's notices, and prints the active ones for each airfield, strongest first.
 data Options {
-  phrases: cli.File,    // the list of phrases, with lines such as "closure: RWY CLSD"
-  time: notices.Time?,  // show only the notices that are valid then, as in 2027-01-07T06:00Z
-  flights: cli.File?,   // print a briefing for each flight, from a file with a stop on each line
-  notices: cli.File?,   // the day's notices, in the order of issue (default: standard input)
+  phrases: cli.File,   // the list of phrases, with lines such as "closure: RWY CLSD"
+  time: Time?,         // show only the notices that are valid then, as in 2027-01-07T06:00Z
+  flights: cli.File?,  // print a briefing for each flight, from a file with a stop on each line
+  notices: cli.File?,  // the day's notices, in the order of issue (default: standard input)
 } where time is none or flights is none, "--flights can't be used with --at"
 
 Options is cli.Cli {
@@ -84,7 +85,7 @@ fn read_stops(options: Options) -> List<Stop>? {
   if options.flights is none { none } else { load(options.flights, flights.parse) }
 }
 
-fn output_for(entries: [Entry], stops: List<Stop>?, time: notices.Time?) -> Text {
+fn output_for(entries: [Entry], stops: List<Stop>?, time: Time?) -> Text {
   claim if stops is none {
     result == listing_layout.render(listing.active(entries, time))
   }

@@ -5,44 +5,10 @@
 //         CLSD to all traffic
 part proofs/notices
 
-import time
-import unicode
+import ./damage
 import ./lines { Refusal }
-
-// A minute in UTC.
-pub data Time { moment: Moment }
-
-pub Time is Shown, FromText {
-  misfit = "must be a time such as 2027-01-07T06:00Z"
-
-  fn text(self) -> Text {
-    clock = time.time_of_day(@moment)
-    "{time.date(@moment)}T{clock.hour.zero_pad(2)}:{clock.minute.zero_pad(2)}Z"
-  }
-
-  fn read(text: Str) -> Time? {
-    if text.size != "2027-01-07T06:00Z".size { return none }
-    upper = text.upper_ascii()
-    (date, after_date) = (try upper.strip_suffix("Z")).cut('T')
-    clock = try after_date
-    Time { moment: (try time.Date.parse(date)).at(try time.TimeOfDay.parse(clock)) }
-  }
-}
-
-// When a notice is valid. A permanent notice has no end.
-pub data Window { start: Time, end: Time? }
-
-// A window includes its last minute, so that one ending at 23:59 lasts the day.
-pub fn Window.covers(self, minute: Time) -> Bool {
-  @start.moment <= minute.moment
-    and (if @end is some(end) { minute.moment <= end.moment } else { true })
-}
-
-// Whether the window shares a minute with the span, which includes both of its ends too.
-pub fn Window.overlaps(self, start: Time, end: Time) -> Bool {
-  first_shared = if @start.moment < start.moment { start } else { @start }
-  @covers(first_shared) and first_shared.moment <= end.moment
-}
+import ./names
+import ./times { Window }
 
 // The reference and the airfield are in upper case, however they were written.
 pub data Notice { reference: Text, airfield: Text, window: Window, body: Text }
@@ -52,126 +18,24 @@ pub data NoticeFile {
   may_be_cut_off: Bool,  // no LF ends the last notice's last line
 }
 
-pub spec fn is_reference_byte(byte: u8) -> Bool {
-  byte is 'a'..='z' | 'A'..='Z' | '0'..='9' | '/' | '-'
-}
-
-pub spec fn has_reference_form(word: [u8]) -> Bool {
-  word is ['a'..='z' | 'A'..='Z', ..]
-    and word[word.size - 1] is not '/' | '-'
-    and (any byte in word { byte is '0'..='9' })
-    and every byte in word { is_reference_byte(byte) }
-}
-
-pub spec fn is_in_capitals(word: [u8], capitals: [u8]) -> Bool {
-  capitals.size == word.size and every at in 0..word.size { capitals[at] == word[at].upper_ascii() }
-}
-
-// Returns the word in upper case, if it has the form of a reference. A reference begins with a
-// letter and has a digit, so that neither an ordinary word nor a quantity can be taken for one.
-pub fn parse_reference(word: Str) -> Text? {
-  claim (result is not none) == has_reference_form(word.bytes)
-  claim if result is some(reference) { is_in_capitals(word.bytes, reference.bytes) }
-
-  is_reference = (try word.get(0)).is_letter()
-    and word.bytes.any(byte => byte.is_digit())
-    and word.bytes.all(byte => is_letter_or_digit(byte) or byte is '/' | '-')
-    and is_letter_or_digit(word[word.size - 1])
-  if is_reference { word.upper_ascii() } else { none }
-}
-
-fn is_letter_or_digit(byte: u8) -> Bool { byte.is_letter() or byte.is_digit() }
-
-// Removes the first word from `rest`, and returns it.
-fn next_word(edit rest: Str) -> Text {
-  (word, after) = unicode.split_prefix_where(rest, char => not char.is_space())
-  rest = unicode.trim(after)
-  word
-}
-
-fn is_name(word: Str) -> Bool { word.bytes.all(is_letter_or_digit) }
-
-// Returns the name of an airfield or a flight in upper case. `kind` says which, for a refusal.
-pub fn parse_name(word: Str, kind: Str) -> Text {
-  if not is_name(word) { fail Refusal { reason: "\"{word}\" isn't {kind}" } }
-  word.upper_ascii()
-}
-
-pub fn parse_airfield(word: Str) -> Text { parse_name(word, "an airfield such as XALD") }
-
-pub fn parse_time(word: Str) -> Time {
-  Time.read(word) else fail Refusal { reason: "\"{word}\" isn't a time such as 2027-01-07T06:00Z" }
-}
-
-fn is_permanent(word: Str) -> Bool { word.equals_no_case_ascii("PERM") }
-
-fn parse_window(first: Str, last: Str) -> Window {
-  // So any notice's own window would be noticed if it ended up in a body.
-  claim if succeeds { has_window_form(first, last) }
-
-  start = parse_time(first)
-  if is_permanent(last) { return Window { start, end: none } }
-
-  end = parse_time(last)
-  if end.moment < start.moment { fail Refusal { reason: "the window ends before it starts" } }
-  Window { start, end }
-}
-
-spec fn has_window_form(first: Str, last: Str) -> Bool {
-  Time.read(first) is not none
-    and (Time.read(last) is not none or last.equals_no_case_ascii("PERM"))
-}
-
-// Whether two words in a row look like a window, as they do where a line break was lost.
-pub fn holds_window(body: Str) -> Bool {
-  spec words = unicode.words(body)
-  claim result == any at in 1..words.size { has_window_form(words[at - 1], words[at]) }
-
-  var is_after_time = false
-  for next, word in unicode.words(body) {
-    invariant is_after_time == (next > 0 and Time.read(words[next - 1]) is not none)
-    invariant every at in 1..next { not has_window_form(words[at - 1], words[at]) }
-
-    is_time = Time.read(word) is not none
-    if is_after_time and (is_time or is_permanent(word)) { return true }
-    is_after_time = is_time
-  }
-
-  false
-}
-
 fn parse_notice(line: Str) -> Notice {
   var rest = line
-  name = next_word(edit rest)
-  airfield = next_word(edit rest)
-  start = next_word(edit rest)
-  end = next_word(edit rest)
+  name = lines.next_word(edit rest)
+  airfield = lines.next_word(edit rest)
+  start = lines.next_word(edit rest)
+  end = lines.next_word(edit rest)
   if rest.is_empty() {
     fail Refusal { reason: "expected a reference, an airfield, a start, an end and a body" }
   }
 
-  reference = parse_reference(name)
+  reference = names.parse_reference(name)
     else fail Refusal { reason: "\"{name}\" isn't a reference such as A101" }
   Notice {
     reference,
-    airfield: parse_airfield(airfield),
-    window: parse_window(start, end),
+    airfield: names.parse_airfield(airfield),
+    window: times.parse_window(start, end),
     body: rest,
   }
-}
-
-fn starts_like_date(word: [u8]) -> Bool {
-  [year, month, _, ..] = word.split('-').list() else return false
-  year.size == 4 and 1 <= month.size <= 2 and (year + month).all(byte => byte.is_digit())
-}
-
-// This looks no further than the month, so that it also knows a notice whose window is mistyped.
-fn begins_like_notice(line: Str) -> Bool {
-  var rest = line
-  if parse_reference(next_word(edit rest)) is none { return false }
-  airfield = next_word(edit rest)
-  start = next_word(edit rest)
-  is_name(airfield) and starts_like_date(start.bytes)
 }
 
 spec fn is_indented(line: [u8]) -> Bool { line.size > 0 and (line[0] == ' ' or line[0] == '\t') }
@@ -239,9 +103,9 @@ pub fn parse(file: [u8]) -> NoticeFile {
   claim if succeeds { has_no_stray_continuation(all_lines) }
 
   // An indented line that begins like a notice never becomes part of another's body.
-  claim if succeeds { begins_like_notice never returned true }
+  claim if succeeds { damage.begins_like_notice never returned true }
   claim after lines.text_of(line) returned text {
-    text.is_empty() or not is_indented(line) or begins_like_notice(text) called
+    text.is_empty() or not is_indented(line) or damage.begins_like_notice(text) called
   }
 
   // It may be cut off unless all that follows the last LF is blank, and then it has a last notice.
@@ -285,7 +149,7 @@ pub fn parse(file: [u8]) -> NoticeFile {
     invariant is_refused or are_joined(notices, notices_in(all_lines[..number - 1]))
     invariant is_refused or has_no_stray_continuation(all_lines[..number - 1])
 
-    if indent is not :flush and begins_like_notice(line) {
+    if indent is not :flush and damage.begins_like_notice(line) {
       spec is_refused = true
       fail Refusal { reason: "an indented line looks like a new notice" }
     }

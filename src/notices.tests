@@ -1,5 +1,6 @@
 import random
 import ./lines { BadLines }
+import ./times { Time }
 
 const window = "2027-01-07T06:00Z 2027-01-07T18:00Z"
 const no_body = "expected a reference, an airfield, a start, an end and a body"
@@ -38,17 +39,6 @@ test "only LF ends a line, and any other break in a body is refused" {
   body = "one{each("\u{b}", "\u{c}", "\u{85}", "\u{2028}")}two"
   [problem] = problems("A1 XALD {window} {body}") else panic("expected one bad line")
   expect problem.starts_with("1: lines must end with LF or CR LF, not ")
-}
-
-test "a reference begins with a letter and has a digit" {
-  expect parse_reference(each("A1", "NW-0101/27", "A1B")) is not none
-  expect parse_reference(each("", "101", "09/27", "RWY", "A1/", "A1.2", "É1", "#A1")) is none
-}
-
-test "a time has to exist, and be a whole minute in UTC" {
-  expect Time.read(each("0000-01-01T00:00Z", "2028-02-29T12:30Z", "9999-12-31T23:59Z")) is not none
-  expect Time.read(each("2027-02-29T06:00Z", "2027-01-07T24:00Z", "2027-01-07T06:60Z")) is none
-  expect Time.read(each("", "Z", "2027-01-07Z", "2027-01-07T06:00", "2027-01-07T06:00:30Z")) is none
 }
 
 // Any minute of the first 28 days of any month, from the year 0 to 9999.

@@ -1,8 +1,9 @@
 // Words the warnings, and puts them in order.
 import ./cancellations { Cancellation, Fault, are_cancellations }
+import ./damage
 import ./entries { Day, Entry, has_distinct_references }
 import ./listing
-import ./notices { Time }
+import ./times { Time }
 
 table explanation(fault: Fault) -> Str {
   :unknown      => "is unknown"
@@ -35,7 +36,7 @@ spec fn is_empty_file_warning(day: Day, line: [u8]) -> Bool {
 
 spec fn is_swallowed_notice_warning(entries: [Entry], line: [u8]) -> Bool {
   any entry in entries {
-    notices.holds_window(entry.notice.body)
+    damage.holds_window(entry.notice.body)
       and line == "{entry.notice.reference} may have another notice inside its body".bytes
   }
 }
@@ -79,7 +80,7 @@ spec fn is_early_warning(entries: [Entry], time: Time?, line: [u8]) -> Bool {
       (source, target) = (entries[later].notice, entries[earlier].notice)
       cancellations.is_effective(entries, later, earlier)
         and minute.moment < source.window.start.moment
-        and listing.is_valid_at(target.window, minute)
+        and times.is_valid_at(target.window, minute)
         and line
           == "{source.reference} cancels {target.reference}, ".bytes
             + "but isn't valid until {source.window.start}".bytes
@@ -115,7 +116,7 @@ fn swallowed_notice_warnings(entries: [Entry]) -> List<Text> {
   }
 
   entries
-    .filter(entry => notices.holds_window(entry.notice.body))
+    .filter(entry => damage.holds_window(entry.notice.body))
     .map(entry => "{entry.notice.reference} may have another notice inside its body")
 }
 

@@ -1,7 +1,7 @@
 // Which references a body cancels or mentions. Each text here is part of a folded body, so it's in
 // lower case, and its only whitespace is the space.
 import unicode
-import ./notices
+import ./names
 
 // What may come between a `cancel:` phrase and its reference, and what ends that word.
 const before_reference = ascii_set(" :#(")
@@ -26,7 +26,7 @@ pub fn is_alphabetic(char: Char) -> Bool {
 }
 
 fn is_word_char(char: Char) -> Bool {
-  claim if Int(char) < 128 { result == notices.is_reference_byte(u8(Int(char))) }
+  claim if Int(char) < 128 { result == names.is_reference_byte(u8(Int(char))) }
 
   is_alphabetic(char) or unicode.is_digit(char) or char is '/' | '-'
 }
@@ -44,7 +44,7 @@ pub spec fn is_written_in(text: [u8], reference: [u8]) -> Bool {
 }
 
 spec fn has_reference_byte(text: [u8], at: Int) -> Bool {
-  0 <= at < text.size and notices.is_reference_byte(text[at])
+  0 <= at < text.size and names.is_reference_byte(text[at])
 }
 
 // Whether it's written there whole, and not as A1 is in "A12" or "NW-A1".
@@ -68,14 +68,14 @@ pub proof fn written_in_whole(text: [u8], from: Int, to: Int, reference: [u8]) {
 }
 
 spec fn is_plain_break(text: [u8], at: Int) -> Bool {
-  not (0 <= at < text.size) or (text[at] < 128 and not notices.is_reference_byte(text[at]))
+  not (0 <= at < text.size) or (text[at] < 128 and not names.is_reference_byte(text[at]))
 }
 
 // Whether `start..end` is a whole reference. One that touches a character outside ASCII is left
 // out, since that may be a letter.
 spec fn is_plain_reference(text: [u8], start: Int, end: Int) -> Bool {
   0 <= start < end <= text.size
-    and notices.has_reference_form(text[start..end])
+    and names.has_reference_form(text[start..end])
     and is_plain_break(text, start - 1)
     and is_plain_break(text, end)
 }
@@ -83,7 +83,7 @@ spec fn is_plain_reference(text: [u8], start: Int, end: Int) -> Bool {
 // Returns the run of word characters that `text` begins with, and the text after it.
 fn split_first_run(text: Str) -> (Str, Str) {
   claim result.0.bytes + result.1.bytes == text.bytes and not has_reference_byte(result.1.bytes, 0)
-  claim every byte in result.0.bytes { byte >= 128 or notices.is_reference_byte(byte) }
+  claim every byte in result.0.bytes { byte >= 128 or names.is_reference_byte(byte) }
 
   unicode.split_prefix_where(text, is_word_char)
 }
@@ -92,7 +92,7 @@ fn split_first_run(text: Str) -> (Str, Str) {
 fn split_last_run(text: Str) -> (Str, Str) {
   claim result.0.bytes + result.1.bytes == text.bytes
   claim not has_reference_byte(result.0.bytes, result.0.size - 1)
-  claim every byte in result.1.bytes { byte >= 128 or notices.is_reference_byte(byte) }
+  claim every byte in result.1.bytes { byte >= 128 or names.is_reference_byte(byte) }
 
   unicode.split_suffix_where(text, is_word_char)
 }
@@ -119,15 +119,14 @@ fn leading_reference(text: Str) -> (Text, Str)? {
   claim every end in 0..=text.size {
     every stop in 0..=text.size {
       if is_first_word(text.bytes, 0, end, stop) {
-        result is some((reference, _))
-          and notices.is_in_capitals(text.bytes[..end], reference.bytes)
+        result is some((reference, _)) and names.is_in_capitals(text.bytes[..end], reference.bytes)
       }
     }
   }
 
   (word, _) = text.cut_in(word_end)
   reference = word.trim_end_chars(closing_marks)
-  (try notices.parse_reference(reference), text[reference.size..])
+  (try names.parse_reference(reference), text[reference.size..])
 }
 
 // Whether the word before `text` goes on into it, as in "A2's" or "A2.5".
@@ -150,7 +149,7 @@ fn next_in_list(text: Str) -> (Text, Str)? {
 
     (word, after) = split_first_run(rest.trim_start_chars(separators))
     if continues_word(after) { return none }
-    if word != "and" { return (try notices.parse_reference(word), after) }
+    if word != "and" { return (try names.parse_reference(word), after) }
     rest = after
   }
 }
@@ -159,7 +158,7 @@ fn next_in_list(text: Str) -> (Text, Str)? {
 spec fn is_first_word(text: [u8], start: Int, end: Int, stop: Int) -> Bool {
   0 <= start < end <= stop <= text.size
     and (every at in 0..start { text[at] is ' ' | ':' | '#' | '(' })
-    and notices.has_reference_form(text[start..end])
+    and names.has_reference_form(text[start..end])
     and (every at in end..stop { text[at] is '.' | ':' | ')' | '!' })
     and (stop == text.size or text[stop] is ' ' | ',' | ';' | '&')
 }
@@ -173,7 +172,7 @@ pub fn cancelled_at_start(text: Str) -> List<Text> {
     every end in 0..=text.size {
       every stop in 0..=text.size {
         if is_first_word(text.bytes, start, end, stop) {
-          result.size > 0 and notices.is_in_capitals(text.bytes[start..end], result[0].bytes)
+          result.size > 0 and names.is_in_capitals(text.bytes[start..end], result[0].bytes)
         }
       }
     }
@@ -208,13 +207,12 @@ fn trailing_reference(text: Str) -> (Text, Str)? {
 
   claim every start in 0..text.size {
     if is_last_word(text.bytes, start, text.size) {
-      result is some((reference, _))
-        and notices.is_in_capitals(text.bytes[start..], reference.bytes)
+      result is some((reference, _)) and names.is_in_capitals(text.bytes[start..], reference.bytes)
     }
   }
 
   (before, word) = split_last_run(text)
-  (try notices.parse_reference(word), before)
+  (try names.parse_reference(word), before)
 }
 
 // Takes the text before a list so far, and returns its previous reference and the text before that.
@@ -249,7 +247,7 @@ pub fn cancelled_at_end(text: Str) -> List<Text> {
   claim every start in 0..text.size {
     every end in 0..=text.size {
       if is_last_word(text.bytes, start, end) {
-        result.size > 0 and notices.is_in_capitals(text.bytes[start..end], result[0].bytes)
+        result.size > 0 and names.is_in_capitals(text.bytes[start..end], result[0].bytes)
       }
     }
   }
@@ -283,7 +281,7 @@ spec fn has_references_of(text: [u8], count: Int, references: [Text]) -> Bool {
   every start in 0..count {
     every end in 0..=text.size {
       if is_plain_reference(text, start, end) {
-        any reference in references { notices.is_in_capitals(text[start..end], reference.bytes) }
+        any reference in references { names.is_in_capitals(text[start..end], reference.bytes) }
       }
     }
   }
@@ -304,7 +302,7 @@ pub fn mentions(text: Str) -> List<Text> {
     invariant has_references_of(text.bytes, at, references)
 
     (word, after) = split_first_run(rest)
-    if notices.parse_reference(word) is some(reference) { references.push(reference) }
+    if names.parse_reference(word) is some(reference) { references.push(reference) }
     rest = skip_to_run(after)
   }
 
