@@ -33,7 +33,7 @@ fn parse_stop(line: Str) -> Stop {
 
 // Returns the file's stops in order.
 pub fn parse(file: [u8]) -> List<Stop> {
-  spec all_lines = (file.strip_prefix("\u{feff}") else file).parts('\n')
+  spec all_lines = lines.all_in(file)
 
   // No line is passed over: each is blank or gives a stop, or else the whole file is refused.
   claim every line in all_lines { lines.text_of(line) called }

@@ -51,6 +51,14 @@ pub spec fn trimmed(line: [u8]) -> Str? {
 
 pub spec fn is_blank(line: [u8]) -> Bool { trimmed(line) is some(text) and text.is_empty() }
 
+// Some editors begin a UTF-8 file with this. It would otherwise spoil the first line's first word.
+const byte_order_mark = "\u{feff}"
+
+fn contents_of(file: [u8]) -> [u8] { file.strip_prefix(byte_order_mark) else file }
+
+// The file's lines, for claims. This doesn't use `contents_of`, so that they check it too.
+pub spec fn all_in(file: [u8]) -> [[u8]] { (file.strip_prefix("\u{feff}") else file).parts('\n') }
+
 fn indent_of(line: [u8], is_under_text: Bool) -> Indent {
   if line is not [' ' | '\t', ..] { return :flush }
   if is_under_text { :under_text } else { :under_nothing }
@@ -59,7 +67,7 @@ fn indent_of(line: [u8], is_under_text: Bool) -> Indent {
 // Calls `read` with the number, the trimmed text and the indent of each line that isn't blank.
 // Returns whether the file stops in such a line, with no LF after it.
 pub fn each_line(file: [u8], read: fn(Int, Str, Indent) fails Refusal) -> Bool {
-  spec all_lines = (file.strip_prefix("\u{feff}") else file).parts('\n')
+  spec all_lines = all_in(file)
   claim every line in all_lines { text_of(line) called }
   claim if succeeds {
     any text_of(line) returned text { line == all_lines.last() and result == not text.is_empty() }
@@ -71,7 +79,7 @@ pub fn each_line(file: [u8], read: fn(Int, Str, Indent) fails Refusal) -> Bool {
   }
 
   var bad = List<BadLine>(), number = 0, has_text = false
-  for line in (file.strip_prefix("\u{feff}") else file).split('\n') {
+  for line in contents_of(file).split('\n') {
     invariant number <= all_lines.size and _rest.remaining() == all_lines[number..]
     invariant has_text == (number > 0 and not is_blank(all_lines[number - 1]))
     invariant every done in all_lines[..number] { text_of(done) called }

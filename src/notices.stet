@@ -89,7 +89,7 @@ spec fn holds_text_of(body: [u8], line: [u8]) -> Bool {
 
 // Returns the file's notices in order. No two have the same reference.
 pub fn parse(file: [u8]) -> NoticeFile {
-  spec all_lines = (file.strip_prefix("\u{feff}") else file).parts('\n')
+  spec all_lines = lines.all_in(file)
 
   // No line is passed over: each is blank, begins a notice or continues one, or else the whole file
   // is refused.
