@@ -48,7 +48,7 @@ pub fn parse(file: [u8]) -> List<Stop> {
 
   // A line that's cut short is bad, so a last line with no line break needs no warning.
   var stops = List<Stop>()
-  _ = lines.each_line(file, (_, line, _) => {
+  lines.each_line(file, (_, line, _) => {
     stop = parse_stop(line)
     stops.push(stop)
   })

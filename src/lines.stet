@@ -65,42 +65,45 @@ fn indent_of(line: [u8], is_under_text: Bool) -> Indent {
 }
 
 // Calls `read` with the number, the trimmed text and the indent of each line that isn't blank.
-// Returns whether the file stops in such a line, with no LF after it.
-pub fn each_line(file: [u8], read: fn(Int, Str, Indent) fails Refusal) -> Bool {
+pub fn each_line(file: [u8], read: fn(Int, Str, Indent) fails Refusal) {
   spec all_lines = all_in(file)
   claim every line in all_lines { text_of(line) called }
-  claim if succeeds {
-    any text_of(line) returned text { line == all_lines.last() and result == not text.is_empty() }
-  }
 
   // Zeros may have replaced any number of lines, so no file that has one is accepted.
   claim if succeeds {
     every line in all_lines { not line.has(0) }
   }
 
-  var bad = List<BadLine>(), number = 0, has_text = false
+  var bad = List<BadLine>(), number = 0, is_under_text = false
   for line in contents_of(file).split('\n') {
     invariant number <= all_lines.size and _rest.remaining() == all_lines[number..]
-    invariant has_text == (number > 0 and not is_blank(all_lines[number - 1]))
+    invariant is_under_text == (number > 0 and not is_blank(all_lines[number - 1]))
     invariant every done in all_lines[..number] { text_of(done) called }
-    invariant number == 0 or not bad.is_empty() or any text_of(latest) returned text {
-      latest == all_lines[number - 1] and has_text == not text.is_empty()
-    }
 
     number += 1
-    indent = indent_of(line, has_text)
+    indent = indent_of(line, is_under_text)
     {
       text = text_of(line)
-      has_text = not text.is_empty()
-      if has_text { read(number, text, indent) }
+      is_under_text = not text.is_empty()
+      if not text.is_empty() { read(number, text, indent) }
     } catch refusal {
-      has_text = true  // A line that isn't UTF-8 isn't blank either.
+      is_under_text = true  // A line that isn't UTF-8 isn't blank either.
       bad.push(BadLine { number, reason: refusal.reason })
     }
   }
 
   if not bad.is_empty() { fail BadLines { lines: bad } }
-  has_text
+}
+
+// Whether the file stops in a line that isn't blank, with no LF after it.
+pub fn ends_inside_line(file: [u8]) -> Bool {
+  claim if all_in(file).last() is some(line) and trimmed(line) is some(text) {
+    result == not text.is_empty()
+  }
+
+  (before, after) = contents_of(file).cut_last('\n')
+  last_line = (after else before).utf8() else return true
+  not unicode.trim(last_line).is_empty()
 }
 
 // Removes the first word from `rest`, and returns it.

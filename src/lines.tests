@@ -3,7 +3,7 @@ import unicode
 // Returns the lines that were read, or none if the file was refused.
 fn lines_of(file: Str) -> List<Text>? {
   var texts = List<Text>()
-  _ = each_line(file, (_, text, _) => texts.push(text)) catch _ { return none }
+  each_line(file, (_, text, _) => texts.push(text)) catch _ { return none }
   texts
 }
 
@@ -25,4 +25,10 @@ test "no whitespace that starts a new line can join two lines into one" {
     // At either end of a line it hides nothing, like the form feed that starts a page.
     expect lines_of("one{char}\n{char}two") == ["one", "two"]
   }
+}
+
+test "a file ends inside a line unless all that follows its last LF is blank" {
+  start = each("", "\u{feff}", "one\n", "one\r\n\n")
+  expect not ends_inside_line(start + each("", " ", "\t\u{a0}\r"))
+  expect ends_inside_line(start + each("two", " two ", "two\r"))
 }

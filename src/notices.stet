@@ -139,7 +139,7 @@ pub fn parse(file: [u8]) -> NoticeFile {
 
   var notices = List<Notice>(), line_of = Map<Text, Int>()
   spec var is_refused = false  // for a line that can be read, but not where it stands
-  may_be_cut_off = lines.each_line(file, (number, line, indent) => {
+  lines.each_line(file, (number, line, indent) => {
     invariant every kept in notices { line_of.has(kept.reference) }
     invariant every later in 0..notices.size {
       every earlier in 0..later { notices[earlier].reference != notices[later].reference }
@@ -179,5 +179,5 @@ pub fn parse(file: [u8]) -> NoticeFile {
   prove all_lines[..all_lines.size] == all_lines
   prove are_joined(notices, notices_in(all_lines[..all_lines.size]))
   proof bodies_hold_continuations(notices, all_lines)
-  NoticeFile { notices, may_be_cut_off }
+  NoticeFile { notices, may_be_cut_off: lines.ends_inside_line(file) }
 }

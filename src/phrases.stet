@@ -99,7 +99,7 @@ pub fn parse(file: [u8]) -> PhraseList {
   }
 
   var phrases = List<Phrase>(), needles = List<Text>(), last_line = 0
-  _ = lines.each_line(file, (number, line, _) => {
+  lines.each_line(file, (number, line, _) => {
     invariant every text in needles { has_hash_only_before_digits(text.bytes) }
 
     if line.starts_with("#") { return }
