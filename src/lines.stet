@@ -46,6 +46,7 @@ fn text_of(line: [u8]) -> Str {
 
 // The line's text, unless it can't be read.
 pub spec fn trimmed(line: [u8]) -> Str? {
+  if line.size > Size.max_items() { return none }  // Only a proof's lists can be that long.
   if text_of(line) returns text { text } else { none }
 }
 

@@ -6,7 +6,7 @@
 part proofs/notices
 
 import ./damage
-import ./lines { Refusal }
+import ./lines { Indent, Refusal }
 import ./names
 import ./times { Window }
 
@@ -38,7 +38,37 @@ fn parse_notice(line: Str) -> Notice {
   }
 }
 
+// `line_of` has the number of each notice's first line, by its reference.
+fn begin_notice(edit notices: List<Notice>, edit line_of: Map<Text, Int>, number: Int, line: Str) {
+  notice = parse_notice(line)
+  if line_of.get(notice.reference) is some(first) {
+    fail Refusal { reason: "{notice.reference} is already used on line {first}" }
+  }
+
+  line_of[notice.reference] = number
+  notices.push(notice)
+}
+
+fn continue_body(edit notices: List<Notice>, line: Str, indent: Indent) {
+  if damage.begins_like_notice(line) {
+    fail Refusal { reason: "an indented line looks like a new notice" }
+  }
+
+  if indent is :under_nothing {
+    fail Refusal { reason: "an indented line has no notice to continue" }
+  }
+
+  // Below a bad line this finds an earlier notice or none, but then the whole file is refused.
+  if edit notices.last() is some(notice) { notice.body.add(" {line}") }
+}
+
 spec fn is_indented(line: [u8]) -> Bool { line.size > 0 and (line[0] == ' ' or line[0] == '\t') }
+
+// Whether the line can be read, and is blank, indented or a good first line of a notice.
+spec fn is_readable(line: [u8]) -> Bool {
+  lines.trimmed(line) is some(text)
+    and (text.is_empty() or is_indented(line) or parse_notice(text) returns _)
+}
 
 // The notice on a first line, and what the indented lines below it add to its body.
 spec data Wrapped { first: Notice, more: [u8] }
@@ -88,13 +118,19 @@ spec fn holds_text_of(body: [u8], line: [u8]) -> Bool {
 }
 
 // Returns the file's notices in order. No two have the same reference.
+//
+// Its proof takes minutes, and small rewrites have lost it, so check an edit with
+// `stet prove --thorough src/notices.stet`.
 pub fn parse(file: [u8]) -> NoticeFile {
   spec all_lines = lines.all_in(file)
 
   // No line is passed over: each is blank, begins a notice or continues one, or else the whole file
   // is refused.
   claim every line in all_lines { lines.text_of(line) called }
-  claim if succeeds { lines.text_of never failed and parse_notice never failed }
+  claim if succeeds {
+    every line in all_lines { is_readable(line) }
+  }
+
   claim after lines.text_of(line) returned text {
     text.is_empty() or is_indented(line) or parse_notice(text) called
   }
@@ -110,9 +146,7 @@ pub fn parse(file: [u8]) -> NoticeFile {
 
   // It may be cut off unless all that follows the last LF is blank, and then it has a last notice.
   claim if succeeds {
-    any lines.text_of(line) returned text {
-      line == all_lines.last() and result.may_be_cut_off == not text.is_empty()
-    }
+    all_lines.last() is some(line) and result.may_be_cut_off == not lines.is_blank(line)
   }
 
   claim if succeeds and result.may_be_cut_off { not result.notices.is_empty() }
@@ -138,7 +172,7 @@ pub fn parse(file: [u8]) -> NoticeFile {
   }
 
   var notices = List<Notice>(), line_of = Map<Text, Int>()
-  spec var is_refused = false  // for a line that can be read, but not where it stands
+  spec var is_refused = false  // whether the closure has refused a line
   lines.each_line(file, (number, line, indent) => {
     invariant every kept in notices { line_of.has(kept.reference) }
     invariant every later in 0..notices.size {
@@ -149,29 +183,14 @@ pub fn parse(file: [u8]) -> NoticeFile {
     invariant is_refused or are_joined(notices, notices_in(all_lines[..number - 1]))
     invariant is_refused or has_no_stray_continuation(all_lines[..number - 1])
 
-    if indent is not :flush and damage.begins_like_notice(line) {
+    {
+      match indent {
+        :flush => begin_notice(edit notices, edit line_of, number, line)
+        :under_text | :under_nothing => continue_body(edit notices, line, indent)
+      }
+    } catch refusal {
       spec is_refused = true
-      fail Refusal { reason: "an indented line looks like a new notice" }
-    }
-
-    match indent {
-      :flush => {
-        notice = parse_notice(line)
-        if line_of.get(notice.reference) is some(first) {
-          spec is_refused = true
-          fail Refusal { reason: "{notice.reference} is already used on line {first}" }
-        }
-
-        line_of[notice.reference] = number
-        notices.push(notice)
-      }
-
-      // Below a bad line this finds an earlier notice or none, but then the whole file is refused.
-      :under_text => if edit notices.last() is some(notice) { notice.body.add(" {line}") }
-      :under_nothing => {
-        spec is_refused = true
-        fail Refusal { reason: "an indented line has no notice to continue" }
-      }
+      fail refusal
     }
   })
 

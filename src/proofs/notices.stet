@@ -1,11 +1,6 @@
 // Why each continuation ends up in a notice's body, if every line can be read.
 part of notices
 
-spec fn is_readable(line: [u8]) -> Bool {
-  lines.trimmed(line) is some(text)
-    and (text.is_empty() or is_indented(line) or parse_notice(text) returns _)
-}
-
 // So a continuation that came next would have a notice to join.
 proof fn has_notice_above(file_lines: [[u8]]) {
   require has_no_stray_continuation(file_lines), every line in file_lines { is_readable(line) }
