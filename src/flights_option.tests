@@ -1,33 +1,9 @@
 // These tests run the real main with --flights, on a simulated machine.
 import server/scenarios { CommandResult, run_command, write_file }
-import ./main
-
-const phrase_list = """
-  closure: clsd
-  closure: closed
-  hazard: crane
-  hazard: bird
-  cancel: cancel
-  cancel: cancels
-  """
+import ./command/harness { expect_briefing, with_tool }
 
 const one_stop = "XY101 XALD departure 2027-01-07T09:00Z 2027-01-07T10:00Z\n"
 const one_closure = "A1 XALD 2027-01-07T06:00Z PERM RWY 09 CLSD\n"
-
-fn with_stops(stops: Str, scene: fn()) {
-  scenarios.run(
-    main.main,
-    autostart: false,
-    files: [("phrases", phrase_list), ("flights", stops)],
-    scene,
-  )
-}
-
-fn expect_briefing(stops: Str, day: Str, expected: CommandResult) {
-  with_stops(stops, () => {
-    expect run_command("-p phrases --flights flights", input: day) == expected
-  })
-}
 
 test "a stop shows its active notices, and what was removed" with scenarios {
   stops = """
@@ -241,7 +217,7 @@ test "no file passes for whole once any stretch of it is zeroed" (start: u8, siz
   var damaged = copy whole.bytes
   damaged[first..=first + Int(size) % (whole.size - first)].fill(0)
   number = 1 + damaged[..first].count(byte => byte == '\n')
-  with_stops(one_stop, () => {
+  with_tool(() => {
     for (path, text) in files { write_file(path, text) }
     write_file(name, damaged)
     outcome = run_command("-p phrases --flights flights day")
@@ -258,7 +234,8 @@ test "--flights is refused twice, with --at, or if its file is missing" with sce
     ("--at 2027-01-07T09:00Z --flights flights", "--flights can't be used with --at"),
     ("--flights gone", "\"gone\": no such file or folder"),
   )
-  with_stops(one_stop, () => {
+  with_tool(() => {
+    write_file("flights", one_stop)
     outcome = run_command("-p phrases {options}", input: one_closure)
     expect outcome.exit_code == 2 and outcome.stdout.is_empty() and outcome.stderr.contains(reason)
   })
@@ -276,7 +253,8 @@ test "the README's briefing runs as shown" with scenarios {
     ("examples/flights.txt", example_flights),
     ("examples/day.txt", example_day),
   ]
-  scenarios.run(main.main, autostart: false, files: files, () => {
+  with_tool(() => {
+    for (path, contents) in files { write_file(path, contents) }
     outcome = run_command(arguments)
     indented =
       outcome.stdout.lines().map(line => if line.is_empty() { "\n" } else { "    {line}\n" })

@@ -1,39 +1,7 @@
 // These tests run the real main on a simulated machine.
 import server/scenarios { CommandResult, run_command, start_command, write_file }
-
-const window = "2027-01-07T06:00Z 2027-01-07T18:00Z"
-const shown = "2027-01-07T06:00Z to 2027-01-07T18:00Z"
-
-const phrase_list = """
-  closure: clsd
-  closure: closed
-  hazard: crane
-  hazard: bird activity
-  cancel: cancels
-  """
-
-fn with_tool(scene: fn()) {
-  scenarios.run(main, autostart: false, files: [("phrases", phrase_list)], scene)
-}
-
-// The same, with phrases whose reference comes before them too.
-fn with_both_kinds(scene: fn()) {
-  more = "cancelled: cancelled\ncancelled: are cancelled\nadvisory: not cancelled"
-  scenarios.run(main, autostart: false, files: [("phrases", "{phrase_list}\n{more}")], scene)
-}
-
-// Runs the command with these notices as its standard input.
-fn classify(day: Str) -> CommandResult { run_command("-p phrases", input: day) }
-
-// Returns the class and the reference of each notice that's listed, in order.
-fn listed(outcome: CommandResult) -> List<Text> {
-  rows = outcome.stdout.lines().filter(line => line.starts_with("  "))
-  rows.map(row => row.words().list().first_items(2).join(" "))
-}
-
-// Makes a day at one airfield, whose notices are A1, A2 and so on.
-fn day_of(bodies: [Str]) -> Text {
-  List.filled_by(bodies.size, at => "A{at + 1} XALD {window} {bodies[at]}\n").join("")
+import ./command/harness {
+  after_closures, classify, day_of, listed, phrase_list, shown, window, with_tool,
 }
 
 test "notices are grouped by airfield, with the strongest class first" with scenarios {
@@ -73,11 +41,6 @@ test "a cancelled notice is removed, and the one that cancels it is shown" with 
   })
 }
 
-// Makes a day whose A1 and A2 are closures, and whose next notices have these bodies.
-fn after_closures(bodies: List<Text>) -> Text {
-  day_of((["RWY 09 CLSD", "TWY B closed"] + bodies).map(body => body[..]))
-}
-
 test "a list of references is cancelled whole" with scenarios {
   with_tool(() => {
     expect classify(after_closures(["Cancels A1 and A2"]))
@@ -107,7 +70,7 @@ test "each reference of a list is judged alone" with scenarios {
 }
 
 test "a reference may come before its phrase, alone or in a list" with scenarios {
-  with_both_kinds(() => {
+  with_tool(() => {
     alone = classify(after_closures(["A2 cancelled"]))
     expect listed(alone) == ["CLOSURE A1", "ADVISORY A3"] and alone.exit_code == 0
 
@@ -117,7 +80,7 @@ test "a reference may come before its phrase, alone or in a list" with scenarios
 }
 
 test "a phrase with no reference before it is reported once for each notice" with scenarios {
-  with_both_kinds(() => {
+  with_tool(() => {
     day = after_closures(["Airshow cancelled", "Tour cancelled, race cancelled, cancels all"])
     outcome = classify(day)
     expect listed(outcome) == ["CLOSURE A1", "CLOSURE A2", "ADVISORY A3", "ADVISORY A4"]
@@ -131,7 +94,7 @@ test "a phrase with no reference before it is reported once for each notice" wit
 }
 
 test "a cancelling notice that mentions one that stays is reported" with scenarios {
-  with_both_kinds(() => {
+  with_tool(() => {
     forward = classify(after_closures(["Cancels A1, A2 remains in force"]))
     expect listed(forward) == ["CLOSURE A2", "ADVISORY A3"] and forward.exit_code == 1
     expect forward.stderr == "notices: A3 mentions A2, which was not cancelled\n"
@@ -301,7 +264,7 @@ test "a cancellation at another airfield takes effect, and is reported" with sce
 test "only the part of a list that's at another airfield is reported" with scenarios {
   body = "Works complete, A1, a2 and B1 are cancelled."
   day = after_closures([]) + "B1 XBRK {window} crane erected 300 ft\nA3 XALD {window} {body}\n"
-  with_both_kinds(() => {
+  with_tool(() => {
     expect classify(day) == CommandResult {
       exit_code: 1,
       stdout: "XALD\n  ADVISORY  A3  {shown}  {body}\n",
@@ -392,7 +355,7 @@ test "an invisible character neither hides a closure nor changes what's cancelle
 
 test "a non-breaking hyphen doesn't cut a reference in two" with scenarios {
   start = "A1 XALD {window} RWY CLSD\nNW-A1 XALD {window} TWY CLSD\nB1 XALD {window}"
-  with_both_kinds(() => {
+  with_tool(() => {
     expect listed(classify("{start} NW\u{2011}A1 cancelled")) == ["CLOSURE A1", "ADVISORY B1"]
     expect listed(classify("{start} Cancels A1, NW\u{2011}A1")) == ["ADVISORY B1"]
   })
@@ -799,7 +762,7 @@ test "a body is printed as it was written, apart from its control characters" wi
       ADVISORY  A2  {shown}  NW\u{2011}A1 cancelled
 
     """
-  with_both_kinds(() => { expect classify(day) == CommandResult { stdout } })
+  with_tool(() => { expect classify(day) == CommandResult { stdout } })
 }
 
 test "a reference that's used twice is refused, by the file's own line numbers" with scenarios {

@@ -1,33 +1,8 @@
 // These tests run the real main on bodies that go on over several lines, on a simulated machine.
 import server/scenarios { CommandResult, run_command, write_file }
-import ./main
+import ./command/harness { expect_bad_line, expect_list, shown, window, with_tool }
 
-const window = "2027-01-07T09:00Z 2027-01-07T12:00Z"
-const shown = "2027-01-07T09:00Z to 2027-01-07T12:00Z"
 const like_a_notice = "an indented line looks like a new notice"
-
-const phrase_list = """
-  closure: clsd
-  closure: closed
-  hazard: crane
-  hazard: work in progress
-  advisory: no longer closed
-  cancel: cancels
-  cancelled: cancelled
-  """
-
-fn with_tool(scene: fn()) {
-  scenarios.run(main.main, autostart: false, files: [("phrases", phrase_list)], scene)
-}
-
-fn expect_list(day: Str, expected: CommandResult) {
-  with_tool(() => { expect run_command("-p phrases", input: day) == expected })
-}
-
-fn expect_bad_line(day: Str, number: Int, reason: Str) {
-  stderr = "notices: standard input, line {number}: {reason}\n"
-  expect_list(day, CommandResult { exit_code: 2, stderr })
-}
 
 test "a wrapped body is classified whole, and printed on one line" with scenarios {
   day = """
@@ -199,7 +174,7 @@ const readme: [u8] = embed "../README.md"
 fn as_example(text: Str) -> Text { text.lines().map(line => "    {line}\n").join("") }
 
 test "the README's wrapped notice is listed as shown" with scenarios {
-  day = "A103 XALD {window} Resurfacing, RWY 09/27\n    CLSD to all traffic\n"
+  day = "A103 XALD 2027-01-07T09:00Z 2027-01-07T12:00Z Resurfacing, RWY 09/27\n    CLSD to all traffic\n"
   with_tool(() => {
     outcome = run_command("-p phrases", input: day)
     expect outcome.exit_code == 0 and readme.contains(as_example(day))
