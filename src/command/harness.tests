@@ -4,6 +4,8 @@ import ../main
 
 pub const window = "2027-01-07T06:00Z 2027-01-07T18:00Z"
 pub const shown = "2027-01-07T06:00Z to 2027-01-07T18:00Z"
+pub const one_stop = "XY101 XALD departure 2027-01-07T09:00Z 2027-01-07T10:00Z\n"
+pub const one_closure = "A1 XALD 2027-01-07T06:00Z PERM RWY 09 CLSD\n"
 
 pub const phrase_list = """
   closure: clsd

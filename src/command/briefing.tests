@@ -1,9 +1,6 @@
-// These tests run the real main with --flights, on a simulated machine.
-import server/scenarios { CommandResult, run_command, write_file }
-import ./command/harness { expect_briefing, with_tool }
-
-const one_stop = "XY101 XALD departure 2027-01-07T09:00Z 2027-01-07T10:00Z\n"
-const one_closure = "A1 XALD 2027-01-07T06:00Z PERM RWY 09 CLSD\n"
+// What --flights prints.
+import server/scenarios { CommandResult }
+import ./harness { expect_briefing, one_closure, one_stop }
 
 test "a stop shows its active notices, and what was removed" with scenarios {
   stops = """
@@ -140,17 +137,6 @@ test "the day's warnings are given even with no flights" with scenarios {
   })
 }
 
-test "a briefing of an empty day is reported" with scenarios {
-  stdout = """
-    Flight XY101: no active notices
-    XALD departure, 2027-01-07T09:00Z to 2027-01-07T10:00Z
-      No notice names this airfield.
-
-    """
-  stderr = "notices: no notices were read\n"
-  expect_briefing(one_stop, "\n", CommandResult { exit_code: 1, stdout, stderr })
-}
-
 test "neither body of a removal can control the terminal" with scenarios {
   day = """
     A1 XALD 2027-01-07T06:00Z PERM up\t\u{1b}[2J
@@ -167,98 +153,4 @@ test "neither body of a removal can control the terminal" with scenarios {
     """
   stderr = "notices: B1 at XBRK cancels A1 at XALD\n"
   expect_briefing(one_stop, day, CommandResult { exit_code: 1, stdout, stderr })
-}
-
-test "a stop can't hide behind another on its line" with scenarios {
-  stops = """
-    XY101 XALD departure 2027-01-07T09:00Z 2027-01-07T10:00Z
-    XY101 XBRK destination 2027-01-07T12:00Z 2027-01-07T13:00Z XY101 XCOL alternate 2027-01-07T12:30Z 2027-01-07T14:00Z
-
-    """
-  stderr = "notices: flights, line 2: expected a flight, an airfield, a role, a start and an end\n"
-  expect_briefing(stops, one_closure, CommandResult { exit_code: 2, stderr })
-}
-
-test "each bad stop is reported, and nothing is printed" with scenarios {
-  stops = """
-    XY101 XALD departure 2027-01-07T10:00Z 2027-01-07T09:59Z
-    XY101 XBRK arrival 2027-01-07T12:00Z 2027-01-07T13:00Z
-
-    XY101 XCOL alternate 2027-01-07T12:30Z PERM
-
-    """
-  stderr = """
-    notices: flights, line 1: the stop ends before it starts
-    notices: flights, line 2: "arrival" isn't departure, destination or alternate
-    notices: flights, line 4: "PERM" isn't a time such as 2027-01-07T06:00Z
-
-    """
-  expect_briefing(stops, one_closure, CommandResult { exit_code: 2, stderr })
-}
-
-test "a bad notice stops the briefing, and doesn't hide a bad stop" with scenarios {
-  bad_notice = "notices: standard input, line 1: expected a reference, an airfield, a start, an end and a body\n"
-  bad_stop =
-    "notices: flights, line 1: expected a flight, an airfield, a role, a start and an end\n"
-  (stops, stderr) = each((one_stop, bad_notice), ("XY101", "{bad_notice}{bad_stop}"[..]))
-  expect_briefing(stops, "RWY CLSD\n", CommandResult { exit_code: 2, stderr })
-}
-
-// This goes by the damage that was done, and not by the rule that finds it.
-test "no file passes for whole once any stretch of it is zeroed" (start: u8, size: u8)
-    with scenarios {
-  files: List<(Text, Text)> = [
-    ("phrases", "\u{feff}# Pistes\nclosure: fermé\n\n  # Works\r\nhazard: crane\n"),
-    ("day", "A1 XALD 2027-01-07T06:00Z PERM RWY\n  fermé\n\nA2 X 2027-01-07T06:00Z PERM crane\n"),
-    ("flights", "{one_stop} \n{one_stop}"),
-  ]
-  (name, whole) = files[each(0..files.size)]
-  first = Int(start) % whole.size
-  var damaged = copy whole.bytes
-  damaged[first..=first + Int(size) % (whole.size - first)].fill(0)
-  number = 1 + damaged[..first].count(byte => byte == '\n')
-  with_tool(() => {
-    for (path, text) in files { write_file(path, text) }
-    write_file(name, damaged)
-    outcome = run_command("-p phrases --flights flights day")
-    expect outcome.exit_code == 2 and outcome.stdout.is_empty()
-    expect outcome.stderr.lines()
-      .has("notices: {name}, line {number}: the line holds a NUL, so the file may be damaged")
-  })
-}
-
-test "--flights is refused twice, with --at, or if its file is missing" with scenarios {
-  (options, reason) = each(
-    ("--flights flights --flights flights", "was given twice"),
-    ("--flights flights --at 2027-01-07T09:00Z", "--flights can't be used with --at"),
-    ("--at 2027-01-07T09:00Z --flights flights", "--flights can't be used with --at"),
-    ("--flights gone", "\"gone\": no such file or folder"),
-  )
-  with_tool(() => {
-    write_file("flights", one_stop)
-    outcome = run_command("-p phrases {options}", input: one_closure)
-    expect outcome.exit_code == 2 and outcome.stdout.is_empty() and outcome.stderr.contains(reason)
-  })
-}
-
-const readme: [u8] = embed "../README.md"
-const example_phrases: [u8] = embed "../examples/phrases.txt"
-const example_flights: [u8] = embed "../examples/flights.txt"
-const example_day: [u8] = embed "../examples/day.txt"
-
-test "the README's briefing runs as shown" with scenarios {
-  arguments = "--phrases examples/phrases.txt --flights examples/flights.txt examples/day.txt"
-  files = [
-    ("examples/phrases.txt", example_phrases),
-    ("examples/flights.txt", example_flights),
-    ("examples/day.txt", example_day),
-  ]
-  with_tool(() => {
-    for (path, contents) in files { write_file(path, contents) }
-    outcome = run_command(arguments)
-    indented =
-      outcome.stdout.lines().map(line => if line.is_empty() { "\n" } else { "    {line}\n" })
-    expect outcome.exit_code == 0
-    expect readme.contains("$ tmp/main {arguments}\n{indented.join("")}\nWrite one stop")
-  })
 }
