@@ -151,7 +151,8 @@ test "a mention is a whole run of letters, digits, slashes and hyphens" with sce
   })
 }
 
-test "doubts come last, once each and in order, whatever --at is" with scenarios {
+test "doubts come after lacking references, once each and in order, whatever --at is"
+    with scenarios {
   day = """
     B1 XALD {window} cancels A2
     A2 XALD {window} RWY CLSD

@@ -125,7 +125,7 @@ test "a stop can't hide behind another on its line" with scenarios {
   expect_briefing(stops, one_closure, CommandResult { exit_code: 2, stderr })
 }
 
-test "a notice that's joined to the one before is reported, and listed as read" with scenarios {
+test "a notice that's swallowed by the one before is reported, and listed as read" with scenarios {
   body = "Fuel from the north apron onlyB1 XBRK {window} RWY 09 CLSD"
   with_tool(() => {
     expect classify("A1 XALD {window} {body}\n") == CommandResult {
@@ -136,7 +136,7 @@ test "a notice that's joined to the one before is reported, and listed as read" 
   })
 }
 
-test "a joined notice is reported even if it's cancelled or outside --at" with scenarios {
+test "a swallowed notice is reported even if it's cancelled or outside --at" with scenarios {
   day = """
     A1 XALD {window} Fuel onlyB1 XBRK 2027-01-07t06:00z\tperm RWY 09 CLSD
     A2 XALD {window} Cancels A1
@@ -232,35 +232,17 @@ test "a notice that's cut off is reported even if it's outside --at" with scenar
 }
 
 // This goes by the damage that was done, and not by the rule that finds it.
-test "a file that's cut anywhere but just after a line break never passes for whole"
-    with scenarios {
-  day =
+test "a file that's cut anywhere but before a line's text never passes for whole" with scenarios {
+  on_single_lines =
     "A1 XALD {window} fermé\r\n\nA12 XALD 2027-01-07T06:00Z PERM ice \nA13 X {window} cancels A12\n"
+  wrapped = "A1 XALD {window} RWY\r\n  09 fermé \n\tCLSD\n"
+  (day, warning) = each((on_single_lines, "may be cut off"), (wrapped, "A1 may be cut off"))
   with_tool(() => {
     for size in 1..=day.size {
       kept = day.bytes[..size]
       outcome = run_command("-p phrases", input: kept)
       is_told = match outcome.exit_code {
-        1 => outcome.stderr.contains("may be cut off")
-        2 => outcome.stdout.is_empty()
-        else => false
-      }
-
-      expect (size, is_told) == (size, not kept.ends_with("\n"))
-    }
-  })
-}
-
-// This goes by the damage that was done, and not by the rule that finds it.
-test "a wrapped body that's cut anywhere but before a line's text never passes for whole"
-    with scenarios {
-  day = "A1 XALD {window} RWY\r\n  09 fermé \n\tCLSD\n"
-  with_tool(() => {
-    for size in 1..=day.size {
-      kept = day.bytes[..size]
-      outcome = run_command("-p phrases", input: kept)
-      is_told = match outcome.exit_code {
-        1 => outcome.stderr.contains("A1 may be cut off")
+        1 => outcome.stderr.contains(warning)
         2 => outcome.stdout.is_empty()
         else => false
       }
