@@ -1,16 +1,7 @@
-import ./lines { BadLines }
+import ./bad_lines { problems }
 
 const span = "2027-01-07T12:00Z 2027-01-07T13:00Z"
 const wrong_count = "expected a flight, an airfield, a role, a start and an end"
-
-// Returns what's wrong with the file, as "LINE: REASON" for each bad line.
-fn problems(file: [u8]) -> List<Text> {
-  _ = parse(file) catch BadLines(bad) {
-    return bad.lines.map(line => "{line.number}: {line.reason}")
-  }
-
-  []
-}
 
 test "a stop's fields are read, whatever their case and spacing" {
   role = each(Role.all)
@@ -21,7 +12,7 @@ test "a stop's fields are read, whatever their case and spacing" {
 }
 
 expect parse(each("", "\n", " \t\r\n")).is_empty()
-expect problems("101 9 departure 2027-01-07T12:00Z 2027-01-07T12:00Z").is_empty()
+expect problems(parse, "101 9 departure 2027-01-07T12:00Z 2027-01-07T12:00Z").is_empty()
 expect parse("XY1 XALD departure {span}\n".repeat(2)).size == 2
 
 test "every bad line is reported" {
@@ -39,7 +30,7 @@ test "every bad line is reported" {
     XY1 XALD departure 2027-01-07T12:00Z 2027-01-07T11:59Z
     XY1 XALD departure\r{span}
     """
-  expect problems(file) == [
+  expect problems(parse, file) == [
     "2: {wrong_count}",
     "3: {wrong_count}",
     "5: \"#XY1\" isn't a flight such as XY101",
@@ -51,12 +42,14 @@ test "every bad line is reported" {
     "11: the stop ends before it starts",
     "12: lines must end with LF or CR LF, not a bare CR",
   ]
-  expect problems(['\n', 0xff]) == ["2: the line isn't UTF-8"]
+  expect problems(parse, ['\n', 0xff]) == ["2: the line isn't UTF-8"]
 }
 
 test "a line that's cut short, or joined to the next, is refused" {
   line = "XY101 XBRK destination {span}"
-  for size in 1..line.size { expect (size, problems(line[..size]).size) == (size, 1) }
+  for size in 1..line.size {
+    expect (size, problems(parse, line[..size]).size) == (size, 1)
+  }
 
-  expect problems("{line}{each("", " ")}{line}") == ["1: {wrong_count}"]
+  expect problems(parse, "{line}{each("", " ")}{line}") == ["1: {wrong_count}"]
 }

@@ -1,20 +1,11 @@
 import random
-import ./lines { BadLines }
+import ./bad_lines { problems }
 import ./times { Time }
 
 const window = "2027-01-07T06:00Z 2027-01-07T18:00Z"
 const no_body = "expected a reference, an airfield, a start, an end and a body"
 const nothing_to_continue = "an indented line has no notice to continue"
 const like_a_notice = "an indented line looks like a new notice"
-
-// Returns what's wrong with the file, as "LINE: REASON" for each bad line.
-fn problems(file: [u8]) -> List<Text> {
-  _ = parse(file) catch BadLines(bad) {
-    return bad.lines.map(line => "{line.number}: {line.reason}")
-  }
-
-  []
-}
 
 test "a notice's fields are read, whatever their case and spacing" {
   [notice] = parse(
@@ -26,18 +17,19 @@ test "a notice's fields are read, whatever their case and spacing" {
 }
 
 expect parse("").notices.is_empty()
-expect problems("A1 XALD 2027-01-07T06:00Z 2027-01-07T06:00Z one minute").is_empty()
+expect problems(parse, "A1 XALD 2027-01-07T06:00Z 2027-01-07T06:00Z one minute").is_empty()
 
 test "a line of any kind of space is blank, but the notices have no comments" {
   expect parse(" \t\n\u{a0}\u{2003}\r\n").notices.is_empty()
-  expect problems("#A1 XALD {window} RWY CLSD") == ["1: \"#A1\" isn't a reference such as A101"]
-  expect problems("A1 XALD {window} \u{a0}")
+  expect problems(parse, "#A1 XALD {window} RWY CLSD")
+    == ["1: \"#A1\" isn't a reference such as A101"]
+  expect problems(parse, "A1 XALD {window} \u{a0}")
     == ["1: expected a reference, an airfield, a start, an end and a body"]
 }
 
 test "only LF ends a line, and any other break in a body is refused" {
   body = "one{each("\u{b}", "\u{c}", "\u{85}", "\u{2028}")}two"
-  [problem] = problems("A1 XALD {window} {body}") else panic("expected one bad line")
+  [problem] = problems(parse, "A1 XALD {window} {body}") else panic("expected one bad line")
   expect problem.starts_with("1: lines must end with LF or CR LF, not ")
 }
 
@@ -73,7 +65,7 @@ test "every bad line is reported" {
     a1 XBRK {window} used twice
     A7 XALD {window} one\rA8 XALD {window} two
     """
-  expect problems(file) == [
+  expect problems(parse, file) == [
     "2: expected a reference, an airfield, a start, an end and a body",
     "4: \"101\" isn't a reference such as A101",
     "5: \"X-LD\" isn't an airfield such as XALD",
@@ -83,7 +75,7 @@ test "every bad line is reported" {
     "9: A1 is already used on line 1",
     "10: lines must end with LF or CR LF, not a bare CR",
   ]
-  expect problems(['\n', 0xff]) == ["2: the line isn't UTF-8"]
+  expect problems(parse, ['\n', 0xff]) == ["2: the line isn't UTF-8"]
 }
 
 fn bodies(file: Str) -> List<Text> { parse(file).notices.map(notice => notice.body) }
@@ -98,27 +90,28 @@ test "a body's lines are trimmed, and joined with one space" {
 test "only a space or a tab makes a continuation" {
   start = "A1 X {window} one\n{each("\u{a0}", "\u{2003}", "\u{c}", "\r")} "
   expect bodies("{start}A2 X {window} two") == ["one", "two"]
-  expect problems("{start}two") == ["2: {no_body}"]
+  expect problems(parse, "{start}two") == ["2: {no_body}"]
 }
 
 test "a continuation at the top of the file or after a blank line is bad" {
-  expect problems("{each("", "\u{feff}")} RWY CLSD") == ["1: {nothing_to_continue}"]
+  expect problems(parse, "{each("", "\u{feff}")} RWY CLSD") == ["1: {nothing_to_continue}"]
 
   blank = each("", "\r", " \t", "\u{a0}", "\u{c}")
-  expect problems("A1 X {window} one\n two\n{blank}\n three\n four") == ["4: {nothing_to_continue}"]
+  expect problems(parse, "A1 X {window} one\n two\n{blank}\n three\n four")
+    == ["4: {nothing_to_continue}"]
 }
 
 test "an indented line that begins like a notice is reported as that, whatever is above it" {
   line = " B1 X {window} one\n"
-  expect problems("{each("", "\u{feff}")}{line}") == ["1: {like_a_notice}"]
-  expect problems("A1 X {window} one\n\n{line}") == ["3: {like_a_notice}"]
-  expect problems("RWY\n{line}{line} two\n")
+  expect problems(parse, "{each("", "\u{feff}")}{line}") == ["1: {like_a_notice}"]
+  expect problems(parse, "A1 X {window} one\n\n{line}") == ["3: {like_a_notice}"]
+  expect problems(parse, "RWY\n{line}{line} two\n")
     == ["1: {no_body}", "2: {like_a_notice}", "3: {like_a_notice}"]
 }
 
 test "the README's limits of the rule for an indented notice" {
   start = "A1 X {window} one\n "
-  expect problems("{start}RWY09 CLSD 2027-01-08 only") == ["2: {like_a_notice}"]
+  expect problems(parse, "{start}RWY09 CLSD 2027-01-08 only") == ["2: {like_a_notice}"]
 
   line = each(
     "RWY09 CLSD 0600-1800",
@@ -132,8 +125,8 @@ test "the README's limits of the rule for an indented notice" {
 }
 
 test "a body has to begin on its notice's first line" {
-  expect problems("A1 X {window}{each("", " ")}\n  RWY CLSD") == ["1: {no_body}"]
-  expect problems("A1 X\n  {window} RWY CLSD") == ["1: {no_body}"]
+  expect problems(parse, "A1 X {window}{each("", " ")}\n  RWY CLSD") == ["1: {no_body}"]
+  expect problems(parse, "A1 X\n  {window} RWY CLSD") == ["1: {no_body}"]
 }
 
 test "a continuation is reported only for a fault of its own, by the file's line numbers" {
@@ -146,7 +139,7 @@ test "a continuation is reported only for a fault of its own, by the file's line
     [0xff],
     "\n nine\n",
   ])
-  expect problems(file) == [
+  expect problems(parse, file) == [
     "1: {no_body}",
     "5: lines must end with LF or CR LF, not a bare CR",
     "7: A1 is already used on line 3",
@@ -158,7 +151,7 @@ test "a continuation is reported only for a fault of its own, by the file's line
 test "a damaged line is read or reported, and never skipped" (position: u16, byte: u8) {
   var file = copy "A1 XALD {window} one\nA2 XBRK 2027-01-07T06:00Z PERM two".bytes
   file[Int(position) % file.size] = byte
-  if problems(file).is_empty() {
+  if problems(parse, file).is_empty() {
     expect parse(file).notices.size == file.split('\n').filter(line => not line.is_empty()).size
   }
 }
