@@ -1,14 +1,13 @@
 #!/bin/sh
 # Runs the built program on far more than a day's notices.
 set -eu
+. "$(dirname "$0")/helpers.sh"
 
 printf 'closure: clsd\nhazard: crane\nadvisory: not clsd\ncancel: cancels\n' > phrases
 
 # Runs the program on the first day below, however it's wrapped, and checks its warnings.
 run_on_many() {
-  code=0
-  "$PROGRAM" -p phrases "$@" 2> err || code=$?
-  [ "$code" = 1 ]
+  expect_exit 1 "$PROGRAM" -p phrases "$@"
   [ "$(grep -c '' err)" = 50000 ]
   [ "$(grep -c ' at X[0-9]* cancels A[0-9]* at X' err)" = 50000 ]
 }
@@ -20,7 +19,7 @@ awk 'BEGIN {
     print "A" i, "X" (i % 500), "2027-01-07T06:00Z PERM", body
   }
 }' > many
-run_on_many many > out
+run_on_many many
 for class in CLOSURE HAZARD ADVISORY; do
   [ "$(grep -c "^  $class " out)" = 50000 ] || { echo "expected 50000 of $class"; exit 1; }
 done
@@ -33,7 +32,7 @@ awk 'BEGIN {
     print "F" (i % 30000), "X" (i % 500), "alternate 2027-01-07T05:00Z 2027-01-07T" end
   }
 }' > stops
-run_on_many --flights stops many > out
+run_on_many --flights stops many
 [ "$(grep -c '^Flight ' out)" = 30000 ]
 [ "$(grep -c ' alternate, ' out)" = 100000 ]
 for start in CLOSURE HAZARD ADVISORY Removed '  by'; do
@@ -70,34 +69,26 @@ list_between done, cancelled
 
 # The same list, from a notice at another airfield that starts after --at.
 sed '$s/XALD 2027-01-07T06:00Z/XBRK 2027-01-07T18:00Z/' list > early
-code=0
-"$PROGRAM" -p phrases --at 2027-01-07T12:00Z early > out 2> err || code=$?
-[ "$code" = 1 ]
+expect_exit 1 "$PROGRAM" -p phrases --at 2027-01-07T12:00Z early
 [ "$(cat out)" = 'No active notices.' ]
 [ "$(grep -c "but isn't valid until 2027-01-07T18:00Z$" err)" = 200000 ]
 [ "$(grep -c 'B1 at XBRK cancels A[0-9]* at XALD$' err)" = 200000 ]
 
 # The list isn't set off, so all but its first notice stay, and each is reported.
 list_between cancels remain
-code=0
-"$PROGRAM" -p phrases list > out 2> err || code=$?
-[ "$code" = 1 ]
+expect_exit 1 "$PROGRAM" -p phrases list
 [ "$(grep -c '^  CLOSURE ' out)" = 199999 ]
 [ "$(grep -c 'which was not cancelled$' err)" = 199999 ]
 
 # 200,000 notices in pairs that have lost the line break between them, and no last one either.
 awk '{ printf "%s%s", (NR > 1 && NR % 2 == 1 ? "\n" : ""), $0 }' many > damaged
-code=0
-"$PROGRAM" -p phrases damaged > out 2> err || code=$?
-[ "$code" = 1 ]
+expect_exit 1 "$PROGRAM" -p phrases damaged
 [ "$(grep -c 'may have another notice inside its body$' err)" = 100000 ]
 [ "$(sed -n 100001p err)" = 'notices: A199998 may be cut off, since no line break ends it' ]
 
 # Runs the program on a file, and checks how many of its lines are refused for a reason.
 expect_refused() {
-  code=0
-  "$PROGRAM" -p phrases "$1" > out 2> err || code=$?
-  [ "$code" = 2 ]
+  expect_exit 2 "$PROGRAM" -p phrases "$1"
   [ ! -s out ]
   [ "$(grep -c "$3" err)" = "$2" ]
 }
@@ -110,8 +101,9 @@ expect_refused zeroed 1 'the line holds a NUL, so the file may be damaged$'
 
 # The first day again, with each body's later words on lines of their own.
 awk '{ print $1, $2, $3, $4, $5; for (i = 6; i <= NF; i++) print "\t" $i }' many > wrapped
-run_on_many many > expected
-run_on_many wrapped > out
+run_on_many many
+mv out expected
+run_on_many wrapped
 cmp expected out
 
 # One body of 400,001 lines, with a break inside each phrase.
