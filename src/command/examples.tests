@@ -1,11 +1,13 @@
 // The files in examples/, and README.md's examples and limits.
-import server/scenarios { run_command, write_file }
-import ./harness { after_closures, classify, day_of, listed, window, with_tool }
+import server/scenarios { CommandResult, read_file, run_command, write_file }
+import ./harness {
+  after_closures, classify, day_of, expect_briefing, listed, one_stop, window, with_tool,
+}
 
 const readme: [u8] = embed "../../README.md"
 const example_phrases: [u8] = embed "../../examples/phrases.txt"
-const example_flights: [u8] = embed "../../examples/flights.txt"
 const example_day: [u8] = embed "../../examples/day.txt"
+const example_files = embed "../../examples/"
 
 // Returns which of A1, A2 and A3 the body cancels, and which it raises a doubt about.
 fn effect_of(body: Str) -> (Text, Text) {
@@ -15,8 +17,6 @@ fn effect_of(body: Str) -> (Text, Text) {
   doubted = names.filter(name => outcome.stderr.contains("A4 mentions {name},"))
   (cancelled.join(" "), doubted.join(" "))
 }
-
-fn as_example(text: Str) -> Text { text.lines().map(line => "    {line}\n").join("") }
 
 test "the example phrases cancel a notice whose reference comes first" with scenarios {
   with_tool(() => {
@@ -64,7 +64,7 @@ test "an invisible character neither hides a closure nor changes what's cancelle
   })
 }
 
-test "the README's example" with scenarios {
+test "the example phrases classify the example day" with scenarios {
   with_tool(() => {
     write_file("phrases", example_phrases)
     outcome = run_command("-p phrases", input: example_day)
@@ -74,29 +74,63 @@ test "the README's example" with scenarios {
   })
 }
 
-test "the README's wrapped notice is listed as shown" with scenarios {
-  day = "A103 XALD 2027-01-07T09:00Z 2027-01-07T12:00Z Resurfacing, RWY 09/27\n    CLSD to all traffic\n"
+// Returns each command that README.md shows, with the indented lines below it.
+fn readme_commands() -> List<(Text, Text)> {
+  var commands = List<(Text, Text)>(), is_below_command = false
+  for line in readme.utf8_lossy().lines() {
+    if line.strip_prefix("    $ ") is some(command) {
+      commands.push((command, ""))
+      is_below_command = true
+    } else if is_below_command and (line == "" or line.starts_with("    ")) {
+      commands[commands.size - 1].1.add("{line.trim_prefix("    ")}\n")
+    } else {
+      is_below_command = false
+    }
+  }
+
+  commands
+}
+
+// Returns the first column of README.md's table of warnings, as the command would print it.
+fn readme_warnings() -> Text {
+  text = readme.utf8_lossy()
+  (_, some(from_table)) = text.cut_text("\n| Warning |") else panic("README.md has that table")
+  rows = from_table.cut_text("\n\n").0.lines()
+  rows[2..].map(row => "notices: {row.split('|').list()[1].trim()}\n").join("")
+}
+
+test "each of the README's commands runs as shown" with scenarios {
+  commands = readme_commands()
+  expect commands.size == 6
   with_tool(() => {
-    outcome = run_command("-p phrases", input: day)
-    expect outcome.exit_code == 0 and readme.contains(as_example(day))
-    expect readme.contains("listed on one line:\n\n{as_example(outcome.stdout)}\n")
+    for (name, contents) in example_files { write_file("examples/{name}", contents) }
+    for (command, below) in commands {
+      stdout = "{below.trim_end()}\n"
+      match command.cut(' ') {
+        ("cat", some(path)) => expect read_file(path) == stdout
+        ("tmp/main", some(arguments)) => expect run_command(arguments) == CommandResult { stdout }
+        else => panic("README.md shows an unknown command")
+      }
+    }
   })
 }
 
-test "the README's briefing runs as shown" with scenarios {
-  arguments = "--phrases examples/phrases.txt --flights examples/flights.txt examples/day.txt"
-  files = [
-    ("examples/phrases.txt", example_phrases),
-    ("examples/flights.txt", example_flights),
-    ("examples/day.txt", example_day),
-  ]
+test "the README gives each warning in the order that it's printed" with scenarios {
+  day = """
+    A1 XALD {window} RWY CLSD
+    A2 XALD {window} TWY CLSD
+    A3 XALD {window} crane {window}
+    A4 XALD {window} cancels A40
+    A5 XALD {window} cancels all
+    A6 XALD {window} cancels A4, A2 remains
+    A7 XALD 2027-01-07T18:00Z PERM cancels A1
+    B1 XBRK {window} cancels A3
+    """
   with_tool(() => {
-    for (path, contents) in files { write_file(path, contents) }
-    outcome = run_command(arguments)
-    indented =
-      outcome.stdout.lines().map(line => if line.is_empty() { "\n" } else { "    {line}\n" })
-    expect outcome.exit_code == 0
-    expect readme.contains("$ tmp/main {arguments}\n{indented.join("")}\nWrite one stop")
+    write_file("empty", "")
+    of_empty_files = run_command("-p empty empty").stderr
+    others = run_command("-p phrases --at 2027-01-07T12:00Z", input: day).stderr
+    expect of_empty_files + others == readme_warnings()
   })
 }
 
@@ -117,6 +151,13 @@ test "the README's limits of the cancellation rules" with scenarios {
     expect effect_of("RWY CLSD until A1 is cancelled") == ("A1", "")
     expect effect_of("A1 withdrawn") == ("", "")
     expect effect_of("Cancellation of A1") == ("", "")
+    expect effect_of("Cancels A1, 2 and 3") == ("A1", "")
+    expect effect_of("Still in force: A1\n  Cancelled: none") == ("A1", "")
+
+    limited =
+      "A1 X {window} CLSD\nA2 X 2027-01-07T12:00Z 2027-01-07T13:00Z Cancels A1 for one hour\n"
+    expect run_command("-p phrases --at 2027-01-07T15:00Z", input: limited)
+      == CommandResult { stdout: "No active notices.\n" }
 
     start = "A1 X {window} CLSD\nNW-A1 X {window} CLSD\nWIP12 X {window} CLSD\nB1 X {window}"
     dash = classify("{start} NW–A1 cancelled\n")
@@ -129,4 +170,36 @@ test "the README's limits of the cancellation rules" with scenarios {
     expect classify(day_of(["Cancels {range}"])).stderr
       == "notices: A1 can't cancel {range}, which is unknown\n"
   })
+}
+
+test "the README's limits of matching a phrase" with scenarios {
+  (phrase, body) = each(
+    ("clsd, closed", "RWY CLSD"),
+    ("\"clsd\"", "RWY CLSD"),
+    ("clsd #1 runway", "RWY CLSD"),
+    ("kapalı", "KAPALI"),
+    ("fermée", "FERMEE"),
+    ("关闭", "跑道关闭"),
+  )
+  with_tool(() => {
+    write_file("phrases", "closure: {phrase}\n")
+    outcome = classify(day_of([body, phrase]))
+    expect listed(outcome) == ["CLOSURE A2", "ADVISORY A1"] and outcome.exit_code == 0
+  })
+}
+
+test "the README's limits of a briefing" with scenarios {
+  day = """
+    A1 XALD 2026-01-07T06:00Z 2026-01-07T18:00Z RWY CLSD
+    A2 XADL {window} RWY CLSD
+    B1 XBRK {window} RWY CLSD here and at XALD
+
+    """
+  stdout = """
+    Flight XY101: no active notices
+    XALD departure, 2027-01-07T09:00Z to 2027-01-07T10:00Z
+      No active notices.
+
+    """
+  expect_briefing(one_stop, day, CommandResult { stdout })
 }

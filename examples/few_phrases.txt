@@ -1,0 +1,7 @@
+closure: clsd
+closure: closed
+hazard: crane
+hazard: bird activity
+advisory: no longer closed
+cancel: cancels
+cancelled: cancelled
