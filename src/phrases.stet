@@ -154,6 +154,7 @@ fn cancelled_beside(text: Str, phrase: Hit, side: Side) -> List<Text> {
     if side is :after {
       wording.written_in_whole(text.bytes, phrase.end, text.size, name.bytes)
     } else {
+      // The prover can do without this, but it shows that both sides have the same reason.
       wording.written_in_whole(text.bytes, 0, phrase.start, name.bytes)
     }
   }
