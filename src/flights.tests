@@ -45,7 +45,7 @@ test "every bad line is reported" {
   expect problems(parse, ['\n', 0xff]) == ["2: the line isn't UTF-8"]
 }
 
-test "a line that's cut short, or joined to the next, is refused" {
+test "a line that's cut short, or runs into the next, is refused" {
   line = "XY101 XBRK destination {span}"
   for size in 1..line.size {
     expect (size, problems(parse, line[..size]).size) == (size, 1)
